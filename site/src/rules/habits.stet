@@ -1,0 +1,96 @@
+// The social habits that a crowd can have, and how two crowds' habits are generated.
+import random { Rng }
+import ./sides { BySide }
+
+// The ways in which crowds can differ. Each is both a habit and something that's measured.
+pub table Aspect | title: Str {
+  spacing        | "Spacing"
+  pauses         | "Pauses"
+  company        | "Company"
+  route          | "Route"
+  pace           | "Pace"
+}
+
+// `step_back` is how many meters a guest leaves from the tightest ring that they could form.
+pub table Spacing | step_back: F64 | words: Str {
+  close           | 0.0            | "Stand nose to nose"
+  distant         | 0.55           | "Keep their distance"
+}
+
+pub table Pauses | seconds: F64 | words: Str {
+  brief          | 4.5          | "Say hello and move on"
+  long           | 12.0         | "Settle in for long chats"
+}
+
+// `radius` is that of the tightest ring of this many people.
+pub table Company | seats: Int | radius: F64 | words: Str {
+  pairs           | 2          | 0.4         | "Talk in pairs"
+  threes          | 3          | 0.48        | "Form rings of three"
+  huddles         | 5          | 0.7         | "Gather in big circles"
+}
+
+pub table Route | words: Str {
+  buffet        | "Circle the buffet"
+  direct        | "Go straight to the next chat"
+  walls         | "Prowl along the walls"
+}
+
+// Speeds are in meters a second.
+pub table Pace | speed: F64 | words: Str {
+  slow         | 1.25       | "Amble"
+  brisk        | 2.1        | "Bustle"
+}
+
+pub data Habits { spacing: Spacing, pauses: Pauses, company: Company, route: Route, pace: Pace }
+
+pub fn Habits.words(self, aspect: Aspect) -> Text {
+  match aspect {
+    :spacing => @spacing.words
+    :pauses => @pauses.words
+    :company => @company.words
+    :route => @route.words
+    :pace => @pace.words
+  }
+}
+
+// Picks the aspects in which two crowds will differ. The first is always one of the social three,
+// so that there's something to see in the conversations.
+pub fn pick_differences(edit rng: Rng, count: Int) -> List<Aspect> {
+  require 1 <= count <= Aspect.all.size
+
+  social = [Aspect.spacing, Aspect.pauses, Aspect.company]
+  first = social[rng.below(social.size)]
+  var differences = rng.sample(Aspect.all.filter(aspect => aspect != first), count - 1)
+  differences.insert(0, first)
+  differences
+}
+
+// Habits for both crowds, which are alike except in `differences`.
+pub fn generate(edit rng: Rng, differences: [Aspect]) -> BySide<Habits> {
+  spacing = pick_two(edit rng, Spacing.all, differences.has(:spacing))
+  pauses = pick_two(edit rng, Pauses.all, differences.has(:pauses))
+  company = pick_two(edit rng, Company.all, differences.has(:company))
+  route = pick_two(edit rng, Route.all, differences.has(:route))
+  pace = pick_two(edit rng, Pace.all, differences.has(:pace))
+  BySide {
+    gold: Habits {
+      spacing: spacing.0,
+      pauses: pauses.0,
+      company: company.0,
+      route: route.0,
+      pace: pace.0,
+    },
+    blue: Habits {
+      spacing: spacing.1,
+      pauses: pauses.1,
+      company: company.1,
+      route: route.1,
+      pace: pace.1,
+    },
+  }
+}
+
+fn pick_two<T: Copy>(edit rng: Rng, choices: [T], are_different: Bool) -> (T, T) {
+  picked = rng.sample(choices, 2)
+  (picked[0], picked[if are_different { 1 } else { 0 }])
+}
