@@ -18,8 +18,9 @@ pub table Spacing | step_back: F64 | words: Str {
 }
 
 pub table Pauses | seconds: F64 | words: Str {
-  brief          | 4.5          | "Say hello and move on"
-  long           | 12.0         | "Settle in for long chats"
+  brief          | 3.5          | "Say hello and move on"
+  middling       | 7.0          | "Chat for a while"
+  long           | 11.5         | "Settle in for long chats"
 }
 
 // `radius` is that of the tightest ring of this many people.
@@ -68,10 +69,18 @@ pub fn pick_differences(edit rng: Rng, count: Int) -> List<Aspect> {
 // Habits for both crowds, which are alike except in `differences`.
 pub fn generate(edit rng: Rng, differences: [Aspect]) -> BySide<Habits> {
   spacing = pick_two(edit rng, Spacing.all, differences.has(:spacing))
-  pauses = pick_two(edit rng, Pauses.all, differences.has(:pauses))
   company = pick_two(edit rng, Company.all, differences.has(:company))
   route = pick_two(edit rng, Route.all, differences.has(:route))
   pace = pick_two(edit rng, Pace.all, differences.has(:pace))
+
+  // If everyone's pauses were brief no ring would fill, and if all were long the room would be
+  // dull.
+  pauses = if differences.has(:pauses) {
+    pick_two(edit rng, [Pauses.brief, Pauses.long], true)
+  } else {
+    (Pauses.middling, Pauses.middling)
+  }
+
   BySide {
     gold: Habits {
       spacing: spacing.0,

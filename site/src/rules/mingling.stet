@@ -9,7 +9,11 @@ import ./walking
 
 // After a chat in their own style, this is how often a guest will take any seat that's free. It
 // mixes the crowds, so that one glance at who is with whom doesn't solve a round.
-const mixing_chance = 0.5
+const mixing_chance = 0.45
+
+// A guest will walk this many meters further to a circle for each person who is already in it.
+const detour_per_guest = 3.0
+const widest_circle = 1.3
 
 // A stroller heads for the next waypoint once they're within this many meters of the last.
 const waypoint_reach = 0.9
@@ -74,8 +78,11 @@ fn Mingler.choose_seat(edit self, edit rng: Rng, taken: [Seat]) {
   is_mixing = not @was_visiting and rng.chance(mixing_chance)
   choices =
     circles.vacancies(taken, @last_chat).filter(seat => is_mixing or seat.circle.suits(@habits))
-  nearest = choices.min_by(seat => seat.place_for(@habits.spacing).distance_to(@pose.place))
-  chosen = nearest else circles.begin_circle(edit rng, @habits, @pose.place, taken)
+  best = choices.min_by(
+    seat => seat.circle.center.distance_to(@pose.place)
+      - detour_per_guest * F64(taken.count(other => other.circle == seat.circle))
+  )
+  chosen = best else circles.begin_circle(edit rng, @habits, @pose.place, taken)
   @was_visiting = not chosen.circle.suits(@habits)
   @last_chat = chosen.circle.center
   @activity = :joining(chosen)
@@ -114,9 +121,10 @@ fn Mingler.chat(edit self, edit rng: Rng, seat: Seat, seconds_left: F64, crowd: 
     return
   }
 
-  // Someone who is alone lingers, to give the others time to get there.
+  // Guests linger while their circle is short, to give it time to fill.
   center = seat.circle.center
-  is_alone = crowd.count(other => other.place.distance_to(center) < 1.4) < 2
-  @activity = :chatting(seat, seconds_left - seconds_per_frame * (if is_alone { 0.6 } else { 1.0 }))
+  is_full = crowd.count(other => other.place.distance_to(center) < widest_circle)
+    >= seat.circle.company.seats
+  @activity = :chatting(seat, seconds_left - seconds_per_frame * (if is_full { 1.0 } else { 0.6 }))
   @pose.facing = walking.turn_toward(@pose.facing, (center - @pose.place).angle())
 }
