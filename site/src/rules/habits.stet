@@ -54,6 +54,21 @@ pub fn Habits.words(self, aspect: Aspect) -> Text {
   }
 }
 
+// Each table above is in rising order, so a habit of higher rank should give a higher reading.
+pub fn Habits.rank(self, aspect: Aspect) -> Int {
+  match aspect {
+    :spacing => Int(@spacing)
+    :pauses => Int(@pauses)
+    :company => Int(@company)
+    :route => Int(@route)
+    :pace => Int(@pace)
+  }
+}
+
+pub fn differences_between(crowds: BySide<Habits>) -> List<Aspect> {
+  Aspect.all.filter(aspect => crowds.gold.rank(aspect) != crowds.blue.rank(aspect))
+}
+
 // Picks the aspects in which two crowds will differ. The first is always one of the social three,
 // so that there's something to see in the conversations.
 pub fn pick_differences(edit rng: Rng, count: Int) -> List<Aspect> {

@@ -7,6 +7,7 @@ test "two crowds differ in just the aspects that were picked" (seed: u32) {
     crowds = generate(edit rng, differences)
     differing = Aspect.all.filter(aspect => crowds.gold.words(aspect) != crowds.blue.words(aspect))
     expect differing.size == count and differing.all(aspect => differences.has(aspect))
+    expect differences_between(crowds) == differing
     expect differences[0] is :spacing | :pauses | :company
   }
 }

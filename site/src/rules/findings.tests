@@ -1,0 +1,67 @@
+const usual = Habits {
+  spacing: :close,
+  pauses: :brief,
+  company: :pairs,
+  route: :direct,
+  pace: :slow,
+}
+
+const crowds = BySide { gold: usual, blue: Habits { ..usual, spacing: :distant, pauses: :long } }
+
+fn seen(badge: Side, spacing: u16, pauses: u16, pace: u16 = 125) -> Sighting {
+  Sighting { badge, profile: Profile { spacing, pauses, company: 200, route: 50, pace } }
+}
+
+// The gold crowd averages 90 and 500, and the blue crowd 160 and 1500.
+fn with_stray(stray: Sighting) -> Findings {
+  Findings {
+    stray,
+    others: [
+      seen(:gold, 80, 400), seen(:blue, 150, 1400), seen(:gold, 100, 600), seen(:blue, 170, 1600),
+    ],
+  }
+}
+
+// The gaps are one, two, three, four and five times what's noticeable.
+expect distance(
+  Profile { spacing: 100, pauses: 1300, company: 200, route: 80, pace: 100 },
+  Profile { spacing: 130, pauses: 500, company: 350, route: 20, pace: 300 },
+) == 15_000
+
+test "a crowd's average leaves the stray out, and is rounded to the nearest" {
+  var findings = with_stray(seen(:gold, 900, 9000))
+  expect findings.average(:gold) == seen(:gold, 90, 500).profile
+  findings.others.push(seen(:blue, 162, 1501))
+  expect findings.average(:blue) == seen(:blue, 161, 1500).profile
+}
+
+test "a round is fair only if the stray is closer to the other crowd" {
+  expect with_stray(seen(:gold, 126, 1001)).is_fair(crowds)
+  expect with_stray(seen(:blue, 90, 500)).is_fair(crowds)
+  expect not with_stray(seen(:gold, 90, 500)).is_fair(crowds)
+  expect not with_stray(seen(each(Side.all), 125, 1000)).is_fair(crowds)
+}
+
+test "a habit that the crowds share still counts toward who is closer" {
+  var findings = with_stray(seen(:gold, 126, 1001))
+  findings.others[1] = seen(:blue, 150, 1400, pace: 145)
+  expect not findings.is_fair(crowds)
+}
+
+test "a round isn't fair if a second guest could be taken for the stray" {
+  var findings = with_stray(seen(:gold, 160, 1500))
+  findings.others.push(seen(:blue, 90, 500))
+  expect not findings.is_fair(crowds)
+}
+
+test "a round isn't fair if one of the habits points away from the stray" {
+  expect not with_stray(seen(:gold, 120, 1500)).is_fair(crowds)
+}
+
+test "a round isn't fair if a crowd doesn't show a habit that it's said to have" {
+  findings = with_stray(seen(:gold, 160, 1500))
+  expect not findings.is_fair(BySide { gold: crowds.blue, blue: crowds.gold })
+
+  faint = Findings { ..findings, others: [seen(:gold, 100, 500), seen(:blue, 129, 1500)] }
+  expect not faint.is_fair(crowds)
+}
