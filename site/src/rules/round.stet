@@ -1,0 +1,129 @@
+// A round of the game. Only this file can make one, and the claims say what's true of them all.
+import random { Rng }
+import ./findings { Findings, Sighting }
+import ./guests { Guest, Headcount }
+import ./habits { Habits }
+import ./measures { Profile, measure_everyone }
+import ./mingling { mingle }
+import ./sides { BySide }
+import ./tape { Pose, Tape }
+
+// A set of differences gets several tries before it's dropped, or only the blatant would survive.
+const tries_per_plan = 6
+const most_plans = 40
+
+pub type Round {
+  pub readonly guests: List<Guest>,
+  pub readonly stray: Int,
+  pub readonly crowds: BySide<Habits>,
+  pub readonly tape: Tape,
+  pub readonly profiles: List<Profile>,
+  pub readonly findings: Findings,
+  behaviors: List<Habits>,
+  tape_seed: Int,
+}
+  // Exactly one guest doesn't have the habits that go with their badge, and has the other crowd's.
+  claim 0 <= @stray < @guests.size and @behaviors.size == @guests.size
+  claim every i in 0..@guests.size {
+    (@behaviors[i] != @crowds.of(@guests[i].badge)) == (i == @stray)
+  }
+  claim @behaviors[@stray] == @crowds.of(@guests[@stray].badge.other())
+  // The tape that's shown was simulated from those habits, and is the one that was measured.
+  claim identical(@tape, mingle(opening_poses(@guests), @behaviors, @tape_seed))
+  claim measure_everyone(@tape) == some(@profiles)
+  claim @findings == gather(@guests, @profiles, @stray)
+  // Everyone starts where they were put before the stray was chosen.
+  claim identical(@tape.frames[0], opening_poses(@guests))
+  // The stray measures closer to the other crowd.
+  claim @findings.is_closer_to(@guests[@stray].badge.other(), @profiles[@stray])
+  // A player who reads the room rightly is never told that they're wrong, since nobody else
+  // measures closer to the other crowd, and no habit that tells the crowds apart points away from
+  // the stray.
+  claim every other in @findings.others { @findings.is_closer_to(other.badge, other.profile) }
+  claim every aspect in habits.differences_between(@crowds) { @findings.gives_stray_away(aspect) }
+
+// Gives none if no fair round turns up, which no seed is known to do.
+pub fn deal(seed: Int, headcount: Headcount, difference_count: Int) -> Round? {
+  claim if result is some(round) {
+    identical((round.guests, round.stray), cast(seed, headcount))
+  }
+
+  (invited, stray) = cast(seed, headcount)
+  var rng = random.stream(seed, 2)
+  stage(edit rng, invited, stray, difference_count)
+}
+
+// The guests and the stray come from separate streams of random numbers, and neither draw sees the
+// other. So clothing and starting position say nothing about who the stray is.
+fn cast(seed: Int, headcount: Headcount) -> (List<Guest>, Int) {
+  var guest_rng = random.stream(seed, 0), stray_rng = random.stream(seed, 1)
+  (guests.invite(edit guest_rng, headcount), stray_rng.below(headcount))
+}
+
+fn stage(edit rng: Rng, invited: [Guest], stray: Int, difference_count: Int) -> Round? {
+  require 0 <= stray < invited.size
+
+  // An unfair try is repeated with the same guests, in the same clothes and places, and the same
+  // stray. If those were drawn again, the rounds that passed could favor strays in certain spots.
+  claim if result is some(round) {
+    identical(round.guests[..], invited) and round.stray == stray
+  }
+
+  for _ in 0..most_plans {
+    differences = habits.pick_differences(edit rng, difference_count)
+    for _ in 0..tries_per_plan {
+      crowds = habits.generate(edit rng, differences)
+      round = rehearse(invited, stray, crowds, rng.below(1_000_000_000))
+      if round is not none { return round }
+    }
+  }
+
+  none
+}
+
+// Simulates and measures one try, and gives it back only if it's fair.
+fn rehearse(invited: [Guest], stray: Int, crowds: BySide<Habits>, tape_seed: Int) -> Round? {
+  require 0 <= stray < invited.size
+  claim if result is some(round) {
+    identical(round.guests[..], invited) and round.stray == stray
+  }
+
+  if crowds.gold == crowds.blue { return none }
+  var behaviors = invited.map(guest => copy crowds.of(guest.badge))
+  behaviors[stray] = crowds.of(invited[stray].badge.other())
+
+  recorded = mingle(opening_poses(invited), behaviors, tape_seed)
+  profiles = try measure_everyone(recorded)
+  found = gather(invited, profiles, stray)
+  if not found.is_fair(crowds) { return none }
+  Round {
+    guests: invited,
+    stray,
+    crowds,
+    tape: recorded,
+    profiles,
+    findings: found,
+    behaviors,
+    tape_seed,
+  }
+}
+
+fn opening_poses(invited: [Guest]) -> List<Pose> {
+  invited.map(guest => Pose { place: guest.start, facing: guest.facing })
+}
+
+fn gather(invited: [Guest], profiles: [Profile], stray: Int) -> Findings {
+  // Every guest is in the findings once, with their own badge and profile.
+  claim result.stray == Sighting { badge: invited[stray].badge, profile: profiles[stray] }
+  claim result.others.size == invited.size - 1
+  claim every i in 0..invited.size {
+    i == stray
+      or result.others[if i < stray { i } else { i - 1 }]
+        == Sighting { badge: invited[i].badge, profile: profiles[i] }
+  }
+
+  var others =
+    List.filled_by(invited.size, i => Sighting { badge: invited[i].badge, profile: profiles[i] })
+  sighting = others.remove(stray)
+  Findings { stray: sighting, others }
+}
