@@ -1,0 +1,83 @@
+// A player's way through the five rounds of a shift, and their score.
+import json { Json }
+import ./levels { Level, ShiftNumber }
+
+pub const rounds_per_shift = 5
+pub const stars_per_round = 3
+pub const stars_per_shift = rounds_per_shift * stars_per_round
+
+// These are guests' names, which are never shared within a round.
+pub data Verdict { accused: Text, stray: Text }
+pub Verdict is Json
+
+pub fn Verdict.is_right(self) -> Bool { @accused == @stray }
+
+pub type TipCount = Int where 0 <= it < stars_per_round
+pub data Attempt { tips: TipCount = 0, verdict: Verdict? = none }
+pub Attempt is Json
+
+pub fn Attempt.stars_at_stake(self) -> Int { stars_per_round - @tips }
+
+pub fn Attempt.stars(self) -> Int {
+  // Finding the stray always earns something, however many tips it took, and nothing else does.
+  claim (result > 0) == (@verdict is some(verdict) and verdict.accused == verdict.stray)
+  claim result == 0 or result == 3 - @tips
+
+  if @verdict is some(verdict) and verdict.is_right() { @stars_at_stake() } else { 0 }
+}
+
+pub type Shift {
+  pub readonly number: ShiftNumber,
+  pub readonly earlier: List<Attempt> = [],
+  pub readonly current: Attempt = Attempt {},
+  pub readonly is_over: Bool = false,
+} where earlier.size < rounds_per_shift
+
+pub Shift is Json
+
+pub fn Shift.new(number: ShiftNumber) -> Shift { Shift { number } }
+
+pub fn Shift.level(self) -> Level { Level.all[@earlier.size] }
+pub fn Shift.attempts(self) -> List<Attempt> { @earlier + [@current] }
+pub fn Shift.stars(self) -> Int { @attempts().sum(attempt => attempt.stars()) }
+
+// How many of the differences between the crowds the player has been told of.
+pub fn Shift.known_differences(self) -> Int {
+  if @current.verdict is none { @level().told + @current.tips } else { @level().differences }
+}
+
+pub fn Shift.can_take_tip(self) -> Bool { @known_differences() < @level().differences }
+
+pub fn Shift.take_tip(edit self) {
+  // Stars that have been won can't be spent.
+  claim if old @current.verdict is not none { identical(self, old self) }
+
+  if @can_take_tip() { @current.tips += 1 }
+}
+
+pub fn Shift.accuse(edit self, verdict: Verdict) {
+  // There's one accusation to a round.
+  claim @current.verdict == some((old @current.verdict) else verdict)
+
+  if @current.verdict is none { @current.verdict = verdict }
+}
+
+pub fn Shift.move_on(edit self) {
+  // No round can be skipped.
+  claim if old @current.verdict is none { identical(self, old self) }
+
+  if @current.verdict is none { return }
+  if @earlier.size == rounds_per_shift - 1 {
+    @is_over = true
+  } else {
+    @earlier.push(replace(edit @current, Attempt {}))
+  }
+}
+
+pub table rank(stars: Int) -> Str {
+  15      => "House Detective"
+  12..=14 => "Head Concierge"
+  8..=11  => "Keen Bellhop"
+  4..=7   => "Coat Check Trainee"
+  else    => "Potted Palm"
+}
