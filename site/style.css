@@ -16,7 +16,7 @@ body { background: radial-gradient(120% 80% at 35% 0%, #2e1a27, #150e13) fixed #
 h1, h2, h3, p { margin: 0; }
 
 /* The page is no wider than lets the whole room and its controls fit the window's height. */
-.hotel { max-width: max(58rem, (100dvh - 11rem) * 23 / 15 + 27rem); margin-inline: auto; padding: 0 1.5rem 1.5rem; }
+.hotel { background: none; max-width: max(58rem, (100dvh - 11rem) * 23 / 15 + 27rem); margin-inline: auto; padding: 0 1.5rem 1.5rem; }
 
 .masthead { display: flex; flex-wrap: wrap; align-items: center; gap: 0.25rem 1rem; padding-block: 1rem; }
 .masthead h1 { margin-inline-end: auto; font-size: 1.8rem; font-weight: 500; }

@@ -1,3 +1,4 @@
+import ./views/controls { Controls }
 import ./views/stage { Stage }
 
 view Page() {
@@ -6,7 +7,7 @@ view Page() {
       <h1>"Wrong Convention, " <em>"Right Ballroom"</em></h1>
     </header>
     <main class="floor-plan">
-      <div class="screening"><Stage/></div>
+      <div class="screening"><Stage/><Controls/></div>
     </main>
   </div>
 }

@@ -4,6 +4,7 @@ import ../game
 import ../paint/camera { Camera }
 import ../paint/scene
 import ../paint/shapes { Pen }
+import ../playback
 
 pub view Stage() {
   <div class="stage">
@@ -27,12 +28,16 @@ fn show_room(canvas: HTMLCanvasElement) {
 
 fn show_party(canvas: HTMLCanvasElement) {
   pen = canvas.get_context("2d") else return
-  first_frame = await Window.next_frame()
+  var last_frame = await Window.next_frame()
   loop {
     now = await Window.next_frame()
+
+    // A hidden tab gets no frames, so a long gap counts as a short one.
+    playback.advance(min(now - last_frame, 250.0) / 1000.0)
+    last_frame = now
     _ = fit_to_screen(canvas, pen)
     if game.round is some(round) {
-      scene.paint_party(pen, camera_for(canvas), round.value, (now - first_frame) / 1000.0)
+      scene.paint_party(pen, camera_for(canvas), round.value, playback.seconds)
     }
   }
 }

@@ -1,0 +1,39 @@
+// What the page tests share. They all play the same shift, and deal it for themselves to learn the
+// answers.
+import test_tabs { BrowserTab, TestColor, css, open_blank_tab, wait }
+import ./paint/camera { Camera }
+import ./rules/levels { Level }
+import ./rules/round { Round }
+import ./rules/vector { Vector, polar }
+
+pub const gold = TestColor { r: 255, g: 176, b: 32, a: 255 }
+pub const blue = TestColor { r: 47, g: 155, b: 255, a: 255 }
+
+pub fn open_shift() -> BrowserTab {
+  tab = open_blank_tab()
+  tab.set_frame_rate(5)
+  tab.visit("/?shift=1")
+  tab
+}
+
+pub fn dealt(level: Level) -> Round { level.deal(1) else panic("no fair round was found") }
+
+pub fn pause_at(tab: BrowserTab, seconds: Int) {
+  tab.type("Time", "{seconds}")
+  wait(400ms)
+}
+
+pub fn pixel_of(tab: BrowserTab, place: Vector) -> Vector {
+  box = tab.bounding_box(css("#party"))
+  Camera { width: box.width, height: box.height }.to_screen(place)
+}
+
+pub fn color_of(tab: BrowserTab, place: Vector) -> TestColor {
+  pixel = pixel_of(tab, place)
+  tab.color_at(css("#party"), pixel.x, pixel.y)
+}
+
+pub fn badge_color(tab: BrowserTab, round: Round, guest: Int, seconds: Int) -> TestColor {
+  pose = round.tape.frames[10 * seconds][guest]
+  color_of(tab, pose.place + polar(pose.facing, 0.25))
+}

@@ -1,0 +1,35 @@
+// Where the tape has got to, and how it's being played.
+import ./game
+import ./rules/tape { tape_seconds }
+
+pub const speeds = [1, 2, 4]
+
+pub var seconds = 0.0
+pub var speed = 1
+pub var is_playing = false
+
+pub fn prefers_stillness() -> Bool { Window.matches_media("(prefers-reduced-motion: reduce)") }
+
+task start_each_round {
+  restart on game.shift_number, game.level
+
+  @seconds = 0.0
+  @is_playing = not prefers_stillness()
+}
+
+// The tape plays in a loop.
+pub fn advance(elapsed: F64) {
+  if not @is_playing { return }
+  @seconds += elapsed * F64(@speed)
+  if @seconds > tape_seconds { @seconds = 0.0 }
+}
+
+pub fn toggle() { @is_playing = not @is_playing }
+pub fn set_speed(chosen: Int) { @speed = chosen }
+pub fn skip(by: F64) { @seconds = (@seconds + by).clamp(0.0, tape_seconds) }
+
+// Scrubbing pauses, or the tape would run on from under the player's finger.
+pub fn scrub_to(moment: F64) {
+  @seconds = moment.clamp(0.0, tape_seconds)
+  @is_playing = false
+}

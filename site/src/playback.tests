@@ -1,0 +1,43 @@
+import test_tabs { css, open_blank_tab, wait }
+import ./helpers { badge_color, blue, dealt, gold, open_shift, pause_at }
+
+with test_tabs
+
+test "the tape plays, pauses, speeds up and loops" {
+  tab = open_shift()
+  wait(3500ms)
+  tab.click("Pause")
+  wait(2s)
+  expect tab.texts(css(".clock")) == ["0:03"]
+
+  tab.click("4×")
+  tab.click("Play")
+  wait(2s)
+  expect tab.texts(css(".clock")) == ["0:11"]
+
+  pause_at(tab, 60)
+  expect tab.texts(css(".clock")) == ["1:00"]
+  tab.click("Play")
+  wait(1s)
+  expect tab.texts(css(".clock")) == ["0:03"]
+}
+
+test "every guest is drawn where the tape has them, in the badge that they wear" {
+  tab = open_shift()
+  tab.resize(each(1280, 390), 800, pixel_ratio: 2.0)
+  round = dealt(:coffee)
+  for seconds in [31, 0] {
+    pause_at(tab, seconds)
+    for i, guest in round.guests {
+      expect badge_color(tab, round, i, seconds) == (if guest.badge == :gold { gold } else { blue })
+    }
+  }
+}
+
+test "the tape waits for someone who has asked for less motion" {
+  tab = open_blank_tab()
+  tab.set_reduced_motion(true)
+  tab.visit("/")
+  wait(1500ms)
+  expect tab.is_visible("Play") and tab.texts(css(".clock")) == ["0:00"]
+}
