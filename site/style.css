@@ -12,11 +12,11 @@
   --panel: #281a23;
 }
 
-body { background: radial-gradient(120% 80% at 35% 0%, #2e1a27, #150e13) fixed #150e13; }
+body { min-height: 100dvh; background: radial-gradient(120% 80% at 35% 0%, #2e1a27, #150e13) fixed #150e13; }
 h1, h2, h3, p { margin: 0; }
 
 /* The page is no wider than lets the whole room and its controls fit the window's height. */
-.hotel { background: none; max-width: max(58rem, (100dvh - 11rem) * 23 / 15 + 27rem); margin-inline: auto; padding: 0 1.5rem 1.5rem; }
+.hotel { background: none; max-width: max(58rem, (100dvh - 14rem) * 23 / 15 + 27rem); margin-inline: auto; padding: 0 1.5rem 1.5rem; }
 
 .masthead { display: flex; flex-wrap: wrap; align-items: center; gap: 0.25rem 1rem; padding-block: 1rem; }
 .masthead h1 { margin-inline-end: auto; font-size: 1.8rem; font-weight: 500; }
@@ -24,6 +24,17 @@ h1, h2, h3, p { margin: 0; }
 
 .floor-plan { display: grid; grid-template-columns: minmax(0, 1fr) 22.5rem; gap: 1.5rem; align-items: start; }
 .screening { display: grid; gap: 0.75rem; }
+
+.action-bar { display: flex; flex-wrap: wrap; align-items: center; gap: 0.25rem; min-height: 4rem; padding: 0.5rem 0.75rem; border: 1px solid var(--brass-line); border-radius: 10px; background: var(--panel); }
+.action-bar p { flex: 1; min-width: 9rem; padding-inline: 0.5rem; line-height: 1.25; }
+.action-bar strong { display: block; font: 500 1.2rem var(--font-heading); }
+.action-bar .buttons { display: flex; gap: 0.5rem; }
+
+@media (max-width: 600px) {
+  .action-bar { position: sticky; bottom: 0.25rem; }
+  .action-bar .buttons { width: 100%; }
+  .action-bar .buttons button { flex: 1; }
+}
 
 @media (max-width: 900px) {
   .hotel { padding-inline: 0.75rem; }

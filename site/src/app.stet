@@ -1,13 +1,21 @@
+import ./game
 import ./views/controls { Controls }
 import ./views/stage { Stage }
+import ./views/suspect { SuspectBar }
 
 view Page() {
   <div class="hotel dark">
     <header class="masthead">
       <h1>"Wrong Convention, " <em>"Right Ballroom"</em></h1>
     </header>
-    <main class="floor-plan">
-      <div class="screening"><Stage/><Controls/></div>
-    </main>
+    if game.round is some(round) {
+      <main class="floor-plan">
+        <div class="screening">
+          <Stage/>
+          <Controls/>
+          <SuspectBar round={round}/>
+        </div>
+      </main>
+    }
   </div>
 }

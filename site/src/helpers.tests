@@ -19,6 +19,7 @@ pub fn open_shift() -> BrowserTab {
 pub fn dealt(level: Level) -> Round { level.deal(1) else panic("no fair round was found") }
 
 pub fn pause_at(tab: BrowserTab, seconds: Int) {
+  if tab.is_visible("Pause") { tab.click("Pause") }
   tab.type("Time", "{seconds}")
   wait(400ms)
 }
@@ -36,4 +37,12 @@ pub fn color_of(tab: BrowserTab, place: Vector) -> TestColor {
 pub fn badge_color(tab: BrowserTab, round: Round, guest: Int, seconds: Int) -> TestColor {
   pose = round.tape.frames[10 * seconds][guest]
   color_of(tab, pose.place + polar(pose.facing, 0.25))
+}
+
+pub fn click_place(tab: BrowserTab, place: Vector) {
+  pixel = pixel_of(tab, place)
+  tab.point_at(css("#party"), pixel.x, pixel.y)
+  tab.pointer_down()
+  tab.pointer_up()
+  wait(400ms)
 }

@@ -41,3 +41,10 @@ test "the tape waits for someone who has asked for less motion" {
   wait(1500ms)
   expect tab.is_visible("Play") and tab.texts(css(".clock")) == ["0:00"]
 }
+
+test "scrubbing pauses the tape" {
+  tab = open_shift()
+  tab.type("Time", "20")
+  wait(2s)
+  expect tab.texts(css(".clock")) == ["0:20"]
+}

@@ -4,28 +4,63 @@ import browser
 import math { pi }
 import ../rules/measures
 import ../rules/round { Round }
+import ../rules/tape { Pose }
 import ./ballroom
 import ./camera { Camera }
+import ./marks
 import ./people
-import ./shapes { Pen, placed }
+import ./shapes { Pen, ink, placed }
+
+// A moment of the tape, with the player's marks on it.
+pub data Shot { seconds: F64, suspect: Int?, hovered: Int?, ruled_out: Set<Int> }
 
 pub fn paint_room(pen: Pen, camera: Camera) { in_meters(pen, camera, () => ballroom.paint(pen)) }
 
-pub fn paint_party(pen: Pen, camera: Camera, round: Round, seconds: F64) {
-  pen.clear_rect(0, 0, camera.width, camera.height)
-  poses = round.tape.poses_at(seconds)
-  frame = round.tape.frame_at(seconds)
+pub fn paint_party(pen: Pen, camera: Camera, round: Round, shot: Shot) {
+  poses = round.tape.poses_at(shot.seconds)
   in_meters(pen, camera, () => {
-    for pose in poses { people.paint_shadow(pen, pose) }
-    for i, guest in round.guests {
-      is_talking = not measures.partners(round.tape, i, frame).is_empty()
-      gesture = if is_talking { max(0.0, (2.0 * seconds + F64(i) * 2.4).sin()) } else { 0.0 }
-      people.paint_guest(pen, guest, poses[i], not round.tape.is_standing(i, frame), gesture)
+    for i, pose in poses {
+      if i == shot.suspect { marks.paint_halo(pen, pose.place, ink) }
+    }
+
+    for i, pose in poses {
+      is_ruled_out = shot.ruled_out.has(i)
+      paint_guest(pen, round, i, pose, shot.seconds, is_faded: is_ruled_out)
+      if is_ruled_out { marks.paint_cross(pen, pose.place) }
     }
   })
+
+  for i, pose in poses {
+    if i == shot.suspect or i == shot.hovered {
+      marks.paint_name_tag(pen, camera, pose.place, round.guests[i].name, ink)
+    }
+  }
 }
 
-fn in_meters(pen: Pen, camera: Camera, paint: fn()) {
+pub fn paint_guest(
+  pen: Pen,
+  round: Round,
+  guest: Int,
+  pose: Pose,
+  seconds: F64,
+  is_faded: Bool = false,
+) {
+  frame = round.tape.frame_at(seconds)
+  is_talking = not measures.partners(round.tape, guest, frame).is_empty()
+  gesture = if is_talking { max(0.0, (2.0 * seconds + F64(guest) * 2.4).sin()) } else { 0.0 }
+  pen.global_alpha = if is_faded { 0.25 } else { 1.0 }
+  people.paint_shadow(pen, pose)
+  people.paint_guest(
+    pen,
+    round.guests[guest],
+    pose,
+    not round.tape.is_standing(guest, frame),
+    gesture,
+  )
+  pen.global_alpha = 1.0
+}
+
+pub fn in_meters(pen: Pen, camera: Camera, paint: fn()) {
   placed(pen, camera.middle(), if camera.is_turned() { pi / 2.0 } else { 0.0 }, () => {
     pen.scale(camera.pixels_per_meter(), camera.pixels_per_meter())
     paint()

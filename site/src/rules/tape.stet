@@ -41,6 +41,19 @@ fn blend(from: Pose, to: Pose, share: F64) -> Pose {
   }
 }
 
+// The guest that a pointer at this place means. They're on the move, so a near miss counts.
+pub fn guest_near(poses: [Pose], place: Vector) -> Int? {
+  distances = poses.map(pose => pose.place.distance_to(place))
+  nearest = try List.filled_by(poses.size, i => i).min_by(i => distances[i])
+  if distances[nearest] <= 1.2 { nearest } else { none }
+}
+
+test "a pointer means the nearest guest, if any is near" {
+  poses = [Pose { place: Vector { x: 3.0 } }, Pose { place: Vector { x: 4.0 } }]
+  expect guest_near(poses, Vector { x: 3.6 }) == 1
+  expect guest_near(poses, Vector { x: 5.3 }) is none
+}
+
 test "a moment between two frames is a blend of them, and the tape ends on its last" {
   start = Pose { place: Vector { x: 2.0 } }
   end = Pose { place: Vector { x: 6.0, y: 8.0 }, facing: 2.0, walked: 1.0 }

@@ -5,6 +5,13 @@ import ../paint/camera { Camera }
 import ../paint/scene
 import ../paint/shapes { Pen }
 import ../playback
+import ../rules/tape { guest_near }
+import ../rules/vector { Vector }
+import ../watching
+
+// Where in the room the mouse is. Guests walk in and out from under it.
+var pointer: Vector? = none
+live hovered = if @pointer is some(place) { guest_at(place) } else { none }
 
 pub view Stage() {
   <div class="stage">
@@ -13,9 +20,22 @@ pub view Stage() {
       id="party"
       role="img"
       aria-label="The ballroom from above"
+      class.pointing={@hovered is not none}
+      on.click={watching.follow(guest_at(place_of(event)))}
+      on.pointermove={@pointer = if event.touch { none } else { place_of(event) }}
+      on.pointerleave={@pointer = none}
       on.mount={await show_party(element)}
     ></canvas>
   </div>
+}
+
+fn place_of(event: PointerEvent) -> Vector {
+  Camera { width: event.width, height: event.height }.to_room(Vector { x: event.x, y: event.y })
+}
+
+fn guest_at(place: Vector) -> Int? {
+  round = try game.round
+  guest_near(round.tape.poses_at(playback.seconds), place)
 }
 
 fn show_room(canvas: HTMLCanvasElement) {
@@ -36,10 +56,21 @@ fn show_party(canvas: HTMLCanvasElement) {
     playback.advance(min(now - last_frame, 250.0) / 1000.0)
     last_frame = now
     _ = fit_to_screen(canvas, pen)
-    if game.round is some(round) {
-      scene.paint_party(pen, camera_for(canvas), round.value, playback.seconds)
-    }
+    paint(pen, camera_for(canvas))
   }
+}
+
+fn paint(pen: Pen, camera: Camera) {
+  round = game.round else return
+  shot = scene.Shot {
+    seconds: playback.seconds,
+    suspect: watching.suspect,
+    hovered: @hovered,
+    ruled_out: watching.ruled_out,
+  }
+
+  pen.clear_rect(0, 0, camera.width, camera.height)
+  scene.paint_party(pen, camera, round.value, shot)
 }
 
 fn camera_for(canvas: HTMLCanvasElement) -> Camera {

@@ -1,0 +1,34 @@
+// The bar in which the player deals with the guest that they're following.
+import icons { Icon }
+import ../game
+import ../rules/round { Round }
+import ../watching
+import ./badge { Badge }
+
+pub view SuspectBar(round: Frozen<Round>) {
+  live guest = if watching.suspect is some(i) { round.guests.get(i) } else { none }
+  live is_ruled_out = watching.suspect is some(i) and watching.ruled_out.has(i)
+
+  <section class="action-bar" aria-label="Your suspect">
+    <button class="icon ghost" aria-label="Previous guest" on.click={watching.follow_next(-1)}>
+      <Icon name={icons.chevron_left}/>
+    </button>
+    <button class="icon ghost" aria-label="Next guest" on.click={watching.follow_next(1)}>
+      <Icon name={icons.chevron_right}/>
+    </button>
+    <p id="suspect" role="status">
+      if @guest is some(guest) {
+        <strong>{guest.name}</strong>
+        <small><Badge side={guest.badge}/>" {game.conventions.of(guest.badge)} badge"</small>
+      } else {
+        <strong>"Who looks out of place?"</strong>
+        <small>"Pick a guest to follow."</small>
+      }
+    </p>
+    <div class="buttons">
+      <button disabled={@guest is none} on.click={watching.toggle_ruled_out()}>
+        if @is_ruled_out { "Rule back in" } else { "Rule out" }
+      </button>
+    </div>
+  </section>
+}

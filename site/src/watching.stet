@@ -1,0 +1,25 @@
+// Who the player has their eye on. Guests are known here by their place in the round's list.
+import ./game
+
+pub var suspect: Int? = none
+pub var ruled_out = Set<Int>()
+
+task start_each_round {
+  restart on game.shift_number, game.level
+
+  @suspect = none
+  @ruled_out = Set<Int>()
+}
+
+pub fn follow(guest: Int?) { @suspect = guest }
+
+// Steps through the guests in the order of their names, forward for 1 and back for -1.
+pub fn follow_next(step: Int) {
+  from = @suspect else (if step > 0 { -1 } else { 0 })
+  @suspect = (from + step).floor_mod(game.level.headcount)
+}
+
+pub fn toggle_ruled_out() {
+  guest = @suspect else return
+  if @ruled_out.has(guest) { @ruled_out.swap_remove(guest) } else { @ruled_out.add(guest) }
+}
