@@ -9,6 +9,7 @@
   --stray: #ff5c8a;
   --brass: #d9bd88;
   --brass-line: #d9bd8838;
+  --muted-foreground: #b9a9b0;
   --panel: #281a23;
 }
 
@@ -24,6 +25,11 @@ h1, h2, h3, p { margin: 0; }
 
 .floor-plan { display: grid; grid-template-columns: minmax(0, 1fr) 22.5rem; gap: 1.5rem; align-items: start; }
 .screening { display: grid; gap: 0.75rem; }
+
+.sidebar { display: grid; gap: 0.85rem; font-size: 0.95rem; }
+.sidebar h2 { font: 500 1.9rem / 1.15 var(--font-heading); }
+.eyebrow { color: var(--brass); font-size: 0.75rem; letter-spacing: 0.12em; text-transform: uppercase; }
+.stars { color: var(--brass); letter-spacing: 0.08em; white-space: nowrap; }
 
 .action-bar { display: flex; flex-wrap: wrap; align-items: center; gap: 0.25rem; min-height: 4rem; padding: 0.5rem 0.75rem; border: 1px solid var(--brass-line); border-radius: 10px; background: var(--panel); }
 .action-bar p { flex: 1; min-width: 9rem; padding-inline: 0.5rem; line-height: 1.25; }

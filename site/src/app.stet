@@ -1,4 +1,5 @@
 import ./game
+import ./views/briefing { Briefing }
 import ./views/controls { Controls }
 import ./views/stage { Stage }
 import ./views/suspect { SuspectBar }
@@ -15,6 +16,7 @@ view Page() {
           <Controls/>
           <SuspectBar round={round}/>
         </div>
+        <Briefing round={round}/>
       </main>
     }
   </div>

@@ -8,3 +8,5 @@ pub live shift_number = @progress.number
 pub live level = @progress.level()
 pub live round = @level.deal(@shift_number).map(dealt => Frozen.of(dealt))
 pub live conventions = @level.conventions(@shift_number)
+
+pub fn take_tip() { @progress.take_tip() }

@@ -1,13 +1,16 @@
 // Who the player has their eye on. Guests are known here by their place in the round's list.
 import ./game
+import ./rules/sides { Side }
 
 pub var suspect: Int? = none
 pub var ruled_out = Set<Int>()
+pub var highlighted: Side? = none
 
 task start_each_round {
   restart on game.shift_number, game.level
 
   @suspect = none
+  @highlighted = none
   @ruled_out = Set<Int>()
 }
 
@@ -17,6 +20,10 @@ pub fn follow(guest: Int?) { @suspect = guest }
 pub fn follow_next(step: Int) {
   from = @suspect else (if step > 0 { -1 } else { 0 })
   @suspect = (from + step).floor_mod(game.level.headcount)
+}
+
+pub fn toggle_highlight(side: Side) {
+  @highlighted = if @highlighted == side { none } else { side }
 }
 
 pub fn toggle_ruled_out() {

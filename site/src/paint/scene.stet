@@ -4,6 +4,7 @@ import browser
 import math { pi }
 import ../rules/measures
 import ../rules/round { Round }
+import ../rules/sides { Side }
 import ../rules/tape { Pose }
 import ./ballroom
 import ./camera { Camera }
@@ -12,7 +13,13 @@ import ./people
 import ./shapes { Pen, ink, placed }
 
 // A moment of the tape, with the player's marks on it.
-pub data Shot { seconds: F64, suspect: Int?, hovered: Int?, ruled_out: Set<Int> }
+pub data Shot {
+  seconds: F64,
+  suspect: Int?,
+  hovered: Int?,
+  ruled_out: Set<Int>,
+  highlighted: Side?,
+}
 
 pub fn paint_room(pen: Pen, camera: Camera) { in_meters(pen, camera, () => ballroom.paint(pen)) }
 
@@ -25,7 +32,8 @@ pub fn paint_party(pen: Pen, camera: Camera, round: Round, shot: Shot) {
 
     for i, pose in poses {
       is_ruled_out = shot.ruled_out.has(i)
-      paint_guest(pen, round, i, pose, shot.seconds, is_faded: is_ruled_out)
+      is_faded = is_ruled_out or shot.highlighted == round.guests[i].badge.other()
+      paint_guest(pen, round, i, pose, shot.seconds, is_faded: is_faded)
       if is_ruled_out { marks.paint_cross(pen, pose.place) }
     }
   })

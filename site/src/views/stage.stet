@@ -67,6 +67,7 @@ fn paint(pen: Pen, camera: Camera) {
     suspect: watching.suspect,
     hovered: @hovered,
     ruled_out: watching.ruled_out,
+    highlighted: watching.highlighted,
   }
 
   pen.clear_rect(0, 0, camera.width, camera.height)
