@@ -32,7 +32,7 @@ h1, h2, h3, p { margin: 0; }
 .stars { color: var(--brass); letter-spacing: 0.08em; white-space: nowrap; }
 
 .action-bar { display: flex; flex-wrap: wrap; align-items: center; gap: 0.25rem; min-height: 4rem; padding: 0.5rem 0.75rem; border: 1px solid var(--brass-line); border-radius: 10px; background: var(--panel); }
-.action-bar p { flex: 1; min-width: 9rem; padding-inline: 0.5rem; line-height: 1.25; }
+.action-bar p { flex: 1; min-width: 9rem; padding-inline: 0.5rem; line-height: 1.25; outline: none; }
 .action-bar strong { display: block; font: 500 1.2rem var(--font-heading); }
 .action-bar .buttons { display: flex; gap: 0.5rem; }
 

@@ -3,6 +3,7 @@ import ./views/briefing { Briefing }
 import ./views/controls { Controls }
 import ./views/stage { Stage }
 import ./views/suspect { SuspectBar }
+import ./views/verdict { VerdictBar }
 
 view Page() {
   <div class="hotel dark">
@@ -14,7 +15,11 @@ view Page() {
         <div class="screening">
           <Stage/>
           <Controls/>
-          <SuspectBar round={round}/>
+          if game.verdict is some(verdict) {
+            <VerdictBar verdict={verdict}/>
+          } else {
+            <SuspectBar round={round}/>
+          }
         </div>
         <Briefing round={round}/>
       </main>

@@ -1,5 +1,5 @@
 // The shift that's being played, and its current round.
-import ./rules/shift { Shift }
+import ./rules/shift { Shift, Verdict }
 
 pub var progress = Shift(1)
 
@@ -8,5 +8,15 @@ pub live shift_number = @progress.number
 pub live level = @progress.level()
 pub live round = @level.deal(@shift_number).map(dealt => Frozen.of(dealt))
 pub live conventions = @level.conventions(@shift_number)
+pub live verdict = @progress.current.verdict
 
 pub fn take_tip() { @progress.take_tip() }
+pub fn move_on() { @progress.move_on() }
+
+pub fn accuse(guest: Int) {
+  dealt = @round else return
+  @progress.accuse(Verdict {
+    accused: dealt.guests[guest].name,
+    stray: dealt.guests[dealt.stray].name,
+  })
+}

@@ -46,3 +46,15 @@ pub fn click_place(tab: BrowserTab, place: Vector) {
   tab.pointer_up()
   wait(400ms)
 }
+
+pub fn pick(tab: BrowserTab, round: Round, guest: Int) {
+  pause_at(tab, 0)
+  click_place(tab, round.guests[guest].start)
+}
+
+pub fn accuse(tab: BrowserTab, round: Round, guest: Int) {
+  pick(tab, round, guest)
+  tab.click("Accuse")
+}
+
+pub fn an_innocent(round: Round) -> Int { (round.stray + 1) % round.guests.size }

@@ -3,22 +3,31 @@ import ./game
 import ./rules/tape { tape_seconds }
 
 pub const speeds = [1, 2, 4]
+const trail_seconds = 2.5
 
 pub var seconds = 0.0
 pub var speed = 1
 pub var is_playing = false
 
-pub fn prefers_stillness() -> Bool { Window.matches_media("(prefers-reduced-motion: reduce)") }
+// How much of the stray's trail has been drawn, from 0 to 1.
+pub var trail_progress = 0.0
+
+fn prefers_stillness() -> Bool { Window.matches_media("(prefers-reduced-motion: reduce)") }
 
 task start_each_round {
   restart on game.shift_number, game.level
 
   @seconds = 0.0
   @is_playing = not prefers_stillness()
+  @trail_progress = if prefers_stillness() { 1.0 } else { 0.0 }
 }
 
 // The tape plays in a loop.
 pub fn advance(elapsed: F64) {
+  if game.verdict is not none {
+    @trail_progress = min(1.0, @trail_progress + elapsed / trail_seconds)
+  }
+
   if not @is_playing { return }
   @seconds += elapsed * F64(@speed)
   if @seconds > tape_seconds { @seconds = 0.0 }

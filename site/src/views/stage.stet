@@ -4,6 +4,7 @@ import ../game
 import ../paint/camera { Camera }
 import ../paint/scene
 import ../paint/shapes { Pen }
+import ../paint/unmasking
 import ../playback
 import ../rules/tape { guest_near }
 import ../rules/vector { Vector }
@@ -34,6 +35,7 @@ fn place_of(event: PointerEvent) -> Vector {
 }
 
 fn guest_at(place: Vector) -> Int? {
+  if game.verdict is not none { return none }
   round = try game.round
   guest_near(round.tape.poses_at(playback.seconds), place)
 }
@@ -62,6 +64,14 @@ fn show_party(canvas: HTMLCanvasElement) {
 
 fn paint(pen: Pen, camera: Camera) {
   round = game.round else return
+  pen.clear_rect(0, 0, camera.width, camera.height)
+  if game.verdict is some(verdict) {
+    unmasking.paint(
+      pen, camera, round.value, verdict.accused, playback.seconds, playback.trail_progress,
+    )
+    return
+  }
+
   shot = scene.Shot {
     seconds: playback.seconds,
     suspect: watching.suspect,
@@ -70,7 +80,6 @@ fn paint(pen: Pen, camera: Camera) {
     highlighted: watching.highlighted,
   }
 
-  pen.clear_rect(0, 0, camera.width, camera.height)
   scene.paint_party(pen, camera, round.value, shot)
 }
 

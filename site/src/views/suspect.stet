@@ -29,6 +29,13 @@ pub view SuspectBar(round: Frozen<Round>) {
       <button disabled={@guest is none} on.click={watching.toggle_ruled_out()}>
         if @is_ruled_out { "Rule back in" } else { "Rule out" }
       </button>
+      <button
+        class="primary"
+        disabled={@guest is none or @is_ruled_out}
+        on.click={game.accuse(watching.suspect else return)}
+      >
+        "Accuse"
+      </button>
     </div>
   </section>
 }

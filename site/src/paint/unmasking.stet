@@ -1,0 +1,100 @@
+// The picture after an accusation, when the lights go down and the stray's trail is drawn.
+import browser
+import ../rules/measures { Stop }
+import ../rules/round { Round }
+import ../rules/tape { Pose, last_frame, seconds_per_frame }
+import ../rules/vector { Vector }
+import ./camera { Camera }
+import ./marks
+import ./scene { in_meters, paint_guest }
+import ./shapes { Pen, disc, ink, line, outline, placed }
+
+// style.css has the trail's color too.
+const trail_color = "#ff5c8a"
+const tag_color = "#b81e52"
+const frames_per_arrow = 18
+
+// `progress` runs from 0 to 1 as the trail is drawn.
+pub fn paint(pen: Pen, camera: Camera, round: Round, accused: Str, seconds: F64, progress: F64) {
+  poses = round.tape.poses_at(seconds)
+  reached = (progress * F64(last_frame)).to_int_clamped(0, last_frame)
+  stops = measures.stops(round.tape, round.stray).filter(stop => stop.arrived <= reached)
+  in_meters(pen, camera, () => {
+    dim_lights(pen, poses[round.stray].place, min(1.0, 5.0 * progress))
+    for i, pose in poses {
+      paint_guest(pen, round, i, pose, seconds, is_faded: not is_with_stray(round, i, seconds))
+    }
+
+    for stop in stops { paint_stop(pen, stop) }
+    paint_trail(pen, round.tape.frames[..reached + 1].map(frame => frame[round.stray]))
+  })
+
+  marks.paint_tag(pen, camera, camera.to_screen(round.guests[round.stray].start), "Start", ink)
+  for stop in stops { label_stop(pen, camera, stop) }
+  for i, guest in round.guests {
+    if guest.name == accused and i != round.stray {
+      single_out(pen, camera, round, i, seconds, "{guest.name}, your pick", ink)
+    }
+  }
+
+  single_out(pen, camera, round, round.stray, seconds, round.guests[round.stray].name, tag_color)
+}
+
+fn is_with_stray(round: Round, guest: Int, seconds: F64) -> Bool {
+  measures.partners(round.tape, round.stray, round.tape.frame_at(seconds)).has(guest)
+}
+
+fn dim_lights(pen: Pen, spotlight: Vector, amount: F64) {
+  shade = pen.create_radial_gradient(spotlight.x, spotlight.y, 1.2, spotlight.x, spotlight.y, 3.2)
+  shade.add_color_stop(0, "rgb(28 12 30 / 0)")
+  shade.add_color_stop(1, "rgb(28 12 30 / {(0.74 * amount).to_fixed(3)})")
+  pen.fill_style = shade
+  pen.fill_rect(-20, -20, 40, 40)
+}
+
+fn paint_trail(pen: Pen, trail: [Pose]) {
+  line(pen, trail.map(pose => pose.place), 0.11, trail_color)
+  for frame in frames_per_arrow..trail.size by frames_per_arrow {
+    step = trail[frame].place - trail[frame - 1].place
+    if step.length() == 0.0 { continue }
+    arrow = [Vector { x: -0.2, y: -0.18 }, Vector {}, Vector { x: -0.2, y: 0.18 }]
+    placed(pen, trail[frame].place, step.angle(), () => line(pen, arrow, 0.07, trail_color))
+  }
+}
+
+// A stop's area is in proportion to how long it lasted.
+fn stop_radius(stop: Stop) -> F64 { 0.06 * F64(stop.frames).sqrt() }
+
+fn paint_stop(pen: Pen, stop: Stop) {
+  disc(pen, stop.place.x, stop.place.y, stop_radius(stop), "rgb(255 92 138 / 0.3)")
+  outline(pen, 0.04, trail_color)
+}
+
+fn label_stop(pen: Pen, camera: Camera, stop: Stop) {
+  below = Vector { y: stop_radius(stop) * camera.pixels_per_meter() + 12.0 }
+  marks.paint_tag(pen, camera, camera.to_screen(stop.place) + below, stop_text(stop), ink)
+}
+
+fn stop_text(stop: Stop) -> Text {
+  if stop.is_cut_off { "End" } else { "{(F64(stop.frames) * seconds_per_frame).to_fixed(1)} s" }
+}
+
+expect stop_text(Stop { place: Vector {}, arrived: 40, frames: 125 }) == "12.5 s"
+
+fn single_out(
+  pen: Pen,
+  camera: Camera,
+  round: Round,
+  guest: Int,
+  seconds: F64,
+  label: Str,
+  color: Str,
+) {
+  pose = round.tape.poses_at(seconds)[guest]
+  in_meters(pen, camera, () => {
+    marks.paint_halo(pen, pose.place, color)
+    paint_guest(pen, round, guest, pose, seconds)
+  })
+
+  marks.paint_name_tag(pen, camera, pose.place, label, color)
+}

@@ -1,0 +1,25 @@
+// The bar that says whether the player was right.
+import ../game
+import ../rules/shift { Verdict }
+import ./stars { Stars }
+
+pub view VerdictBar(verdict: Verdict) {
+  <section class="action-bar" aria-label="Verdict">
+    <p id="verdict" tabindex="-1" autofocus>
+      if verdict.is_right() {
+        <strong>
+          "Well spotted. It was {verdict.stray}! " <Stars count={game.progress.current.stars()}/>
+        </strong>
+      } else {
+        <strong>"{verdict.accused} is most offended. It was {verdict.stray}."</strong>
+      }
+      <small>"The pink line is {verdict.stray}’s trail, and each circle is a pause."</small>
+    </p>
+    <div class="buttons">
+      // This takes the place of Accuse, so it mustn't catch the second half of a double click.
+      <button class="primary" on.click={if event.click_count < 2 { game.move_on() }}>
+        if game.level == :gala { "Finish the shift" } else { "Next round" }
+      </button>
+    </div>
+  </section>
+}
