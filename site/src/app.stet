@@ -1,6 +1,7 @@
 import ./game
 import ./views/briefing { Briefing }
 import ./views/controls { Controls }
+import ./views/evidence { Evidence }
 import ./views/stage { Stage }
 import ./views/suspect { SuspectBar }
 import ./views/verdict { VerdictBar }
@@ -21,7 +22,7 @@ view Page() {
             <SuspectBar round={round}/>
           }
         </div>
-        <Briefing round={round}/>
+        if game.verdict is some(verdict) { <Evidence round={round} verdict={verdict}/> } else { <Briefing round={round}/> }
       </main>
     }
   </div>

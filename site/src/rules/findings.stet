@@ -9,7 +9,7 @@ pub data Sighting { badge: Side, profile: Profile }
 pub data Findings { stray: Sighting, others: List<Sighting> }
 
 // The smallest gap between two readings that an onlooker could be expected to see.
-table noticeable_gap(aspect: Aspect) -> Int {
+pub table noticeable_gap(aspect: Aspect) -> Int {
   :spacing => 30
   :pauses  => 400
   :company => 50

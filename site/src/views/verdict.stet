@@ -16,8 +16,7 @@ pub view VerdictBar(verdict: Verdict) {
       <small>"The pink line is {verdict.stray}’s trail, and each circle is a pause."</small>
     </p>
     <div class="buttons">
-      // This takes the place of Accuse, so it mustn't catch the second half of a double click.
-      <button class="primary" on.click={if event.click_count < 2 { game.move_on() }}>
+      <button class="primary" on.click={game.move_on()}>
         if game.level == :gala { "Finish the shift" } else { "Next round" }
       </button>
     </div>

@@ -1,0 +1,63 @@
+import test_tabs { BrowserTab, css }
+import ../helpers { accuse, an_innocent, dealt, open_shift }
+import ../rules/levels { Level }
+
+with test_tabs
+
+// The five figures that should be shown for a group of guests.
+fn figures(round: Round, is_member: fn(Int) -> Bool) -> List<Text> {
+  members = List.filled_by(round.guests.size, i => i).filter(is_member)
+  means = Aspect.all.map(
+    aspect => (members.sum(i => F64(round.profiles[i].of(aspect))) / F64(members.size)).round()
+      / 100.0
+  )
+  [
+    "{means[0].to_fixed(2)} m",
+    "{means[1].to_fixed(1)} s",
+    means[2].to_fixed(1),
+    "{(100.0 * means[3]).to_fixed(0)}%",
+    "{means[4].to_fixed(1)} m/s",
+  ]
+}
+
+test "the reveal gives the stray's figures beside those of both crowds" {
+  tab = open_shift()
+  round = dealt(:coffee)
+  accuse(tab, round, an_innocent(round))
+  stray = round.guests[round.stray]
+  expect tab.texts(css("h2"))
+    == ["{stray.name} belongs with the {Level.coffee.conventions(1).of(stray.badge.other())}"]
+  expect tab.texts(css(".stray .figure")) == figures(round, i => i == round.stray)
+
+  differing =
+    Aspect.all.filter(aspect => round.crowds.gold.words(aspect) != round.crowds.blue.words(aspect))
+  expect tab.texts(css(".finding")) == Aspect.all.map(
+    aspect => Text(if differing.has(aspect) { "Giveaway" } else { "Shared habit" })
+  )
+  for side in Side.all {
+    expect tab.texts(css(".{side.name} .figure"))
+      == figures(round, i => i != round.stray and round.guests[i].badge == side)
+    expect tab.texts(css(".{side.name} .habit"))
+      == differing.map(aspect => round.crowds.of(side).words(aspect))
+  }
+}
+
+fn mark_position(tab: BrowserTab, aspect: Aspect, guest: Int) -> F64? {
+  transform = try tab.attribute(css(".{aspect.name} .mark-{guest}"), "transform")
+  (try transform.strip_prefix("translate(")).cut(' ').0.to_float()
+}
+
+test "each plot has the guests in the order of their readings, and rings the one who was accused" {
+  tab = open_shift()
+  round = dealt(:coffee)
+  accuse(tab, round, an_innocent(round))
+  for aspect in Aspect.all {
+    in_order = List.filled_by(14, i => i).sorted_by(i => round.profiles[i].of(aspect))
+    marks = in_order.filter_map(guest => mark_position(tab, aspect, guest))
+    expect 0.0 < marks[0] < marks[13] < 360.0
+    for i in 1..14 { expect marks[i - 1] <= marks[i] }
+  }
+
+  expect tab.count(css(".accused")) == 5
+  expect tab.count(css(".mark-{an_innocent(round)} .accused")) == 5
+}
