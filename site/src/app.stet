@@ -1,3 +1,4 @@
+import widgets/dialog
 import ./game
 import ./views/briefing { Briefing }
 import ./views/controls { Controls }
@@ -22,8 +23,13 @@ view Page() {
             <SuspectBar round={round}/>
           }
         </div>
-        if game.verdict is some(verdict) { <Evidence round={round} verdict={verdict}/> } else { <Briefing round={round}/> }
+        if game.verdict is some(verdict) {
+          <Evidence round={round} verdict={verdict}/>
+        } else {
+          <Briefing round={round}/>
+        }
       </main>
     }
+    <dialog.ConfirmDialog/>
   </div>
 }

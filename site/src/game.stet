@@ -1,22 +1,67 @@
-// The shift that's being played, and its current round.
+// The shift that's being played, and its current round. The shift is kept in the browser, and its
+// rounds are dealt again from its number.
+import json { Json }
+import router
+import storage
+import widgets/dialog
+import ./rules/levels { ShiftNumber, last_shift_number }
 import ./rules/shift { Shift, Verdict }
 
-pub var progress = Shift(1)
+data Saved { shift: Shift, best_stars: Int = 0 }
+Saved is Json
+
+var first_number = linked_number() else random_number()
+live saved = storage.slot("ballroom", Saved { shift: Shift(@first_number) })
+
+pub live progress = @saved.value.shift
+pub live best_stars = @saved.value.best_stars
+pub live verdict = @progress.current.verdict
 
 // A round takes a moment to deal, so it depends only on these two and not on the whole shift.
 pub live shift_number = @progress.number
 pub live level = @progress.level()
 pub live round = @level.deal(@shift_number).map(dealt => Frozen.of(dealt))
 pub live conventions = @level.conventions(@shift_number)
-pub live verdict = @progress.current.verdict
 
-pub fn take_tip() { @progress.take_tip() }
-pub fn move_on() { @progress.move_on() }
+pub fn take_tip() { @saved.change(it => it.shift.take_tip()) }
 
 pub fn accuse(guest: Int) {
   dealt = @round else return
-  @progress.accuse(Verdict {
-    accused: dealt.guests[guest].name,
-    stray: dealt.guests[dealt.stray].name,
+  given = Verdict { accused: dealt.guests[guest].name, stray: dealt.guests[dealt.stray].name }
+  @saved.change(it => it.shift.accuse(given))
+}
+
+pub fn move_on() {
+  @saved.change(it => {
+    it.shift.move_on()
+    if it.shift.is_over { it.best_stars = max(it.best_stars, it.shift.stars()) }
   })
+}
+
+pub fn start_new_shift() { start_shift(random_number()) }
+
+fn start_shift(number: ShiftNumber) { @saved.change(it => it.shift = Shift(number)) }
+fn random_number() -> ShiftNumber { 1 + Random.below(last_shift_number) }
+
+fn linked_number() -> ShiftNumber? { ShiftNumber.of(try router.query("shift")?.to_int()) }
+
+// On a first visit the shift is only the slot's default, which a reload would draw again.
+task keep_first_shift { @saved.set(@saved.value) }
+
+// A friend's link has a shift's number in it. That's then taken out of the address, so that a
+// reload doesn't follow it again.
+task follow_link {
+  number = linked_number() else return
+  if number != @shift_number and await may_leave_shift(number) { start_shift(number) }
+  router.replace("/")
+}
+
+fn may_leave_shift(number: ShiftNumber) -> Bool {
+  if @progress.is_over or @progress == Shift(@shift_number) { return true }
+  await dialog.confirm(
+    "Start shift {number}?",
+    detail: "You’ll lose the shift that you’re in the middle of.",
+    accept: "Start it",
+    decline: "Keep mine",
+  )
 }

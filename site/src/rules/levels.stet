@@ -4,7 +4,8 @@ import ./guests { Headcount }
 import ./round { Round }
 import ./sides { BySide }
 
-pub type ShiftNumber = Int where 1 <= it <= 999_999
+pub const last_shift_number = 999_999
+pub type ShiftNumber = Int where 1 <= it <= last_shift_number
 
 // Of the habits in which the crowds differ, the player is `told` some for free.
 pub table Level | title: Str       | headcount: Headcount | differences: Int | told: Int {

@@ -18,7 +18,8 @@ expect positions([120, 130], 170) == [170.0, 190.0]
 expect positions([200, 200], 150) == [180.0, 180.0]
 
 pub view DotPlot(round: Frozen<Round>, aspect: Aspect, accused: Str) {
-  live xs = positions(round.profiles.map(profile => Int(profile.of(aspect))), 3 * noticeable_gap(aspect))
+  live xs =
+    positions(round.profiles.map(profile => Int(profile.of(aspect))), 3 * noticeable_gap(aspect))
 
   <svg viewBox="0 0 {width} 38" role="img" aria-label="{aspect.title} of every guest">
     <line x1="0" x2={width} y1="21" y2="21" stroke="var(--brass-line)"/>
@@ -33,9 +34,16 @@ pub view DotPlot(round: Frozen<Round>, aspect: Aspect, accused: Str) {
         } else {
           <path d="M0 -4.5 4.5 0 0 4.5 -4.5 0Z" fill="var(--blue)" opacity="0.8"/>
         }
-        if guest.name == accused { <circle class="accused" r="6.5" fill="none" stroke="white" stroke-width="1.5"/> }
+        if guest.name == accused {
+          <circle class="accused" r="6.5" fill="none" stroke="white" stroke-width="1.5"/>
+        }
       </g>
     }
-    <path class="mark-{round.stray}" transform="translate({@xs[round.stray]} 0)" d="M-6 0H6L1 8V38H-1V8Z" fill="var(--stray)"/>
+    <path
+      class="mark-{round.stray}"
+      transform="translate({@xs[round.stray]} 0)"
+      d="M-6 0H6L1 8V38H-1V8Z"
+      fill="var(--stray)"
+    />
   </svg>
 }

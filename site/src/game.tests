@@ -1,0 +1,43 @@
+import test_tabs { css, open_blank_tab, open_tab }
+import ./helpers { an_innocent, dealt, open_shift }
+
+with test_tabs
+
+test "a linked shift is still the one that's played after a reload" {
+  tab = open_shift()
+  expect tab.address() == "/"
+  tab.reload()
+  expect tab.texts(css(".crowd h3")) == ["Mimes", "Retired Spies"]
+}
+
+test "neither a reload nor a second tab gives a second guess" {
+  tab = open_shift()
+  other = open_tab("/")
+  other.set_frame_rate(2)
+  first = dealt(:coffee)
+  helpers.accuse(tab, first, an_innocent(first))
+  expect other.has_text(css("#verdict"), "most offended")
+  tab.reload()
+  expect tab.has_text(css("#verdict"), "most offended")
+}
+
+test "a link asks before it replaces a shift that's under way" {
+  tab = open_shift()
+  helpers.accuse(tab, dealt(:coffee), 0)
+  tab.click("Next round")
+  tab.visit("/?shift=1")
+  expect tab.is_visible("Luncheon")
+  tab.visit("/?shift=2")
+  tab.click("Keep mine")
+  expect tab.is_visible("Luncheon")
+  tab.visit("/?shift=2")
+  tab.click("Start it")
+  expect tab.is_visible("Morning coffee")
+}
+
+test "a broken link or a damaged save gives a fresh shift" {
+  tab = open_blank_tab()
+  tab.store(:local, "ballroom", `{"shift":{"number":1,"earlier":[{},{},{},{},{}]}}`)
+  tab.visit(each("/?shift=0", "/?shift=soup"))
+  expect tab.is_visible("Morning coffee")
+}
