@@ -19,10 +19,6 @@ h1, h2, h3, p { margin: 0; }
 /* The page is no wider than lets the whole room and its controls fit the window's height. */
 .hotel { background: none; max-width: max(58rem, (100dvh - 14rem) * 23 / 15 + 27rem); margin-inline: auto; padding: 0 1.5rem 1.5rem; }
 
-.masthead { display: flex; flex-wrap: wrap; align-items: center; gap: 0.25rem 1rem; padding-block: 1rem; }
-.masthead h1 { margin-inline-end: auto; font-size: 1.8rem; font-weight: 500; }
-.masthead em { color: var(--brass); }
-
 .floor-plan { display: grid; grid-template-columns: minmax(0, 1fr) 22.5rem; gap: 1.5rem; align-items: start; }
 .screening { display: grid; gap: 0.75rem; }
 
@@ -44,7 +40,5 @@ h1, h2, h3, p { margin: 0; }
 
 @media (max-width: 900px) {
   .hotel { padding-inline: 0.75rem; }
-  .masthead { padding-block: 0.6rem; }
-  .masthead h1 { font-size: 1.3rem; }
   .floor-plan { grid-template-columns: minmax(0, 1fr); gap: 1rem; }
 }

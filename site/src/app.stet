@@ -1,35 +1,47 @@
+// A game of people watching, in which one guest in a ballroom wears the wrong convention's badge.
 import widgets/dialog
+import widgets/toasts
 import ./game
+import ./rules/round { Round }
 import ./views/briefing { Briefing }
 import ./views/controls { Controls }
 import ./views/evidence { Evidence }
+import ./views/masthead { Masthead }
+import ./views/report { Canceled, Report }
 import ./views/stage { Stage }
 import ./views/suspect { SuspectBar }
 import ./views/verdict { VerdictBar }
 
 view Page() {
   <div class="hotel dark">
-    <header class="masthead">
-      <h1>"Wrong Convention, " <em>"Right Ballroom"</em></h1>
-    </header>
-    if game.round is some(round) {
-      <main class="floor-plan">
-        <div class="screening">
-          <Stage/>
-          <Controls/>
-          if game.verdict is some(verdict) {
-            <VerdictBar verdict={verdict}/>
-          } else {
-            <SuspectBar round={round}/>
-          }
-        </div>
-        if game.verdict is some(verdict) {
-          <Evidence round={round} verdict={verdict}/>
-        } else {
-          <Briefing round={round}/>
-        }
-      </main>
+    <Masthead/>
+    if game.progress.is_over {
+      <Report/>
+    } else if game.round is some(dealt) {
+      <Party dealt={dealt}/>
+    } else {
+      <Canceled/>
     }
     <dialog.ConfirmDialog/>
+    <toasts.ToastList/>
   </div>
+}
+
+view Party(dealt: Frozen<Round>) {
+  <main class="floor-plan">
+    <div class="screening">
+      <Stage/>
+      <Controls/>
+      if game.verdict is some(verdict) {
+        <VerdictBar verdict={verdict}/>
+      } else {
+        <SuspectBar round={dealt}/>
+      }
+    </div>
+    if game.verdict is some(verdict) {
+      <Evidence round={dealt} verdict={verdict}/>
+    } else {
+      <Briefing round={dealt}/>
+    }
+  </main>
 }

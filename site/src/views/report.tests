@@ -1,0 +1,44 @@
+import test_tabs { css, open_blank_tab, wait }
+import ../helpers { accuse, an_innocent, dealt, open_shift }
+
+with test_tabs
+
+test "a whole shift ends in a report that adds up, and that can be shared" {
+  set_time_limit(2m)
+  tab = open_shift()
+  var rows = List<Text>()
+  for i, (tips, is_right, stars) in [
+    (0, true, "★★★"), (1, true, "★★☆"), (1, false, "☆☆☆"), (0, true, "★★★"), (2, true, "★☆☆"),
+  ] {
+    round = dealt(Level.all[i])
+    for _ in 0..tips { tab.click("Buy a tip for a star") }
+    accused = if is_right { round.stray } else { an_innocent(round) }
+    accuse(tab, round, accused)
+    names = "{round.guests[round.stray].name} {round.guests[accused].name}"
+    rows.push("{Level.all[i].title} {names} {tips} {stars}")
+    tab.click(if i < 4 { "Next round" } else { "Finish the shift" })
+  }
+
+  expect tab.texts(css("tbody tr")) == rows
+  expect tab.is_visible("Keen Bellhop") and tab.is_visible("9 of 15 stars. Your best is 9.")
+  expect tab.texts(css(".outcome")) == ["✓", "✓", "✕", "✓", "✓"] and tab.is_visible("★ 9")
+
+  tab.click("Challenge a friend")
+  challenge = tab.copied() else ""
+  expect challenge.starts_with("I got 9 of 15 stars") and challenge.ends_with("/?shift=1")
+
+  tab.click("Start a new shift")
+  wait(1500ms)
+  expect tab.is_visible("Morning coffee") and tab.is_visible("★ 0") and tab.is_visible("0:01")
+}
+
+test "a poor shift doesn't lower the best score" {
+  tab = open_blank_tab()
+  tab.set_frame_rate(2)
+  missed = `{"verdict":{"accused":"Ada","stray":"Zev"}}`
+  shift = `{"number":1,"earlier":[` + [missed; 4].join(",") + `],"current":` + missed + `}`
+  tab.store(:local, "ballroom", `{"best_stars":12,"shift":` + shift + `}`)
+  tab.visit("/")
+  tab.click("Finish the shift")
+  expect tab.is_visible("Potted Palm") and tab.is_visible("0 of 15 stars. Your best is 12.")
+}
