@@ -2,6 +2,7 @@
 import widgets/dialog
 import widgets/toasts
 import ./game
+import ./keys
 import ./rules/round { Round }
 import ./views/briefing { Briefing }
 import ./views/controls { Controls }
@@ -13,7 +14,7 @@ import ./views/suspect { SuspectBar }
 import ./views/verdict { VerdictBar }
 
 view Page() {
-  <div class="hotel dark">
+  <div class="hotel dark" on.keydown={keys.press(event)}>
     <Masthead/>
     if game.progress.is_over {
       <Report/>

@@ -2,6 +2,7 @@
 import ../game
 import ../rules/levels { Level }
 import ../rules/shift { Attempt }
+import ./help { Help }
 
 table Outcome | mark: Str | words: Str {
   upcoming | "" | "to come"
@@ -26,5 +27,6 @@ pub view Masthead() {
       }
     </div>
     <span id="score" class="stars">"★ {game.progress.stars()}"</span>
+    <Help/>
   </header>
 }

@@ -1,0 +1,31 @@
+// The keyboard's shortcuts. They leave Space and the arrows to whichever control has the focus.
+import widgets/shortcuts { Command }
+import ./game
+import ./playback
+import ./watching
+
+pub type Shortcut = play | rewind | skip_ahead | next_guest | previous_guest | rule_out
+
+pub const commands: List<Command<Shortcut>> = [
+  Command { id: :play, label: "Play or pause", keys: "k" },
+  Command { id: :rewind, label: "Back five seconds", keys: "j" },
+  Command { id: :skip_ahead, label: "On five seconds", keys: "l" },
+  Command { id: :next_guest, label: "Next guest", keys: "n" },
+  Command { id: :previous_guest, label: "Previous guest", keys: "p" },
+  Command { id: :rule_out, label: "Rule out, or back in", keys: "x" },
+]
+
+var listener = shortcuts.Listener()
+
+pub fn press(event: KeyEvent) {
+  if game.progress.is_over { return }
+  shortcut = @listener.press(event, commands) else return
+  match shortcut {
+    :play => playback.toggle()
+    :rewind => playback.skip(-5.0)
+    :skip_ahead => playback.skip(5.0)
+    :next_guest => watching.follow_next(1)
+    :previous_guest => watching.follow_next(-1)
+    :rule_out => watching.toggle_ruled_out()
+  }
+}

@@ -1,0 +1,34 @@
+import icons { Icon }
+import widgets/dialog
+import widgets/shortcuts
+import ../keys
+
+pub view Help() {
+  var is_open = false
+
+  <button class="ghost" on.click={@is_open = true}><Icon name={icons.book_open}/>"How to play"</button>
+  if @is_open {
+    <dialog.Dialog aria-label="A people watcher’s guide" on.close={@is_open = false}>
+      <div class="guide">
+        <h2 tabindex="-1" autofocus>"A people watcher’s guide"</h2>
+        <p>
+          "Exactly one guest wears one crowd’s badge and has the other’s habits. "
+          "Clothes and starting places mean nothing, so watch for these."
+        </p>
+        <ul>
+          <li><strong>"Spacing. "</strong>"Nose to nose, or a step back?"</li>
+          <li><strong>"Pauses. "</strong>"A quick hello, or a long chat?"</li>
+          <li><strong>"Company. "</strong>"Pairs, rings of three, or big circles?"</li>
+          <li><strong>"Route. "</strong>"Round the buffet, along the walls, or straight there?"</li>
+          <li><strong>"Pace. "</strong>"An amble, or a bustle?"</li>
+        </ul>
+        <p>
+          "The tape loops, and you can take as long as you like. "
+          "The right guest earns three stars, less one for each tip that you buy."
+        </p>
+        <div class="wide-only"><shortcuts.Sheet commands={keys.commands}/></div>
+        <button class="primary" on.click={@is_open = false}>"Back to the ballroom"</button>
+      </div>
+    </dialog.Dialog>
+  }
+}
