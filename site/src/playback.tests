@@ -15,8 +15,8 @@ test "the tape plays, pauses, speeds up and loops" {
   wait(2s)
   expect tab.texts(css(".clock")) == ["0:11"]
 
-  pause_at(tab, 60)
-  expect tab.texts(css(".clock")) == ["1:00"]
+  pause_at(tab, 90)
+  expect tab.texts(css(".clock")) == ["1:30"]
   tab.click("Play")
   wait(1s)
   expect tab.texts(css(".clock")) == ["0:03"]

@@ -25,8 +25,8 @@ pub table Pauses | seconds: F64 | words: Str {
 
 // `radius` is that of the tightest ring of this many people.
 pub table Company | seats: Int | radius: F64 | words: Str {
-  pairs           | 2          | 0.4         | "Talk in pairs"
-  threes          | 3          | 0.48        | "Form rings of three"
+  pairs           | 2          | 0.44        | "Talk in pairs"
+  threes          | 3          | 0.52        | "Form rings of three"
   huddles         | 5          | 0.7         | "Gather in big circles"
 }
 
@@ -85,8 +85,11 @@ pub fn pick_differences(edit rng: Rng, count: Int) -> List<Aspect> {
 pub fn generate(edit rng: Rng, differences: [Aspect]) -> BySide<Habits> {
   spacing = pick_two(edit rng, Spacing.all, differences.has(:spacing))
   company = pick_two(edit rng, Company.all, differences.has(:company))
-  route = pick_two(edit rng, Route.all, differences.has(:route))
   pace = pick_two(edit rng, Pace.all, differences.has(:pace))
+
+  // There isn't room for both crowds to circle the buffet.
+  routes = Route.all.filter(choice => choice != :buffet or differences.has(:route))
+  route = pick_two(edit rng, routes, differences.has(:route))
 
   // If everyone's pauses were brief no ring would fill, and if all were long the room would be
   // dull.

@@ -26,7 +26,7 @@ test "everyone walks and stops, stays on the floor and never jumps" {
       if recorded.is_standing(guest, frame) { frames_standing += 1 }
     }
 
-    expect 50 < frames_standing < 580
+    expect 75 < frames_standing < 870
   }
 }
 
@@ -38,6 +38,6 @@ test "guests seldom walk through each other" {
     }
   }
 
-  // That's under a tenth of a second for each guest, in a minute.
+  // That's under a tenth of a second for each guest, in the whole tape.
   expect overlaps < 30
 }

@@ -3,8 +3,8 @@ import ./vector { Vector }
 
 pub const frames_per_second = 10
 pub const seconds_per_frame = 0.1
-pub const tape_seconds = 60.0
-pub const last_frame = 600
+pub const tape_seconds = 90.0
+pub const last_frame = 900
 
 // `facing` is never wrapped to a single turn, so two poses can be blended. `walked` is the meters
 // covered so far, and stays the same while a guest stands.

@@ -6,7 +6,9 @@ import ../keys
 pub view Help() {
   var is_open = false
 
-  <button class="ghost" on.click={@is_open = true}><Icon name={icons.book_open}/>"How to play"</button>
+  <button class="ghost" on.click={@is_open = true}>
+    <Icon name={icons.book_open}/>"How to play"
+  </button>
   if @is_open {
     <dialog.Dialog aria-label="A people watcher’s guide" on.close={@is_open = false}>
       <div class="guide">

@@ -5,10 +5,10 @@ import ../rules/shift { Attempt }
 import ./help { Help }
 
 table Outcome | mark: Str | words: Str {
-  upcoming | "" | "to come"
-  playing | "•" | "under way"
-  found | "✓" | "found"
-  missed | "✕" | "missed"
+  upcoming    | ""        | "to come"
+  playing     | "•"       | "under way"
+  found       | "✓"       | "found"
+  missed      | "✕"       | "missed"
 }
 
 fn outcome_of(attempt: Attempt?) -> Outcome {
@@ -23,7 +23,9 @@ pub view Masthead() {
     <div class="outcomes">
       for level in Level.all {
         outcome = outcome_of(game.progress.attempts().get(Int(level)))
-        <span class="outcome {outcome.name}" role="img" aria-label="{level.title}: {outcome.words}">{outcome.mark}</span>
+        <span class="outcome {outcome.name}" role="img" aria-label="{level.title}: {outcome.words}">
+          {outcome.mark}
+        </span>
       }
     </div>
     <span id="score" class="stars">"★ {game.progress.stars()}"</span>

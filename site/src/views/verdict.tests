@@ -29,7 +29,7 @@ test "after a wrong guess, it's the stray who is named and whose trail is drawn"
   var labeled = measures.stops(round.tape, round.stray).map(stop => stop.place)
   labeled.extend([stray.start, innocent.start])
   var checked = 0
-  for frame in 20..=600 by 20 {
+  for frame in 20..=900 by 20 {
     place = round.tape.frames[frame][round.stray].place
     if 0.0 < room.elbow_room(place, labeled) < 1.7 { continue }
     expect color_of(tab, place) == TestColor { r: 255, g: 92, b: 138, a: 255 }
