@@ -1,3 +1,4 @@
+import math { pi }
 import test_tabs { css, wait }
 import ./helpers { badge_color, click_place, color_of, dealt, open_shift, pause_at }
 import ./rules/levels { Level }
@@ -53,4 +54,16 @@ test "a guest who is ruled out fades, until they're ruled back in" {
   tab.click("Rule back in")
   wait(400ms)
   expect badge_color(tab, round, 0, 0) == vivid
+}
+
+test "the guest who is being followed leaves footprints" {
+  tab = open_shift()
+  frames = dealt(:coffee).tape.frames
+  second_step = frames.first_where(poses => poses[0].walked >= 1.0) else panic("nobody walked")
+  footprint = second_step[0].place + polar(second_step[0].facing + pi / 2.0, 0.1)
+  pause_at(tab, 3)
+  expect color_of(tab, footprint).a == 0
+  tab.click("Next guest")
+  wait(400ms)
+  expect 100 < color_of(tab, footprint).a < 153
 }

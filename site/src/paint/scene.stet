@@ -27,7 +27,9 @@ pub fn paint_party(pen: Pen, camera: Camera, round: Round, shot: Shot) {
   poses = round.tape.poses_at(shot.seconds)
   in_meters(pen, camera, () => {
     for i, pose in poses {
-      if i == shot.suspect { marks.paint_halo(pen, pose.place, ink) }
+      if i != shot.suspect { continue }
+      marks.paint_footprints(pen, round.tape, i, shot.seconds)
+      marks.paint_halo(pen, pose.place, ink)
     }
 
     for i, pose in poses {

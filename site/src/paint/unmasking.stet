@@ -16,15 +16,10 @@ const frames_per_arrow = 18
 
 // `progress` runs from 0 to 1 as the trail is drawn.
 pub fn paint(pen: Pen, camera: Camera, round: Round, accused: Str, seconds: F64, progress: F64) {
-  poses = round.tape.poses_at(seconds)
   reached = (progress * F64(last_frame)).to_int_clamped(0, last_frame)
   stops = measures.stops(round.tape, round.stray).filter(stop => stop.arrived <= reached)
   in_meters(pen, camera, () => {
-    dim_lights(pen, poses[round.stray].place, min(1.0, 5.0 * progress))
-    for i, pose in poses {
-      paint_guest(pen, round, i, pose, seconds, is_faded: not is_with_stray(round, i, seconds))
-    }
-
+    paint_darkened_room(pen, round, seconds, min(1.0, 5.0 * progress))
     for stop in stops { paint_stop(pen, stop) }
     paint_trail(pen, round.tape.frames[..reached + 1].map(frame => frame[round.stray]))
   })
@@ -40,14 +35,22 @@ pub fn paint(pen: Pen, camera: Camera, round: Round, accused: Str, seconds: F64,
   single_out(pen, camera, round, round.stray, seconds, round.guests[round.stray].name, tag_color)
 }
 
-fn is_with_stray(round: Round, guest: Int, seconds: F64) -> Bool {
-  measures.partners(round.tape, round.stray, round.tape.frame_at(seconds)).has(guest)
+// Whoever the stray is talking to stays lit, to show the company that they keep.
+fn paint_darkened_room(pen: Pen, round: Round, seconds: F64, darkness: F64) {
+  poses = round.tape.poses_at(seconds)
+  company = measures.partners(round.tape, round.stray, round.tape.frame_at(seconds))
+  for i, pose in poses {
+    if not company.has(i) { paint_guest(pen, round, i, pose, seconds) }
+  }
+
+  dim_lights(pen, poses[round.stray].place, darkness)
+  for i in company { paint_guest(pen, round, i, poses[i], seconds) }
 }
 
 fn dim_lights(pen: Pen, spotlight: Vector, amount: F64) {
   shade = pen.create_radial_gradient(spotlight.x, spotlight.y, 1.2, spotlight.x, spotlight.y, 3.2)
   shade.add_color_stop(0, "rgb(28 12 30 / 0)")
-  shade.add_color_stop(1, "rgb(28 12 30 / {(0.74 * amount).to_fixed(3)})")
+  shade.add_color_stop(1, "rgb(28 12 30 / {(0.68 * amount).to_fixed(3)})")
   pen.fill_style = shade
   pen.fill_rect(-20, -20, 40, 40)
 }
