@@ -10,11 +10,14 @@
   --brass: #d9bd88;
   --brass-line: #d9bd8838;
   --muted-foreground: #b9a9b0;
+  --primary: #e6c98f;
+  --primary-foreground: #241a22;
   --panel: #281a23;
 }
 
 body { min-height: 100dvh; background: radial-gradient(120% 80% at 35% 0%, #2e1a27, #150e13) fixed #150e13; }
 h1, h2, h3, p { margin: 0; }
+dialog { border-color: var(--brass-line); background: var(--panel); }
 
 /* The page is no wider than lets the whole room and its controls fit the window's height. */
 .hotel { background: none; max-width: max(58rem, (100dvh - 14rem) * 23 / 15 + 27rem); margin-inline: auto; padding: 0 1.5rem 1.5rem; }
@@ -34,6 +37,7 @@ h1, h2, h3, p { margin: 0; }
 
 @media (max-width: 600px) {
   .action-bar { position: sticky; bottom: 0.25rem; }
+  .action-bar p { padding-inline: 0.2rem; }
   .action-bar .buttons { width: 100%; }
   .action-bar .buttons button { flex: 1; }
 }

@@ -1,4 +1,5 @@
 import test_tabs { TestColor, css, open_tab, wait }
+import ./helpers { dealt, open_shift, pause_at, pixel_of }
 
 test "the cherry on the cake is in the middle of the room, at any size" with test_tabs {
   tab = open_tab("/")
@@ -9,4 +10,24 @@ test "the cherry on the cake is in the middle of the room, at any size" with tes
     cherry = tab.color_at(css("canvas[aria-hidden]"), room.width / 2.0, room.height / 2.0)
     expect cherry == TestColor { r: 181, g: 33, b: 60, a: 255 }
   }
+}
+
+test "a round can be played by touch on a phone, with nothing spilling over" with test_tabs {
+  tab = open_shift()
+  tab.resize(360, 740)
+  first = dealt(:coffee)
+  pause_at(tab, 0)
+  expect not tab.overflows_horizontally(css("html"))
+
+  pixel = pixel_of(tab, first.guests[first.stray].start)
+  tab.finger_down(css("#party"), pixel.x + 8.0, pixel.y)
+  tab.finger_up()
+  tab.tap("Accuse")
+  expect tab.has_text(css("#verdict"), "Well spotted")
+  expect not tab.overflows_horizontally(css("html"))
+}
+
+test "random use doesn't break the page" with test_tabs {
+  set_time_limit(3m)
+  open_shift().run_random_steps(60)
 }

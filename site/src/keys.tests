@@ -8,6 +8,8 @@ test "the keys move the tape, and stop at its start" {
   for key in ["k", "j", "l", "l", "l", "j"] { tab.press(key) }
   wait(2s)
   expect tab.texts(css(".clock")) == ["0:10"]
+  tab.press_in("Time", "l")
+  expect tab.texts(css(".clock")) == ["0:15"]
 }
 
 test "a round can be won by the keyboard alone" {
@@ -33,5 +35,5 @@ test "the keys do nothing behind the guide" {
   expect tab.is_visible("Rule out, or back in")
   tab.press("n")
   tab.press("escape")
-  expect not tab.is_visible("Rule out, or back in") and tab.is_visible("Who looks out of place?")
+  expect not tab.is_visible("Rule out, or back in") and tab.is_visible("Who has the wrong badge?")
 }

@@ -22,7 +22,7 @@ test "clicking a guest follows them, and clicking the buffet follows nobody" {
   }
 
   click_place(tab, Vector {})
-  expect tab.is_visible("Who looks out of place?") and tab.is_disabled("Rule out")
+  expect tab.is_visible("Who has the wrong badge?") and tab.is_disabled("Rule out")
 }
 
 test "a click finds a guest where they are now" {

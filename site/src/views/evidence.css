@@ -16,6 +16,7 @@ dl > div:last-child { align-items: end; }
 dd { margin: 0; white-space: nowrap; }
 .figure { font-size: 0.88rem; font-weight: 600; }
 .habit { color: var(--muted-foreground); font-size: 0.78rem; }
+.stray dd::before { content: "▼ "; font-size: 0.75em; }
 .stray, .stray dd { color: var(--stray); }
 
 @keyframes arrive { from { opacity: 0; } }

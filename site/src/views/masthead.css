@@ -13,3 +13,8 @@ em { color: var(--brass); }
   .masthead { padding-block: 0.6rem; }
   h1 { font-size: 1.4rem; }
 }
+
+@media (max-width: 600px) {
+  h1 { width: 100%; }
+  #score { margin-inline-end: auto; }
+}

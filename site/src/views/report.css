@@ -2,6 +2,9 @@
 .report > :global(svg) { justify-self: center; width: 3rem; height: 3rem; color: var(--brass); stroke-width: 1.2; }
 h2 { font: italic 500 clamp(2rem, 7vw, 3.2rem) / 1.1 var(--font-heading); outline: none; }
 #total { margin-bottom: 0.75rem; font-size: 1.1rem; }
+.report { --background: var(--panel); --row-background: var(--panel); }
+.report :global(table) { min-width: 0 !important; table-layout: auto; }
+.report :global(:is(th, td)) { min-width: 0; }
 .row { justify-content: center; margin-top: 1rem; }
 
 @media (max-width: 600px) {

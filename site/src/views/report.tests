@@ -32,7 +32,7 @@ test "a whole shift ends in a report that adds up, and that can be shared" {
   expect tab.is_visible("Morning coffee") and tab.is_visible("★ 0") and tab.is_visible("0:01")
 }
 
-test "a poor shift doesn't lower the best score" {
+test "a poor shift doesn't lower the best score, and its report fits the screen" {
   tab = open_blank_tab()
   tab.set_frame_rate(2)
   missed = `{"verdict":{"accused":"Ada","stray":"Zev"}}`
@@ -41,4 +41,11 @@ test "a poor shift doesn't lower the best score" {
   tab.visit("/")
   tab.click("Finish the shift")
   expect tab.is_visible("Potted Palm") and tab.is_visible("0 of 15 stars. Your best is 12.")
+
+  // The stars are in the last column, which mustn't be cut off.
+  for width in [1280, 360] {
+    tab.resize(width, 800)
+    (card, table) = (tab.bounding_box(css(".report")), tab.bounding_box(css("table")))
+    expect table.x + table.width < card.x + card.width - 16.0
+  }
 }

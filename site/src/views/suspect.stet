@@ -21,8 +21,8 @@ pub view SuspectBar(round: Frozen<Round>) {
         <strong>{guest.name}</strong>
         <small><Badge side={guest.badge}/>" {game.conventions.of(guest.badge)} badge"</small>
       } else {
-        <strong>"Who looks out of place?"</strong>
-        <small>"Pick a guest to follow."</small>
+        <strong>"Who has the wrong badge?"</strong>
+        <small>"Pick one who mingles like the other crowd."</small>
       }
     </p>
     <div class="buttons">

@@ -50,7 +50,7 @@ test "a guest who is ruled out can't be accused, and the next round starts afres
   tab.type("Time", "30")
   tab.click("Next round")
 
-  expect tab.is_visible("Luncheon") and tab.is_visible("Who looks out of place?")
+  expect tab.is_visible("Luncheon") and tab.is_visible("Who has the wrong badge?")
   expect tab.texts(css(".clock")) == ["0:00"] and tab.is_visible("Pause")
   expect tab.attribute(css(".crowd.gold button"), "aria-pressed") == "false"
   tab.click("Next guest")
