@@ -13,19 +13,22 @@ import ./shapes { Pen, disc, ink, line, outline, placed }
 const trail_color = "#ff5c8a"
 const tag_color = "#b81e52"
 const frames_per_arrow = 18
+const same_spot = 1.0
 
 // `progress` runs from 0 to 1 as the trail is drawn.
 pub fn paint(pen: Pen, camera: Camera, round: Round, accused: Str, seconds: F64, progress: F64) {
+  poses = round.tape.poses_at(seconds)
   reached = (progress * F64(last_frame)).to_int_clamped(0, last_frame)
   stops = measures.stops(round.tape, round.stray).filter(stop => stop.arrived <= reached)
   in_meters(pen, camera, () => {
-    paint_darkened_room(pen, round, seconds, min(1.0, 5.0 * progress))
+    for i, pose in poses { paint_guest(pen, round, i, pose, seconds) }
+    dim_lights(pen, poses[round.stray].place, min(1.0, 5.0 * progress))
     for stop in stops { paint_stop(pen, stop) }
     paint_trail(pen, round.tape.frames[..reached + 1].map(frame => frame[round.stray]))
   })
 
   marks.paint_tag(pen, camera, camera.to_screen(round.guests[round.stray].start), "Start", ink)
-  for stop in stops { label_stop(pen, camera, stop) }
+  for visits in group_by_spot(stops) { label_spot(pen, camera, visits) }
   for i, guest in round.guests {
     if guest.name == accused and i != round.stray {
       single_out(pen, camera, round, i, seconds, "{guest.name}, your pick", ink)
@@ -33,18 +36,6 @@ pub fn paint(pen: Pen, camera: Camera, round: Round, accused: Str, seconds: F64,
   }
 
   single_out(pen, camera, round, round.stray, seconds, round.guests[round.stray].name, tag_color)
-}
-
-// Whoever the stray is talking to stays lit, to show the company that they keep.
-fn paint_darkened_room(pen: Pen, round: Round, seconds: F64, darkness: F64) {
-  poses = round.tape.poses_at(seconds)
-  company = measures.partners(round.tape, round.stray, round.tape.frame_at(seconds))
-  for i, pose in poses {
-    if not company.has(i) { paint_guest(pen, round, i, pose, seconds) }
-  }
-
-  dim_lights(pen, poses[round.stray].place, darkness)
-  for i in company { paint_guest(pen, round, i, poses[i], seconds) }
 }
 
 fn dim_lights(pen: Pen, spotlight: Vector, amount: F64) {
@@ -73,17 +64,41 @@ fn paint_stop(pen: Pen, stop: Stop) {
   outline(pen, 0.04, trail_color)
 }
 
-fn label_stop(pen: Pen, camera: Camera, stop: Stop) {
-  below = Vector { y: stop_radius(stop) * camera.pixels_per_meter() + 12.0 }
-  marks.paint_tag(pen, camera, camera.to_screen(stop.place) + below, stop_text(stop), ink)
+// Stops on the same spot share a label, since one label would hide the other.
+fn group_by_spot(stops: [Stop]) -> List<List<Stop>> {
+  var spots = List<List<Stop>>()
+  for stop in stops {
+    if spots.find_where(visits => visits[0].place.distance_to(stop.place) < same_spot) is some(i) {
+      spots[i].push(stop)
+    } else {
+      spots.push([stop])
+    }
+  }
+
+  spots
 }
+
+fn label_spot(pen: Pen, camera: Camera, visits: [Stop]) {
+  below = Vector { y: stop_radius(visits[0]) * camera.pixels_per_meter() + 12.0 }
+  marks.paint_tag(pen, camera, camera.to_screen(visits[0].place) + below, spot_text(visits), ink)
+}
+
+fn spot_text(visits: [Stop]) -> Text { visits.map(stop_text).join(", ") }
 
 fn stop_text(stop: Stop) -> Text {
   if stop.is_cut_off { "End" } else { "{(F64(stop.frames) * seconds_per_frame).to_fixed(1)} s" }
 }
 
-expect stop_text(Stop { place: Vector {}, arrived: 40, frames: 125 }) == "12.5 s"
+test "each stop's length is labeled, even if the stray comes back to the same spot" {
+  stops = [
+    Stop { place: Vector { x: 4.0 }, arrived: 40, frames: 125 },
+    Stop { place: Vector { x: 8.0 }, arrived: 200, frames: 60 },
+    Stop { place: Vector { x: 4.5 }, arrived: 880, frames: 20, is_cut_off: true },
+  ]
+  expect group_by_spot(stops).map(visits => spot_text(visits)) == ["12.5 s, End", "6.0 s"]
+}
 
+// Lights up a guest, along with whoever they're talking to.
 fn single_out(
   pen: Pen,
   camera: Camera,
@@ -93,11 +108,12 @@ fn single_out(
   label: Str,
   color: Str,
 ) {
-  pose = round.tape.poses_at(seconds)[guest]
+  poses = round.tape.poses_at(seconds)
+  company = measures.partners(round.tape, guest, round.tape.frame_at(seconds))
   in_meters(pen, camera, () => {
-    marks.paint_halo(pen, pose.place, color)
-    paint_guest(pen, round, guest, pose, seconds)
+    marks.paint_halo(pen, poses[guest].place, color)
+    for i in company + [guest] { paint_guest(pen, round, i, poses[i], seconds) }
   })
 
-  marks.paint_name_tag(pen, camera, pose.place, label, color)
+  marks.paint_name_tag(pen, camera, poses[guest].place, label, color)
 }

@@ -31,6 +31,7 @@ pub view Evidence(round: Frozen<Round>, verdict: Verdict) {
 
   <aside class="sidebar">
     <hgroup>
+      <p class="eyebrow">"Despite the {game.conventions.of(@stray.badge)} badge"</p>
       <h2>"{@stray.name} belongs with the {game.conventions.of(@stray.badge.other())}"</h2>
       <p class="legend">
         for side in Side.all {

@@ -27,6 +27,7 @@ test "the reveal gives the stray's figures beside those of both crowds" {
   stray = round.guests[round.stray]
   expect tab.texts(css("h2"))
     == ["{stray.name} belongs with the {Level.coffee.conventions(1).of(stray.badge.other())}"]
+  expect tab.is_visible("Despite the {Level.coffee.conventions(1).of(stray.badge)} badge")
   expect tab.texts(css(".stray .figure")) == figures(round, i => i == round.stray)
 
   differing =
