@@ -1,6 +1,6 @@
 @import "stet/look";
 
-@palette { color: #b23a5b; buttons: ink }
+@palette { color: #e6c98f; gray: warm }
 
 :root {
   --font-heading: "Iowan Old Style", "Palatino Linotype", Palatino, Georgia, serif;
@@ -10,8 +10,6 @@
   --brass: #d9bd88;
   --brass-line: #d9bd8838;
   --muted-foreground: #b9a9b0;
-  --primary: #e6c98f;
-  --primary-foreground: #241a22;
   --panel: #281a23;
 }
 

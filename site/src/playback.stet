@@ -9,6 +9,8 @@ pub var seconds = 0.0
 pub var speed = 1
 pub var is_playing = false
 
+pub live is_about_to_loop = @is_playing and @seconds > tape_seconds - 0.4 * F64(@speed)
+
 // How much of the stray's trail has been drawn, from 0 to 1.
 pub var trail_progress = 0.0
 

@@ -22,6 +22,7 @@ pub view Stage() {
       role="img"
       aria-label="The ballroom from above"
       class.pointing={@hovered is not none}
+      class.looping={playback.is_about_to_loop and game.verdict is none}
       on.click={watching.follow(guest_at(place_of(event)))}
       on.pointermove={@pointer = if event.touch { none } else { place_of(event) }}
       on.pointerleave={@pointer = none}
