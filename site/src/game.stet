@@ -28,7 +28,10 @@ pub fn take_tip() { @saved.change(it => it.shift.take_tip()) }
 pub fn accuse(guest: Int) {
   dealt = @round else return
   given = Verdict { accused: dealt.guests[guest].name, stray: dealt.guests[dealt.stray].name }
-  @saved.change(it => it.shift.accuse(given))
+
+  // A tab that was asleep may still be showing a round that another tab has moved on from.
+  shown = (@shift_number, @level)
+  @saved.change(it => if (it.shift.number, it.shift.level()) == shown { it.shift.accuse(given) })
 }
 
 pub fn move_on() {

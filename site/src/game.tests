@@ -41,3 +41,11 @@ test "a broken link or a damaged save gives a fresh shift" {
   tab.visit(each("/?shift=0", "/?shift=soup"))
   expect tab.is_visible("Morning coffee")
 }
+
+test "an accusation in a tab that's out of date isn't counted against a later round" {
+  tab = open_shift()
+  tab.store(:local, "ballroom", `{"shift":{"number":1,"earlier":[{}]}}`, is_heard: false)
+  helpers.accuse(tab, dealt(:coffee), 0)
+  tab.reload()
+  expect tab.is_visible("Luncheon") and tab.is_visible("Accuse")
+}
