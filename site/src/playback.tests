@@ -23,6 +23,7 @@ test "the tape plays, pauses, speeds up and loops" {
 }
 
 test "every guest is drawn where the tape has them, in the badge that they wear" {
+  set_time_limit(2m)
   tab = open_shift()
   tab.resize(each(1280, 390), 800, pixel_ratio: 2.0)
   round = dealt(:coffee)

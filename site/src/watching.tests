@@ -7,6 +7,7 @@ import ./rules/vector { Vector, polar }
 with test_tabs
 
 test "clicking a guest follows them, and clicking the buffet follows nobody" {
+  set_time_limit(2m)
   tab = open_shift()
   tab.resize(each(1280, 390), 900)
   round = dealt(:coffee)

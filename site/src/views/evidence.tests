@@ -59,6 +59,11 @@ test "each plot has the guests in the order of their readings, and rings the one
     for i in 1..14 { expect marks[i - 1] <= marks[i] }
   }
 
+  for i, guest in round.guests {
+    if i == round.stray { continue }
+    expect tab.count(css(".mark-{i} [fill='var(--{guest.badge.name})']")) == 5
+  }
+
   expect tab.count(css(".accused")) == 5
   expect tab.count(css(".mark-{an_innocent(round)} .accused")) == 5
 }

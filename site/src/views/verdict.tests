@@ -2,6 +2,7 @@ import test_tabs { TestColor, css, wait }
 import ../helpers { accuse, an_innocent, color_of, dealt, open_shift, pick }
 import ../rules/measures
 import ../rules/room
+import ../rules/vector { polar }
 
 with test_tabs
 
@@ -70,4 +71,20 @@ test "a tip tells one more habit and costs one star" {
   round = dealt(:luncheon)
   accuse(tab, round, round.stray)
   expect tab.texts(css("#verdict .stars")) == ["★☆☆"]
+}
+
+test "the reveal circles the stray's stops, and lights up both the stray and the accused" {
+  tab = open_shift()
+  round = dealt(:coffee)
+  accuse(tab, round, an_innocent(round))
+  wait(3s)
+  for stop in measures.stops(round.tape, round.stray) {
+    wash = color_of(tab, stop.place + polar(-1.0, 0.04 * F64(stop.frames).sqrt()))
+    expect wash.r > wash.g + 40
+  }
+
+  for i in [round.stray, an_innocent(round)] {
+    guest = round.guests[i]
+    expect color_of(tab, guest.start - polar(guest.facing, 0.54)).g > 240
+  }
 }
