@@ -14,8 +14,15 @@ import ../watching
 var pointer: Vector? = none
 live hovered = if @pointer is some(place) { guest_at(place) } else { none }
 
+// Someone with no pointer picks a guest by the buttons in the suspect's bar, or by the keys.
 pub view Stage() {
-  <div class="stage">
+  <div
+    class="stage"
+    role="presentation"
+    on.click={watching.follow(guest_at(place_of(event)))}
+    on.pointermove={@pointer = if event.touch { none } else { place_of(event) }}
+    on.pointerleave={@pointer = none}
+  >
     <canvas aria-hidden="true" on.mount={await show_room(element)}></canvas>
     <canvas
       id="party"
@@ -23,9 +30,6 @@ pub view Stage() {
       aria-label="The ballroom from above"
       class.pointing={@hovered is not none}
       class.looping={playback.is_about_to_loop and game.verdict is none}
-      on.click={watching.follow(guest_at(place_of(event)))}
-      on.pointermove={@pointer = if event.touch { none } else { place_of(event) }}
-      on.pointerleave={@pointer = none}
       on.mount={await show_party(element)}
     ></canvas>
   </div>
