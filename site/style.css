@@ -9,7 +9,6 @@
   --stray: #ff5c8a;
   --brass: #d9bd88;
   --brass-line: #d9bd8838;
-  --muted-foreground: #b9a9b0;
   --panel: #281a23;
 }
 
