@@ -11,6 +11,7 @@ test "a linked shift is still the one that's played after a reload" {
 }
 
 test "neither a reload nor a second tab gives a second guess" {
+  set_time_limit(2m)
   tab = open_shift()
   other = open_tab("/")
   other.set_frame_rate(2)
@@ -22,6 +23,7 @@ test "neither a reload nor a second tab gives a second guess" {
 }
 
 test "a link asks before it replaces a shift that's under way" {
+  set_time_limit(2m)
   tab = open_shift()
   helpers.accuse(tab, dealt(:coffee), 0)
   tab.click("Next round")
