@@ -1,6 +1,6 @@
 // Compares the guests with the two crowds, and decides whether a simulated round is fair to ask.
 import ./habits { Aspect, Habits }
-import ./measures { Profile }
+import ./measures { Profile, Reading, millionths }
 import ./sides { BySide, Side }
 
 pub data Sighting { badge: Side, profile: Profile }
@@ -10,20 +10,22 @@ pub data Findings { stray: Sighting, others: List<Sighting> }
 
 // The smallest gap between two readings that an onlooker could be expected to see.
 pub table noticeable_gap(aspect: Aspect) -> Int {
-  :spacing => 30
-  :pauses  => 400
-  :company => 50
-  :route   => 15
-  :pace    => 40
+  :spacing => 300_000
+  :pauses  => 4_000_000
+  :company => 500_000
+  :route   => 150_000
+  :pace    => 400_000
 }
 
-// How unlike two profiles are, in thousandths of a noticeable gap.
-pub fn distance(a: Profile, b: Profile) -> Int {
-  Aspect.all.sum(aspect => gap(a, b, aspect) * 1000 / noticeable_gap(aspect))
-}
+// Readings and averages are rounded, so a comparison counts only if it's won by more than this
+// thousandth of a noticeable gap, which is more than rounding could account for.
+const margin = millionths / 1000
+
+// How unlike two profiles are, in millionths of a noticeable gap.
+pub fn distance(a: Profile, b: Profile) -> Int { Aspect.all.sum(aspect => gap(a, b, aspect)) }
 
 pub fn gap(a: Profile, b: Profile, aspect: Aspect) -> Int {
-  (Int(a.of(aspect)) - Int(b.of(aspect))).abs()
+  (Int(a.of(aspect)) - Int(b.of(aspect))).abs() * millionths / noticeable_gap(aspect)
 }
 
 // The average of those who rightly wear a badge. The stray counts toward neither crowd.
@@ -38,14 +40,14 @@ pub fn Findings.average(self, side: Side) -> Profile {
   }
 }
 
-fn mean(crowd: [Sighting], aspect: Aspect) -> u16 {
+fn mean(crowd: [Sighting], aspect: Aspect) -> Reading {
   total = crowd.sum(member => Int(member.profile.of(aspect)))
-  u16((total + crowd.size / 2) / crowd.size)
+  Reading((total + crowd.size / 2) / crowd.size)
 }
 
 // A tie is closer to neither crowd.
 pub fn Findings.is_closer_to(self, side: Side, profile: Profile) -> Bool {
-  distance(profile, @average(side)) < distance(profile, @average(side.other()))
+  distance(profile, @average(side)) + margin < distance(profile, @average(side.other()))
 }
 
 pub fn Findings.is_fair(self, crowds: BySide<Habits>) -> Bool {
@@ -58,12 +60,12 @@ pub fn Findings.is_fair(self, crowds: BySide<Habits>) -> Bool {
 // Whether the crowds noticeably differ in this aspect, the way round that their habits say.
 fn Findings.shows_habit(self, crowds: BySide<Habits>, aspect: Aspect) -> Bool {
   higher = if crowds.gold.rank(aspect) > crowds.blue.rank(aspect) { Side.gold } else { Side.blue }
-  Int(@average(higher).of(aspect)) - Int(@average(higher.other()).of(aspect))
-    >= noticeable_gap(aspect)
+  (high, low) = (@average(higher), @average(higher.other()))
+  high.of(aspect) > low.of(aspect) and gap(high, low, aspect) > millionths + margin
 }
 
 // Whether the stray is nearer to the other crowd in this aspect alone.
 pub fn Findings.gives_stray_away(self, aspect: Aspect) -> Bool {
-  gap(@stray.profile, @average(@stray.badge.other()), aspect)
+  gap(@stray.profile, @average(@stray.badge.other()), aspect) + margin
     < gap(@stray.profile, @average(@stray.badge), aspect)
 }

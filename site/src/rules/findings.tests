@@ -8,8 +8,18 @@ const usual = Habits {
 
 const crowds = BySide { gold: usual, blue: Habits { ..usual, spacing: :distant, pauses: :long } }
 
-fn seen(badge: Side, spacing: u16, pauses: u16, pace: u16 = 125) -> Sighting {
-  Sighting { badge, profile: Profile { spacing, pauses, company: 200, route: 50, pace } }
+fn in_hundredths(readings: [Reading]) -> Profile {
+  Profile {
+    spacing: 10_000 * readings[0],
+    pauses: 10_000 * readings[1],
+    company: 10_000 * readings[2],
+    route: 10_000 * readings[3],
+    pace: 10_000 * readings[4],
+  }
+}
+
+fn seen(badge: Side, spacing: Reading, pauses: Reading, pace: Reading = 125) -> Sighting {
+  Sighting { badge, profile: in_hundredths([spacing, pauses, 200, 50, pace]) }
 }
 
 // The gold crowd averages 90 and 500, and the blue crowd 160 and 1500.
@@ -23,16 +33,15 @@ fn with_stray(stray: Sighting) -> Findings {
 }
 
 // The gaps are one, two, three, four and five times what's noticeable.
-expect distance(
-  Profile { spacing: 100, pauses: 1300, company: 200, route: 80, pace: 100 },
-  Profile { spacing: 130, pauses: 500, company: 350, route: 20, pace: 300 },
-) == 15_000
+expect distance(in_hundredths([100, 1300, 200, 80, 100]), in_hundredths([130, 500, 350, 20, 300]))
+  == 15_000_000
 
 test "a crowd's average leaves the stray out, and is rounded to the nearest" {
   var findings = with_stray(seen(:gold, 900, 9000))
   expect findings.average(:gold) == seen(:gold, 90, 500).profile
   findings.others.push(seen(:blue, 162, 1501))
-  expect findings.average(:blue) == seen(:blue, 161, 1500).profile
+  expect findings.average(:blue)
+    == Profile { ..seen(:blue, 0, 0).profile, spacing: 1_606_667, pauses: 15_003_333 }
 }
 
 test "a round is fair only if the stray is closer to the other crowd" {
@@ -64,4 +73,12 @@ test "a round isn't fair if a crowd doesn't show a habit that it's said to have"
 
   faint = Findings { ..findings, others: [seen(:gold, 100, 500), seen(:blue, 129, 1500)] }
   expect not faint.is_fair(crowds)
+}
+
+test "a lead so small that rounding could have made it counts as a tie" {
+  var stray = seen(:gold, 125, 1000)
+  stray.profile.spacing += 1
+  findings = with_stray(stray)
+  expect not findings.is_closer_to(each(Side.all), stray.profile)
+  expect not findings.gives_stray_away(:spacing)
 }

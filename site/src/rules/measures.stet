@@ -7,16 +7,19 @@ import ./vector { Vector, polar }
 // Two guests can be in conversation if they're within this many meters.
 const earshot = 2.5
 
-// Readings are whole hundredths, so that the comparisons which decide a round are exact.
+// Readings are whole millionths, so that the comparisons which decide a round can be proved.
+pub type Reading = u32
+pub const millionths = 1_000_000
+
 pub data Profile {
-  spacing: u16,  // Meters to the nearest person that they're talking to.
-  pauses: u16,   // Seconds that a stop lasts.
-  company: u16,  // People in their conversation, counting themselves.
-  route: u16,    // Where they walk, from 0 at the buffet to 1 at the walls.
-  pace: u16,     // Meters a second while walking.
+  spacing: Reading,  // Meters to the nearest person that they're talking to.
+  pauses: Reading,   // Seconds that a stop lasts.
+  company: Reading,  // People in their conversation, counting themselves.
+  route: Reading,    // Where they walk, from 0 at the buffet to 1 at the walls.
+  pace: Reading,     // Meters a second while walking.
 }
 
-pub fn Profile.of(self, aspect: Aspect) -> u16 {
+pub fn Profile.of(self, aspect: Aspect) -> Reading {
   match aspect {
     :spacing => @spacing
     :pauses => @pauses
@@ -76,7 +79,7 @@ fn measure(tape: Tape, guest: Int) -> Profile? {
   Profile { spacing, pauses: try measure_pauses(tape, guest), company, route, pace }
 }
 
-fn measure_talking(tape: Tape, guest: Int) -> (u16, u16)? {
+fn measure_talking(tape: Tape, guest: Int) -> (Reading, Reading)? {
   var gaps = List<F64>(), sizes = List<F64>()
   for frame, poses in tape.frames {
     distances =
@@ -91,7 +94,7 @@ fn measure_talking(tape: Tape, guest: Int) -> (u16, u16)? {
   (try mean_reading(gaps), try mean_reading(sizes))
 }
 
-fn measure_walking(tape: Tape, guest: Int) -> (u16, u16)? {
+fn measure_walking(tape: Tape, guest: Int) -> (Reading, Reading)? {
   var lanes = List<F64>(), speeds = List<F64>()
   for frame in 1..tape.frames.size {
     if tape.is_standing(guest, frame) { continue }
@@ -105,12 +108,12 @@ fn measure_walking(tape: Tape, guest: Int) -> (u16, u16)? {
 }
 
 // Nobody knows how long a stop that's cut off by the end of the tape would have lasted.
-fn measure_pauses(tape: Tape, guest: Int) -> u16? {
+fn measure_pauses(tape: Tape, guest: Int) -> Reading? {
   finished = stops(tape, guest).filter(stop => not stop.is_cut_off)
   mean_reading(finished.map(stop => F64(stop.frames) * seconds_per_frame))
 }
 
-fn mean_reading(samples: [F64]) -> u16? {
+fn mean_reading(samples: [F64]) -> Reading? {
   if samples.is_empty() { return none }
-  u16.of(try (100.0 * samples.sum() / F64(samples.size)).round().to_int())
+  Reading.of(try (F64(millionths) * samples.sum() / F64(samples.size)).round().to_int())
 }

@@ -1,4 +1,6 @@
 import math { pi }
+import ./levels { Level }
+import ./onlooker
 
 fn pose(x: F64, y: F64, facing: F64, walked: F64) -> Pose {
   Pose { place: Vector { x, y }, facing, walked }
@@ -32,8 +34,13 @@ expect stops(short_chat(), 0) == [
 
 // The gaps are 1.2, 1.2 and 0.6 meters, and the company is 2, 2 and 3. The two steps are at 1 and 2
 // meters a second, and end 3.5 and 3.3 meters along the 9.5 from the buffet to the wall.
-expect measure(short_chat(), 0)
-  == Profile { spacing: 100, pauses: 30, company: 233, route: 36, pace: 150 }
+expect measure(short_chat(), 0) == Profile {
+  spacing: 1_000_000,
+  pauses: 300_000,
+  company: 2_333_333,
+  route: 357_895,
+  pace: 1_500_000,
+}
 
 // Guest 1 never walks, and guest 3 never talks.
 expect measure_everyone(short_chat()) is none
@@ -41,4 +48,13 @@ expect measure_everyone(short_chat()) is none
 test "two guests who face each other across the room aren't talking" {
   poses = [pose(3.0, 0.0, 0.0, 0.0), pose(5.6, 0.0, pi, 0.0)]
   expect partners(Tape { frames: [poses, poses] }, 0, 1).is_empty()
+}
+
+test "each reading of a real tape is a plain model's, to the nearest millionth" {
+  round = each(Level.all).deal(each(1, 2)) else panic("no fair round was found")
+  for guest, profile in round.profiles {
+    for i, exact in onlooker.readings(round.tape, guest) {
+      expect (F64(profile.of(Aspect.all[i])) - 1e6 * exact).abs() < 0.501
+    }
+  }
 }

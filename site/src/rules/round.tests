@@ -1,35 +1,37 @@
 import ./guests { Coat, Hair, Hairdo, Skin }
-import ./sides { Side }
+import ./levels { Level }
+import ./onlooker { Notes, noticeable_gaps }
 
-// Works out how far a guest is from a crowd afresh, in floats and with nothing rounded.
-fn unlikeness(round: Round, guest: Int, side: Side) -> F64 {
-  var total = 0.0
-  for i, scale in [30.0, 400.0, 50.0, 15.0, 40.0] {
-    aspect = habits.Aspect.all[i]
-    var readings = List<F64>()
-    for other, profile in round.profiles {
-      if other != round.stray and round.guests[other].badge == side {
-        readings.push(F64(profile.of(aspect)))
-      }
-    }
-
-    total += (F64(round.profiles[guest].of(aspect)) - readings.sum() / F64(readings.size)).abs()
-      / scale
+// Judges a round afresh from its tape, with nothing rounded.
+fn expect_fair(round: Round) {
+  notes = Notes(round.guests, round.tape, round.stray)
+  for guest in 0..round.guests.size {
+    lean = notes.overall_lean(guest)
+    expect if guest == round.stray { lean > 0.0 } else { lean < 0.0 }
   }
 
-  total
+  for i, aspect in habits.Aspect.all {
+    (gold_rank, blue_rank) = (round.crowds.gold.rank(aspect), round.crowds.blue.rank(aspect))
+    if gold_rank == blue_rank { continue }
+    gold_lead = notes.average(:gold, i) - notes.average(:blue, i)
+    expect (if gold_rank > blue_rank { gold_lead } else { -gold_lead }) >= noticeable_gaps[i]
+    expect notes.lean(round.stray, i) > 0.0
+  }
 }
 
 test "a round is always found, and the stray alone is closer to the other crowd" {
   set_time_limit(2m)
-  (headcount, difference_count) = each((14, 4), (22, 3), (30, 2))
-  round = deal(each(0..15), headcount, difference_count) else panic("no fair round was found")
-  expect round.guests.size == headcount
-  expect habits.differences_between(round.crowds).size == difference_count
-  for i, guest in round.guests {
-    is_astray = unlikeness(round, i, guest.badge.other()) < unlikeness(round, i, guest.badge)
-    expect is_astray == (i == round.stray)
-  }
+  level = each(Level.all)
+  round =
+    deal(each(0..15), level.headcount, level.differences) else panic("no fair round was found")
+  expect round.guests.size == level.headcount
+  expect habits.differences_between(round.crowds).size == level.differences
+  expect_fair(round)
+}
+
+// With readings in hundredths, this round was dealt with Noor closer to the other crowd too.
+test "rounding doesn't hide a second answer in shift 70000's cocktail hour" {
+  expect_fair(Level.cocktails.deal(70_000) else panic("no fair round was found"))
 }
 
 // Each of these is a way to guess from the opening picture, by picking whoever scores least.

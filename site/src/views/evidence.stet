@@ -1,6 +1,7 @@
 // The reveal's comparison of the stray with both crowds.
 import ../game
 import ../rules/habits { Aspect, differences_between }
+import ../rules/measures { Reading, millionths }
 import ../rules/round { Round }
 import ../rules/shift { Verdict }
 import ../rules/sides { Side }
@@ -15,13 +16,13 @@ table meaning(aspect: Aspect) -> Str {
   :pace    => "walking speed"
 }
 
-fn reading_text(aspect: Aspect, hundredths: u16) -> Text {
-  amount = F64(hundredths) / 100.0
+fn reading_text(aspect: Aspect, reading: Reading) -> Text {
+  amount = F64(reading) / F64(millionths)
   match aspect {
     :spacing => "{amount.to_fixed(2)} m"
     :pauses => "{amount.to_fixed(1)} s"
     :company => amount.to_fixed(1)
-    :route => "{hundredths}%"
+    :route => "{(100.0 * amount).to_fixed(0)}%"
     :pace => "{amount.to_fixed(1)} m/s"
   }
 }

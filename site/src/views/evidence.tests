@@ -1,16 +1,15 @@
 import test_tabs { BrowserTab, css }
 import ../helpers { accuse, an_innocent, dealt, open_shift }
 import ../rules/levels { Level }
+import ../rules/onlooker
 
 with test_tabs
 
 // The five figures that should be shown for a group of guests.
 fn figures(round: Round, is_member: fn(Int) -> Bool) -> List<Text> {
   members = List.filled_by(round.guests.size, i => i).filter(is_member)
-  means = Aspect.all.map(
-    aspect => (members.sum(i => F64(round.profiles[i].of(aspect))) / F64(members.size)).round()
-      / 100.0
-  )
+  readings = members.map(guest => onlooker.readings(round.tape, guest))
+  means = List.filled_by(5, aspect => readings.sum(member => member[aspect]) / F64(members.size))
   [
     "{means[0].to_fixed(2)} m",
     "{means[1].to_fixed(1)} s",
