@@ -1,6 +1,8 @@
 // Compares the guests with the two crowds, and decides whether a simulated round is fair to ask.
+import ./fairness
 import ./habits { Aspect, Habits }
 import ./measures { Profile, Reading, millionths }
+import ./rounding
 import ./sides { BySide, Side }
 
 pub data Sighting { badge: Side, profile: Profile }
@@ -30,6 +32,10 @@ pub fn gap(a: Profile, b: Profile, aspect: Aspect) -> Int {
 
 // The average of those who rightly wear a badge. The stray counts toward neither crowd.
 pub fn Findings.average(self, side: Side) -> Profile {
+  claim every aspect: Aspect {
+    fairness.is_nearest_to_average(result, fairness.crowd(self, side), aspect)
+  }
+
   crowd = @others.filter(other => other.badge == side)
   Profile {
     spacing: mean(crowd, :spacing),
@@ -47,7 +53,12 @@ fn mean(crowd: [Sighting], aspect: Aspect) -> Reading {
 
 // A tie is closer to neither crowd.
 pub fn Findings.is_closer_to(self, side: Side, profile: Profile) -> Bool {
-  distance(profile, @average(side)) + margin < distance(profile, @average(side.other()))
+  claim if result { fairness.is_closer(self, profile, side) }
+
+  (near, far) = (@average(side), @average(side.other()))
+  if distance(profile, near) + margin >= distance(profile, far) { return false }
+  proof rounding.keeps_total_lead(self, profile, side, near, far)
+  true
 }
 
 pub fn Findings.is_fair(self, crowds: BySide<Habits>) -> Bool {
@@ -66,6 +77,11 @@ fn Findings.shows_habit(self, crowds: BySide<Habits>, aspect: Aspect) -> Bool {
 
 // Whether the stray is nearer to the other crowd in this aspect alone.
 pub fn Findings.gives_stray_away(self, aspect: Aspect) -> Bool {
-  gap(@stray.profile, @average(@stray.badge.other()), aspect) + margin
-    < gap(@stray.profile, @average(@stray.badge), aspect)
+  claim if result {
+    fairness.is_closer_in(self, @stray.profile, @stray.badge.other(), aspect)
+  }
+
+  (near, far) = (@average(@stray.badge.other()), @average(@stray.badge))
+  proof rounding.keeps_lead(self, @stray.profile, @stray.badge.other(), near, far, aspect)
+  gap(@stray.profile, near, aspect) + margin < gap(@stray.profile, far, aspect)
 }

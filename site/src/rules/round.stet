@@ -1,5 +1,6 @@
 // A round of the game. Only this file can make one, and the claims say what's true of them all.
 import random { Rng }
+import ./fairness
 import ./findings { Findings, Sighting }
 import ./guests { Guest, Headcount }
 import ./habits { Habits }
@@ -34,13 +35,17 @@ pub type Round {
   claim @findings == gather(@guests, @profiles, @stray)
   // Everyone starts where they were put before the stray was chosen.
   claim identical(@tape.frames[0], opening_poses(@guests))
-  // The stray measures closer to the other crowd.
-  claim @findings.is_closer_to(@guests[@stray].badge.other(), @profiles[@stray])
+  // The stray measures closer to the other crowd, however the readings were rounded.
+  claim fairness.is_closer(@findings, @profiles[@stray], @guests[@stray].badge.other())
   // A player who reads the room rightly is never told that they're wrong, since nobody else
   // measures closer to the other crowd, and no habit that tells the crowds apart points away from
   // the stray.
-  claim every other in @findings.others { @findings.is_closer_to(other.badge, other.profile) }
-  claim every aspect in habits.differences_between(@crowds) { @findings.gives_stray_away(aspect) }
+  claim every other in @findings.others {
+    fairness.is_closer(@findings, other.profile, other.badge)
+  }
+  claim every aspect in habits.differences_between(@crowds) {
+    fairness.is_closer_in(@findings, @profiles[@stray], @guests[@stray].badge.other(), aspect)
+  }
 
 // Gives none if no fair round turns up, which no seed is known to do.
 pub fn deal(seed: Int, headcount: Headcount, difference_count: Int) -> Round? {
