@@ -54,3 +54,53 @@ pub spec fn is_closer(findings: Findings, profile: Profile, side: Side) -> Bool 
       + 30 * least_lead(profile, near, far, :pace)
     > 0
 }
+
+// How high a reading the player should expect from these words. It's 0 if they aren't about this
+// aspect.
+pub spec fn promise(aspect: Aspect, words: Str) -> Int {
+  match (aspect, words) {
+    (:spacing, "Stand nose to nose") => 1
+    (:spacing, "Keep their distance") => 2
+    (:pauses, "Say hello and move on") => 1
+    (:pauses, "Chat for a while") => 2
+    (:pauses, "Settle in for long chats") => 3
+    (:company, "Talk in pairs") => 1
+    (:company, "Form rings of three") => 2
+    (:company, "Gather in big circles") => 3
+    (:route, "Circle the buffet") => 1
+    (:route, "Go straight to the next chat") => 2
+    (:route, "Prowl along the walls") => 3
+    (:pace, "Amble") => 1
+    (:pace, "Bustle") => 2
+    else => 0
+  }
+}
+
+pub spec fn noticeable(aspect: Aspect) -> Int {
+  match aspect {
+    :spacing => 300_000
+    :pauses => 4_000_000
+    :company => 500_000
+    :route => 150_000
+    :pace => 400_000
+  }
+}
+
+// The extra millionth allows for the readings' rounding.
+pub spec fn is_noticeably_higher(findings: Findings, side: Side, aspect: Aspect) -> Bool {
+  (high, low) = (crowd(findings, side), crowd(findings, side.other()))
+  total(high, aspect) * low.size - total(low, aspect) * high.size
+    > (noticeable(aspect) + 1) * (high.size * low.size)
+}
+
+// The crowd whose words promise the higher reading has a noticeably higher average.
+pub spec fn bears_out(
+  findings: Findings,
+  aspect: Aspect,
+  gold_words: Str,
+  blue_words: Str,
+) -> Bool {
+  (gold, blue) = (promise(aspect, gold_words), promise(aspect, blue_words))
+  (gold > blue > 0 and is_noticeably_higher(findings, :gold, aspect))
+    or (blue > gold > 0 and is_noticeably_higher(findings, :blue, aspect))
+}

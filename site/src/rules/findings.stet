@@ -24,7 +24,12 @@ pub table noticeable_gap(aspect: Aspect) -> Int {
 const margin = millionths / 1000
 
 // How unlike two profiles are, in millionths of a noticeable gap.
-pub fn distance(a: Profile, b: Profile) -> Int { Aspect.all.sum(aspect => gap(a, b, aspect)) }
+pub fn distance(a: Profile, b: Profile) -> Int {
+  // Each of the five gaps is rounded down.
+  claim 12 * result <= rounding.weighted_gap(a, b) < 12 * (result + 5)
+
+  Aspect.all.sum(aspect => gap(a, b, aspect))
+}
 
 pub fn gap(a: Profile, b: Profile, aspect: Aspect) -> Int {
   (Int(a.of(aspect)) - Int(b.of(aspect))).abs() * millionths / noticeable_gap(aspect)
@@ -70,9 +75,25 @@ pub fn Findings.is_fair(self, crowds: BySide<Habits>) -> Bool {
 
 // Whether the crowds noticeably differ in this aspect, the way round that their habits say.
 fn Findings.shows_habit(self, crowds: BySide<Habits>, aspect: Aspect) -> Bool {
+  require crowds.gold.rank(aspect) != crowds.blue.rank(aspect)
+  claim if result {
+    fairness.bears_out(self, aspect, crowds.gold.words(aspect), crowds.blue.words(aspect))
+  }
+
   higher = if crowds.gold.rank(aspect) > crowds.blue.rank(aspect) { Side.gold } else { Side.blue }
-  (high, low) = (@average(higher), @average(higher.other()))
-  high.of(aspect) > low.of(aspect) and gap(high, low, aspect) > millionths + margin
+  @is_noticeably_higher(higher, aspect)
+}
+
+fn Findings.is_noticeably_higher(self, side: Side, aspect: Aspect) -> Bool {
+  claim if result { fairness.is_noticeably_higher(self, side, aspect) }
+
+  (high, low) = (@average(side), @average(side.other()))
+  if high.of(aspect) < low.of(aspect) or gap(high, low, aspect) <= millionths + margin {
+    return false
+  }
+
+  proof rounding.keeps_difference(self, side, high, low, aspect)
+  true
 }
 
 // Whether the stray is nearer to the other crowd in this aspect alone.

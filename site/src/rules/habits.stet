@@ -1,5 +1,6 @@
 // The social habits that a crowd can have, and how two crowds' habits are generated.
 import random { Rng }
+import ./fairness
 import ./sides { BySide }
 
 // The ways in which crowds can differ. Each is both a habit and something that's measured.
@@ -45,6 +46,8 @@ pub table Pace | speed: F64 | words: Str {
 pub data Habits { spacing: Spacing, pauses: Pauses, company: Company, route: Route, pace: Pace }
 
 pub fn Habits.words(self, aspect: Aspect) -> Text {
+  claim fairness.promise(aspect, result) == @rank(aspect) + 1
+
   match aspect {
     :spacing => @spacing.words
     :pauses => @pauses.words
@@ -66,6 +69,13 @@ pub fn Habits.rank(self, aspect: Aspect) -> Int {
 }
 
 pub fn differences_between(crowds: BySide<Habits>) -> List<Aspect> {
+  // These are just the aspects in which the crowds are described differently, once each.
+  claim every aspect: Aspect {
+    result.has(aspect) == (crowds.gold.words(aspect) != crowds.blue.words(aspect))
+  }
+
+  claim every i in 1..result.size { Int(result[i - 1]) < Int(result[i]) }
+
   Aspect.all.filter(aspect => crowds.gold.rank(aspect) != crowds.blue.rank(aspect))
 }
 

@@ -46,6 +46,10 @@ pub type Round {
   claim every aspect in habits.differences_between(@crowds) {
     fairness.is_closer_in(@findings, @profiles[@stray], @guests[@stray].badge.other(), aspect)
   }
+  // Wherever the two crowds are described in different words, the tape bears those words out.
+  claim every aspect in habits.differences_between(@crowds) {
+    fairness.bears_out(@findings, aspect, @crowds.gold.words(aspect), @crowds.blue.words(aspect))
+  }
 
 // Gives none if no fair round turns up, which no seed is known to do.
 pub fn deal(seed: Int, headcount: Headcount, difference_count: Int) -> Round? {

@@ -11,5 +11,10 @@ pub fn Side.other(self) -> Side {
 pub data BySide<T> { gold: T, blue: T }
 
 pub fn BySide.of(self, side: Side) -> read T {
+  claim identical(result, match side {
+    :gold => @gold
+    :blue => @blue
+  })
+
   if side == :gold { @gold } else { @blue }
 }
