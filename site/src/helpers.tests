@@ -16,6 +16,20 @@ pub fn open_shift() -> BrowserTab {
   tab
 }
 
+// A save of the shift at the start of a level, with every earlier round missed.
+pub fn save_at(level: Level) -> Text {
+  missed = List.filled(Int(level), Text(`{"verdict":{"accused":"Ada","stray":"Zev"}}`))
+  `{"shift":{"number":1,"earlier":[` + missed.join(",") + `]}}`
+}
+
+pub fn open_level(level: Level) -> BrowserTab {
+  tab = open_blank_tab()
+  tab.set_frame_rate(5)
+  tab.store(:local, "ballroom", save_at(level))
+  tab.visit("/")
+  tab
+}
+
 pub fn dealt(level: Level) -> Round { level.deal(1) else panic("no fair round was found") }
 
 pub fn pause_at(tab: BrowserTab, seconds: Int) {

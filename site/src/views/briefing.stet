@@ -1,7 +1,7 @@
 // What the player is told while they watch.
 import icons { Icon }
 import ../game
-import ../rules/habits { differences_between }
+import ../rules/cards { card }
 import ../rules/round { Round }
 import ../rules/shift { rounds_per_shift }
 import ../rules/sides { Side }
@@ -54,9 +54,9 @@ view CrowdCard(round: Frozen<Round>, side: Side) {
       </button>
     </header>
     <ul>
-      for i, aspect in differences_between(round.crowds) key i {
-        if i < game.progress.known_differences() {
-          <li>{round.crowds.of(side).words(aspect)}</li>
+      for i, line in card(round.crowds, side, game.progress.known_differences()) key i {
+        if line is some(habit) {
+          <li>{habit}</li>
         } else {
           <li class="unknown">"A habit for you to spot"</li>
         }

@@ -1,5 +1,5 @@
 import test_tabs { css, wait }
-import ../helpers { badge_color, dealt, open_shift, pause_at }
+import ../helpers { badge_color, dealt, open_level, open_shift, pause_at }
 import ../rules/habits { Aspect }
 import ../rules/levels { Level }
 
@@ -13,6 +13,36 @@ test "the first round tells every habit that sets the crowds apart, on the right
   expect tab.texts(css(".crowd.blue li")) == differing.map(aspect => crowds.blue.words(aspect))
   expect tab.texts(css(".crowd.blue h3")) == [Level.coffee.conventions(1).blue]
   expect tab.texts(css(".stakes")) == ["Worth ★★★"]
+}
+
+test "each tip that's bought adds a crowd's own habit to that crowd's card" {
+  set_time_limit(2m)
+  (level, free, tips) =
+    each((Level.luncheon, 2, 2), (Level.tea, 1, 2), (Level.cocktails, 1, 1), (Level.gala, 0, 2))
+  tab = open_level(level)
+  (crowds, names) = (dealt(level).crowds, level.conventions(1))
+  differing = Aspect.all.filter(aspect => crowds.gold.words(aspect) != crowds.blue.words(aspect))
+  expect differing.size == free + tips
+  for bought in 0..=tips {
+    if bought > 0 { tab.click("Buy a tip for a star") }
+    for (side, name, habits) in [
+      ("gold", names.gold, crowds.gold),
+      ("blue", names.blue, crowds.blue),
+    ] {
+      told = differing[..free + bought].map(aspect => habits.words(aspect))
+      untold = List.filled(tips - bought, Text("A habit for you to spot"))
+      expect tab.texts(css(".crowd.{side} li")) == told + untold
+      expect tab.texts(css(".crowd.{side} h3")) == [name]
+      expect tab.attribute(css(".crowd.{side} .pin"), "aria-label") == "{side} badge"
+    }
+
+    expect tab.attribute(css(".stakes .stars"), "aria-label")
+      == ["3 stars", "2 stars", "1 star"][bought]
+  }
+
+  expect not tab.is_visible("Buy a tip for a star")
+  expect tab.count(css(".crowd.blue .pin.blue")) == 1
+    and tab.count(css(".crowd.gold .pin.blue")) == 0
 }
 
 test "highlighting goes by the badge, so it doesn't give the stray away" {
