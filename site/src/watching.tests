@@ -43,6 +43,17 @@ test "the arrows go round the guests in both directions" {
   }
 }
 
+test "the suspect's bar says the same of the stray as of anyone else with that badge" {
+  tab = open_shift()
+  for guest in dealt(:coffee).guests {
+    tab.press("n")
+    expect tab.texts(css("#suspect"))
+      == ["{guest.name} {Level.coffee.conventions(1).of(guest.badge)} badge"]
+    expect tab.attribute(css("#suspect .pin"), "aria-label") == "{guest.badge.name} badge"
+    expect tab.is_enabled("Rule out") and tab.is_enabled("Accuse")
+  }
+}
+
 test "a guest who is ruled out fades, until they're ruled back in" {
   tab = open_shift()
   round = dealt(:coffee)

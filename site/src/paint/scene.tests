@@ -1,0 +1,73 @@
+import math { pi, tau }
+import test_tabs { BrowserTab, TestColor, css }
+import ../helpers { dealt, open_level, pause_at }
+import ../rules/levels { Level }
+import ../rules/vector { Vector, polar }
+
+with test_tabs
+
+const hat_color = "#6b5d64"
+
+fn color_from(hex: Str) -> TestColor {
+  rgb = hex[1..].parse_digits(16) else panic("{hex} isn't a color")
+  TestColor { r: rgb >> 16, g: (rgb >> 8) & 255, b: rgb & 255, a: 255 }
+}
+
+// A tab with pixels fine enough to pick out a hand.
+type Magnifier { tab: BrowserTab, camera: Camera }
+
+fn Magnifier.new(level: Level) -> Magnifier {
+  tab = open_level(level)
+  tab.resize(1280, 900, pixel_ratio: 4.0)
+  box = tab.bounding_box(css("#party"))
+  Magnifier { tab, camera: Camera { width: box.width, height: box.height } }
+}
+
+// The color that's this many meters ahead of a guest, and to their right.
+fn Magnifier.color(self, pose: Pose, ahead: F64, right: F64) -> TestColor {
+  pixel =
+    @camera.to_screen(pose.place + polar(pose.facing, ahead) + polar(pose.facing + pi / 2.0, right))
+  @tab.color_at(css("#party"), pixel.x, pixel.y)
+}
+
+test "the stray, like every guest, opens in the looks that they were dealt, and unmarked" {
+  set_time_limit(3m)
+  level = each(Level.all)
+  glass = Magnifier(level)
+  pause_at(glass.tab, 0)
+  for guest in dealt(level).guests {
+    (pose, looks) = (Pose { place: guest.start, facing: guest.facing }, guest.looks)
+    crown = match looks.hairdo {
+      :hat => color_from(hat_color)
+      :bald => color_from(looks.skin.color)
+      else => color_from(looks.hair.color)
+    }
+
+    expect glass.color(pose, 0.0, 0.0) == crown
+    expect glass.color(pose, 0.0, -0.3) == color_from(looks.coat.color)
+    expect glass.color(pose, 0.163, 0.335) == color_from(looks.skin.color)
+    expect (glass.color(pose, -0.27, 0.0) == crown) == (looks.hairdo is :long | :bun)
+    expect glass.color(pose, -0.54, 0.0).a == 0
+  }
+}
+
+test "everyone keeps their own coat on while they walk and talk" {
+  set_time_limit(3m)
+  level = each(Level.coffee, Level.luncheon)
+  (glass, round) = (Magnifier(level), dealt(level))
+  var stray_was_standing = Set<Bool>()
+  for seconds in 10..=90 by 10 {
+    pause_at(glass.tab, seconds)
+    poses = round.tape.frames[10 * seconds]
+    for i, pose in poses {
+      // Someone who is brushing past may cover the shoulder.
+      if poses.count(other => other.place.distance_to(pose.place) < 0.8) > 1 { continue }
+      expect glass.color(pose, 0.0, 0.3) == color_from(round.guests[i].looks.coat.color)
+      if i == round.stray {
+        stray_was_standing.add(round.tape.is_standing(i, 10 * seconds))
+      }
+    }
+  }
+
+  expect stray_was_standing.has(true) and stray_was_standing.has(false)
+}
