@@ -19,7 +19,7 @@ test "a round can be played by touch on a phone, with nothing spilling over" wit
   pause_at(tab, 0)
   expect not tab.overflows_horizontally(css("html"))
 
-  pixel = pixel_of(tab, first.guests[first.stray].start)
+  pixel = pixel_of(tab, first.guests[first.stray()].start)
   tab.finger_down(css("#party"), pixel.x + 8.0, pixel.y)
   tab.finger_up()
   tab.tap("Accuse")

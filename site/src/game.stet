@@ -27,7 +27,7 @@ pub fn take_tip() { @saved.change(it => it.shift.take_tip()) }
 
 pub fn accuse(guest: Int) {
   dealt = @round else return
-  given = Verdict { accused: dealt.guests[guest].name, stray: dealt.guests[dealt.stray].name }
+  given = Verdict { accused: dealt.guests[guest].name, stray: dealt.guests[dealt.stray()].name }
 
   // A tab that was asleep may still be showing a round that another tab has moved on from.
   shown = (@shift_number, @level)

@@ -71,4 +71,4 @@ pub fn accuse(tab: BrowserTab, round: Round, guest: Int) {
   tab.click("Accuse")
 }
 
-pub fn an_innocent(round: Round) -> Int { (round.stray + 1) % round.guests.size }
+pub fn an_innocent(round: Round) -> Int { (round.stray() + 1) % round.guests.size }

@@ -14,7 +14,7 @@ test "the keys move the tape, and stop at its start" {
 
 test "a round can be won by the keyboard alone" {
   tab = open_shift()
-  for _ in 0..dealt(:coffee).stray + 2 { tab.press("n") }
+  for _ in 0..dealt(:coffee).stray() + 2 { tab.press("n") }
   tab.press("p")
   tab.press("x")
   expect tab.is_disabled("Accuse")

@@ -12,7 +12,7 @@ test "clicking a guest follows them, and clicking the buffet follows nobody" {
   tab.resize(each(1280, 390), 900)
   round = dealt(:coffee)
   pause_at(tab, 0)
-  for i in [0, round.stray, 13] {
+  for i in [0, round.stray(), 13] {
     guest = round.guests[i]
     halo = guest.start - polar(guest.facing, 0.54)
     expect color_of(tab, halo).a < 100

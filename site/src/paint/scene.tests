@@ -63,7 +63,7 @@ test "everyone keeps their own coat on while they walk and talk" {
       // Someone who is brushing past may cover the shoulder.
       if poses.count(other => other.place.distance_to(pose.place) < 0.8) > 1 { continue }
       expect glass.color(pose, 0.0, 0.3) == color_from(round.guests[i].looks.coat.color)
-      if i == round.stray {
+      if i == round.stray() {
         stray_was_standing.add(round.tape.is_standing(i, 10 * seconds))
       }
     }

@@ -19,23 +19,31 @@ const same_spot = 1.0
 pub fn paint(pen: Pen, camera: Camera, round: Round, accused: Str, seconds: F64, progress: F64) {
   poses = round.tape.poses_at(seconds)
   reached = (progress * F64(last_frame)).to_int_clamped(0, last_frame)
-  stops = measures.stops(round.tape, round.stray).filter(stop => stop.arrived <= reached)
+  stops = measures.stops(round.tape, round.stray()).filter(stop => stop.arrived <= reached)
   in_meters(pen, camera, () => {
     for i, pose in poses { paint_guest(pen, round, i, pose, seconds) }
-    dim_lights(pen, poses[round.stray].place, min(1.0, 5.0 * progress))
+    dim_lights(pen, poses[round.stray()].place, min(1.0, 5.0 * progress))
     for stop in stops { paint_stop(pen, stop) }
-    paint_trail(pen, round.tape.frames[..reached + 1].map(frame => frame[round.stray]))
+    paint_trail(pen, round.tape.frames[..reached + 1].map(frame => frame[round.stray()]))
   })
 
-  marks.paint_tag(pen, camera, camera.to_screen(round.guests[round.stray].start), "Start", ink)
+  marks.paint_tag(pen, camera, camera.to_screen(round.guests[round.stray()].start), "Start", ink)
   for visits in group_by_spot(stops) { label_spot(pen, camera, visits) }
   for i, guest in round.guests {
-    if guest.name == accused and i != round.stray {
+    if guest.name == accused and i != round.stray() {
       single_out(pen, camera, round, i, seconds, "{guest.name}, your pick", ink)
     }
   }
 
-  single_out(pen, camera, round, round.stray, seconds, round.guests[round.stray].name, tag_color)
+  single_out(
+    pen,
+    camera,
+    round,
+    round.stray(),
+    seconds,
+    round.guests[round.stray()].name,
+    tag_color,
+  )
 }
 
 fn dim_lights(pen: Pen, spotlight: Vector, amount: F64) {

@@ -10,9 +10,14 @@ pub fn card(crowds: BySide<Habits>, side: Side, known: Int) -> List<Text?> {
   claim every i, line in result {
     if i < known { line == some(crowds.of(side).words(differences[i])) } else { line is none }
   }
+
   // Nothing that the player is told about one crowd describes the other.
   claim every i, line in result { line != some(crowds.of(side.other()).words(differences[i])) }
 
   aspects = differences_between(crowds)
-  List.filled_by(aspects.size, i => if i < known { some(crowds.of(side).words(aspects[i])) } else { none })
+  List.filled_by(aspects.size, i => if i < known {
+    some(crowds.of(side).words(aspects[i]))
+  } else {
+    none
+  })
 }

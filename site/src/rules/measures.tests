@@ -52,7 +52,7 @@ test "two guests who face each other across the room aren't talking" {
 
 test "each reading of a real tape is a plain model's, to the nearest millionth" {
   round = each(Level.all).deal(each(1, 2)) else panic("no fair round was found")
-  for guest, profile in round.profiles {
+  for guest, profile in round.profiles() {
     for i, exact in onlooker.readings(round.tape, guest) {
       expect (F64(profile.of(Aspect.all[i])) - 1e6 * exact).abs() < 0.501
     }

@@ -15,11 +15,11 @@ const most_plans = 40
 
 pub type Round {
   pub readonly guests: List<Guest>,
-  pub readonly stray: Int,
   pub readonly crowds: BySide<Habits>,
   pub readonly tape: Tape,
-  pub readonly profiles: List<Profile>,
-  pub readonly findings: Findings,
+  stray: Int,
+  profiles: List<Profile>,
+  findings: Findings,
   behaviors: List<Habits>,
   tape_seed: Int,
 }
@@ -50,6 +50,11 @@ pub type Round {
   claim every aspect in habits.differences_between(@crowds) {
     fairness.bears_out(@findings, aspect, @crowds.gold.words(aspect), @crowds.blue.words(aspect))
   }
+
+// These three give the answer away, so package.stet limits who may call them.
+pub fn Round.stray(self) -> Int { @stray }
+pub fn Round.profiles(self) -> [Profile] { @profiles }
+pub fn Round.findings(self) -> read Findings { @findings }
 
 // Gives none if no fair round turns up, which no seed is known to do.
 pub fn deal(seed: Int, headcount: Headcount, difference_count: Int) -> Round? {

@@ -4,10 +4,10 @@ import ./onlooker { Notes, noticeable_gaps }
 
 // Judges a round afresh from its tape, with nothing rounded.
 fn expect_fair(round: Round) {
-  notes = Notes(round.guests, round.tape, round.stray)
+  notes = Notes(round.guests, round.tape, round.stray())
   for guest in 0..round.guests.size {
     lean = notes.overall_lean(guest)
-    expect if guest == round.stray { lean > 0.0 } else { lean < 0.0 }
+    expect if guest == round.stray() { lean > 0.0 } else { lean < 0.0 }
   }
 
   for i, aspect in habits.Aspect.all {
@@ -15,7 +15,7 @@ fn expect_fair(round: Round) {
     if gold_rank == blue_rank { continue }
     gold_lead = notes.average(:gold, i) - notes.average(:blue, i)
     expect (if gold_rank > blue_rank { gold_lead } else { -gold_lead }) >= noticeable_gaps[i]
-    expect notes.lean(round.stray, i) > 0.0
+    expect notes.lean(round.stray(), i) > 0.0
   }
 }
 

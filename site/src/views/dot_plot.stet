@@ -19,12 +19,12 @@ expect positions([200, 200], 150) == [180.0, 180.0]
 
 pub view DotPlot(round: Frozen<Round>, aspect: Aspect, accused: Str) {
   live xs =
-    positions(round.profiles.map(profile => Int(profile.of(aspect))), 3 * noticeable_gap(aspect))
+    positions(round.profiles().map(profile => Int(profile.of(aspect))), 3 * noticeable_gap(aspect))
 
   <svg viewBox="0 0 {width} 38" role="img" aria-label="{aspect.title} of every guest">
     <line x1="0" x2={width} y1="21" y2="21" stroke="var(--brass-line)"/>
     for i, guest in round.guests key i {
-      if i == round.stray { continue }
+      if i == round.stray() { continue }
 
       // The marks are staggered, so that equal readings don't hide each other.
       y = (if guest.badge == :gold { 10 } else { 27 }) + 2 * (i % 3)
@@ -40,8 +40,8 @@ pub view DotPlot(round: Frozen<Round>, aspect: Aspect, accused: Str) {
       </g>
     }
     <path
-      class="mark-{round.stray}"
-      transform="translate({@xs[round.stray]} 0)"
+      class="mark-{round.stray()}"
+      transform="translate({@xs[round.stray()]} 0)"
       d="M-6 0H6L1 8V38H-1V8Z"
       fill="var(--stray)"
     />

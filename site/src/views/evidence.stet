@@ -28,7 +28,7 @@ fn reading_text(aspect: Aspect, reading: Reading) -> Text {
 }
 
 pub view Evidence(round: Frozen<Round>, verdict: Verdict) {
-  live stray = round.guests[round.stray]
+  live stray = round.guests[round.stray()]
 
   <aside class="sidebar">
     <hgroup>
@@ -53,8 +53,8 @@ view Comparison(round: Frozen<Round>, aspect: Aspect, verdict: Verdict) {
   live is_telling = differences_between(round.crowds).has(aspect)
 
   // The crowd with the lower reading is on the left, as it is in the plot.
-  live lower = if round.findings.average(:gold).of(aspect)
-      <= round.findings.average(:blue).of(aspect) {
+  live lower = if round.findings().average(:gold).of(aspect)
+      <= round.findings().average(:blue).of(aspect) {
     Side.gold
   } else {
     Side.blue
@@ -72,7 +72,7 @@ view Comparison(round: Frozen<Round>, aspect: Aspect, verdict: Verdict) {
       <CrowdFigure round={round} aspect={aspect} side={@lower} shows_habit={@is_telling}/>
       <div class="stray">
         <dt class="sr-only">{verdict.stray}</dt>
-        <dd class="figure">{reading_text(aspect, round.findings.stray.profile.of(aspect))}</dd>
+        <dd class="figure">{reading_text(aspect, round.findings().stray.profile.of(aspect))}</dd>
       </div>
       <CrowdFigure round={round} aspect={aspect} side={@lower.other()} shows_habit={@is_telling}/>
     </dl>
@@ -83,7 +83,7 @@ view CrowdFigure(round: Frozen<Round>, aspect: Aspect, side: Side, shows_habit: 
   <div class="{side.name}">
     <dt class="sr-only">{game.conventions.of(side)}</dt>
     <dd class="figure">
-      <Badge side={side}/>" {reading_text(aspect, round.findings.average(side).of(aspect))}"
+      <Badge side={side}/>" {reading_text(aspect, round.findings().average(side).of(aspect))}"
     </dd>
     if shows_habit {
       <dd class="habit">{round.crowds.of(side).words(aspect)}</dd>

@@ -23,11 +23,11 @@ test "the reveal gives the stray's figures beside those of both crowds" {
   tab = open_shift()
   round = dealt(:coffee)
   accuse(tab, round, an_innocent(round))
-  stray = round.guests[round.stray]
+  stray = round.guests[round.stray()]
   expect tab.texts(css("h2"))
     == ["{stray.name} belongs with the {Level.coffee.conventions(1).of(stray.badge.other())}"]
   expect tab.is_visible("Despite the {Level.coffee.conventions(1).of(stray.badge)} badge")
-  expect tab.texts(css(".stray .figure")) == figures(round, i => i == round.stray)
+  expect tab.texts(css(".stray .figure")) == figures(round, i => i == round.stray())
 
   differing =
     Aspect.all.filter(aspect => round.crowds.gold.words(aspect) != round.crowds.blue.words(aspect))
@@ -36,7 +36,7 @@ test "the reveal gives the stray's figures beside those of both crowds" {
   )
   for side in Side.all {
     expect tab.texts(css(".{side.name} .figure"))
-      == figures(round, i => i != round.stray and round.guests[i].badge == side)
+      == figures(round, i => i != round.stray() and round.guests[i].badge == side)
     expect tab.texts(css(".{side.name} .habit"))
       == differing.map(aspect => round.crowds.of(side).words(aspect))
   }
@@ -52,14 +52,14 @@ test "each plot has the guests in the order of their readings, and rings the one
   round = dealt(:coffee)
   accuse(tab, round, an_innocent(round))
   for aspect in Aspect.all {
-    in_order = List.filled_by(14, i => i).sorted_by(i => round.profiles[i].of(aspect))
+    in_order = List.filled_by(14, i => i).sorted_by(i => round.profiles()[i].of(aspect))
     marks = in_order.filter_map(guest => mark_position(tab, aspect, guest))
     expect 0.0 < marks[0] < marks[13] < 360.0
     for i in 1..14 { expect marks[i - 1] <= marks[i] }
   }
 
   for i, guest in round.guests {
-    if i == round.stray { continue }
+    if i == round.stray() { continue }
     expect tab.count(css(".mark-{i} [fill='var(--{guest.badge.name})']")) == 5
   }
 

@@ -12,9 +12,9 @@ test "a whole shift ends in a report that adds up, and that can be shared" {
   ] {
     round = dealt(Level.all[i])
     for _ in 0..tips { tab.click("Buy a tip for a star") }
-    accused = if is_right { round.stray } else { an_innocent(round) }
+    accused = if is_right { round.stray() } else { an_innocent(round) }
     accuse(tab, round, accused)
-    names = "{round.guests[round.stray].name} {round.guests[accused].name}"
+    names = "{round.guests[round.stray()].name} {round.guests[accused].name}"
     rows.push("{Level.all[i].title} {names} {tips} {stars}")
     tab.click(if i < 4 { "Next round" } else { "Finish the shift" })
   }

@@ -10,16 +10,16 @@ test "accusing the stray wins the round, and a double click doesn't skip the rev
   tab = open_shift()
   round = dealt(:coffee)
   expect tab.is_disabled("Accuse")
-  pick(tab, round, round.stray)
+  pick(tab, round, round.stray())
   tab.double_click("Accuse")
   expect tab.texts(css("#verdict strong"))
-    == ["Well spotted. It was {round.guests[round.stray].name}! ★★★"]
+    == ["Well spotted. It was {round.guests[round.stray()].name}! ★★★"]
 }
 
 test "after a wrong guess, it's the stray who is named and whose trail is drawn" {
   tab = open_shift()
   round = dealt(:coffee)
-  (innocent, stray) = (round.guests[an_innocent(round)], round.guests[round.stray])
+  (innocent, stray) = (round.guests[an_innocent(round)], round.guests[round.stray()])
   accuse(tab, round, an_innocent(round))
   expect tab.texts(css("#verdict strong"))
     == ["{innocent.name} is most offended. It was {stray.name}."]
@@ -27,11 +27,11 @@ test "after a wrong guess, it's the stray who is named and whose trail is drawn"
   // Labels cover the trail at its start and under each stop, so this looks at the stops themselves
   // and at whatever is well clear of them.
   wait(3s)
-  var labeled = measures.stops(round.tape, round.stray).map(stop => stop.place)
+  var labeled = measures.stops(round.tape, round.stray()).map(stop => stop.place)
   labeled.extend([stray.start, innocent.start])
   var checked = 0
   for frame in 20..=900 by 20 {
-    place = round.tape.frames[frame][round.stray].place
+    place = round.tape.frames[frame][round.stray()].place
     if 0.0 < room.elbow_room(place, labeled) < 1.7 { continue }
     expect color_of(tab, place) == TestColor { r: 255, g: 92, b: 138, a: 255 }
     checked += 1
@@ -69,7 +69,7 @@ test "a tip tells one more habit and costs one star" {
   expect tab.count(css(".unknown")) == 0 and tab.texts(css(".stakes")) == ["Worth ★☆☆"]
 
   round = dealt(:luncheon)
-  accuse(tab, round, round.stray)
+  accuse(tab, round, round.stray())
   expect tab.texts(css("#verdict .stars")) == ["★☆☆"]
 }
 
@@ -78,12 +78,12 @@ test "the reveal circles the stray's stops, and lights up both the stray and the
   round = dealt(:coffee)
   accuse(tab, round, an_innocent(round))
   wait(3s)
-  for stop in measures.stops(round.tape, round.stray) {
+  for stop in measures.stops(round.tape, round.stray()) {
     wash = color_of(tab, stop.place + polar(-1.0, 0.04 * F64(stop.frames).sqrt()))
     expect wash.r > wash.g + 40
   }
 
-  for i in [round.stray, an_innocent(round)] {
+  for i in [round.stray(), an_innocent(round)] {
     guest = round.guests[i]
     expect color_of(tab, guest.start - polar(guest.facing, 0.54)).g > 240
   }
