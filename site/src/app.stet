@@ -3,6 +3,7 @@ import widgets/dialog
 import widgets/toasts
 import ./game
 import ./keys
+import ./patience { Patience, UsualPatience }
 import ./rules/round { Round }
 import ./views/briefing { Briefing }
 import ./views/controls { Controls }
@@ -12,6 +13,8 @@ import ./views/report { Canceled, Report }
 import ./views/stage { Stage }
 import ./views/suspect { SuspectBar }
 import ./views/verdict { VerdictBar }
+
+with Patience = UsualPatience {}
 
 view Page() {
   <div class="hotel dark" on.keydown={keys.press(event)}>

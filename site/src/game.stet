@@ -4,6 +4,7 @@ import json { Json }
 import router
 import storage
 import widgets/dialog
+import ./patience { Patience }
 import ./rules/levels { ShiftNumber, last_shift_number }
 import ./rules/shift { Shift, Verdict }
 
@@ -20,7 +21,10 @@ pub live verdict = @progress.current.verdict
 // A round takes a moment to deal, so it depends only on these two and not on the whole shift.
 pub live shift_number = @progress.number
 pub live level = @progress.level()
-pub live round = @level.deal(@shift_number).map(dealt => Frozen.of(dealt))
+
+pub live round = @level.deal(@shift_number, most_plans: Patience.most_plans(@shift_number))
+  .map(dealt => Frozen.of(dealt))
+
 pub live conventions = @level.conventions(@shift_number)
 
 pub fn take_tip() { @saved.change(it => it.shift.take_tip()) }

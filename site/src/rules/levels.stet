@@ -23,8 +23,8 @@ const convention_names: List<Text> = [
   "Volcanologists", "Yodelers",
 ]
 
-pub fn Level.deal(self, shift: ShiftNumber) -> Round? {
-  round.deal(shift * Level.all.size + Int(self), @headcount, @differences)
+pub fn Level.deal(self, shift: ShiftNumber, most_plans: Int = round.usual_plans) -> Round? {
+  round.deal(shift * Level.all.size + Int(self), @headcount, @differences, most_plans: most_plans)
 }
 
 // The names are only for show, and have nothing to do with the habits.

@@ -11,7 +11,7 @@ import ./tape { Pose, Tape }
 
 // A set of differences gets several tries before it's dropped, or only the blatant would survive.
 const tries_per_plan = 6
-const most_plans = 40
+pub const usual_plans = 40
 
 pub type Round {
   pub readonly guests: List<Guest>,
@@ -56,15 +56,20 @@ pub fn Round.stray(self) -> Int { @stray }
 pub fn Round.profiles(self) -> [Profile] { @profiles }
 pub fn Round.findings(self) -> read Findings { @findings }
 
-// Gives none if no fair round turns up, which no seed is known to do.
-pub fn deal(seed: Int, headcount: Headcount, difference_count: Int) -> Round? {
+// Gives none if no fair round turns up, which no seed is known to do with the usual plans.
+pub fn deal(
+  seed: Int,
+  headcount: Headcount,
+  difference_count: Int,
+  most_plans: Int = usual_plans,
+) -> Round? {
   claim if result is some(round) {
     identical((round.guests, round.stray), cast(seed, headcount))
   }
 
   (invited, stray) = cast(seed, headcount)
   var rng = random.stream(seed, 2)
-  stage(edit rng, invited, stray, difference_count)
+  stage(edit rng, invited, stray, difference_count, most_plans)
 }
 
 // The guests and the stray come from separate streams of random numbers, and neither draw sees the
@@ -74,7 +79,13 @@ fn cast(seed: Int, headcount: Headcount) -> (List<Guest>, Int) {
   (guests.invite(edit guest_rng, headcount), stray_rng.below(headcount))
 }
 
-fn stage(edit rng: Rng, invited: [Guest], stray: Int, difference_count: Int) -> Round? {
+fn stage(
+  edit rng: Rng,
+  invited: [Guest],
+  stray: Int,
+  difference_count: Int,
+  most_plans: Int,
+) -> Round? {
   require 0 <= stray < invited.size
 
   // An unfair try is repeated with the same guests, in the same clothes and places, and the same

@@ -1,5 +1,5 @@
 import ./guests { Coat, Hair, Hairdo, Skin }
-import ./levels { Level }
+import ./levels { Level, ShiftNumber }
 import ./onlooker { Notes, noticeable_gaps }
 
 // Judges a round afresh from its tape, with nothing rounded.
@@ -32,6 +32,23 @@ test "a round is always found, and the stray alone is closer to the other crowd"
 // With readings in hundredths, this round was dealt with Noor closer to the other crowd too.
 test "rounding doesn't hide a second answer in shift 70000's cocktail hour" {
   expect_fair(Level.cocktails.deal(70_000) else panic("no fair round was found"))
+}
+
+// Of 10,000 rounds that were tried, none took more than six plans. This notices a change that makes
+// fair rounds scarce, well before any party has to be canceled.
+test "any shift's five rounds are found with most of the search to spare" (shift: ShiftNumber) {
+  set_time_limit(3m)
+  for level in Level.all {
+    expect_fair(
+      level.deal(shift, most_plans: usual_plans / 3) else panic("{level.title} is scarce")
+    )
+  }
+}
+
+test "a search that runs out gives no round, rather than an unfair one" {
+  unlucky_shift = 40_420
+  expect Level.coffee.deal(unlucky_shift, most_plans: 4) is none
+  expect_fair(Level.coffee.deal(unlucky_shift) else panic("no fair round was found"))
 }
 
 // Each of these is a way to guess from the opening picture, by picking whoever scores least.

@@ -1,0 +1,14 @@
+// How long the page searches for a fair round. No shift is known to outlast it, so it's a port, by
+// which a test can cut the search short.
+import ./rules/levels { ShiftNumber }
+import ./rules/round
+
+pub port Patience {
+  most_plans(shift: ShiftNumber) pure -> Int
+}
+
+pub data UsualPatience {}
+
+pub UsualPatience is Patience {
+  fn most_plans(self, _shift: ShiftNumber) -> Int { round.usual_plans }
+}
