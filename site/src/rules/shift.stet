@@ -39,7 +39,18 @@ pub fn Shift.new(number: ShiftNumber) -> Shift { Shift { number } }
 
 pub fn Shift.level(self) -> Level { Level.all[@earlier.size] }
 pub fn Shift.attempts(self) -> List<Attempt> { @earlier + [@current] }
-pub fn Shift.stars(self) -> Int { @attempts().sum(attempt => attempt.stars()) }
+
+pub fn Shift.stars(self) -> Int {
+  claim result == @earlier.sum(earned) + earned(@current)
+  claim 0 <= result <= 15
+
+  @attempts().sum(attempt => attempt.stars())
+}
+
+spec fn earned(attempt: Attempt) -> Int {
+  verdict = attempt.verdict else return 0
+  if verdict.accused == verdict.stray { 3 - attempt.tips } else { 0 }
+}
 
 // How many of the differences between the crowds the player has been told of.
 pub fn Shift.known_differences(self) -> Int {
@@ -52,12 +63,28 @@ pub fn Shift.take_tip(edit self) {
   // Stars that have been won can't be spent.
   claim if old @current.verdict is not none { identical(self, old self) }
 
+  // A tip tells one more habit if any is left, and a star is charged just when it does.
+  spec bought = if old @known_differences() < old @level().differences { 1 } else { 0 }
+  claim @known_differences() == old @known_differences() + bought
+  claim @current.tips == old @current.tips + bought
+  claim identical(self, Shift {
+    ..old self,
+    current: Attempt { ..old @current, tips: @current.tips },
+  })
+
+  // No level has so many tips that the last star could be spent.
+  claim never panics
+
   if @can_take_tip() { @current.tips += 1 }
 }
 
 pub fn Shift.accuse(edit self, verdict: Verdict) {
   // There's one accusation to a round.
   claim @current.verdict == some((old @current.verdict) else verdict)
+  claim identical(self, Shift {
+    ..old self,
+    current: Attempt { ..old @current, verdict: @current.verdict },
+  })
 
   if @current.verdict is none { @current.verdict = verdict }
 }
@@ -65,6 +92,18 @@ pub fn Shift.accuse(edit self, verdict: Verdict) {
 pub fn Shift.move_on(edit self) {
   // No round can be skipped.
   claim if old @current.verdict is none { identical(self, old self) }
+
+  // Each round's result is kept, the next starts afresh, and the shift ends after the fifth.
+  claim if old @current.verdict is not none and old @earlier.size < 4 {
+    @earlier == old @earlier + [old @current]
+      and @current == Attempt { tips: 0, verdict: none }
+      and @number == old @number
+      and @is_over == old @is_over
+  }
+
+  claim if old @current.verdict is not none and old @earlier.size == 4 {
+    identical(self, Shift { ..old self, is_over: true })
+  }
 
   if @current.verdict is none { return }
   if @earlier.size == rounds_per_shift - 1 {
