@@ -5,7 +5,7 @@ import router
 import storage
 import widgets/dialog
 import ./patience { Patience }
-import ./rules/levels { ShiftNumber, last_shift_number }
+import ./rules/levels { Level, ShiftNumber, last_shift_number }
 import ./rules/shift { Shift, Verdict }
 
 data Saved { shift: Shift, best_stars: Int = 0 }
@@ -27,19 +27,28 @@ pub live round = @level.deal(@shift_number, most_plans: Patience.most_plans(@shi
 
 pub live conventions = @level.conventions(@shift_number)
 
-pub fn take_tip() { @saved.change(it => it.shift.take_tip()) }
+// A tab that was asleep may still be showing a round that another tab has moved on from. So a move
+// counts only if the save is at the round that's shown.
+fn Saved.is_at(self, shown: (ShiftNumber, Level)) -> Bool {
+  (@shift.number, @shift.level()) == shown
+}
+
+pub fn take_tip() {
+  shown = (@shift_number, @level)
+  @saved.change(it => if it.is_at(shown) { it.shift.take_tip() })
+}
 
 pub fn accuse(guest: Int) {
   dealt = @round else return
   given = Verdict { accused: dealt.guests[guest].name, stray: dealt.guests[dealt.stray()].name }
-
-  // A tab that was asleep may still be showing a round that another tab has moved on from.
   shown = (@shift_number, @level)
-  @saved.change(it => if (it.shift.number, it.shift.level()) == shown { it.shift.accuse(given) })
+  @saved.change(it => if it.is_at(shown) { it.shift.accuse(given) })
 }
 
 pub fn move_on() {
+  shown = (@shift_number, @level)
   @saved.change(it => {
+    if not it.is_at(shown) { return }
     it.shift.move_on()
     if it.shift.is_over { it.best_stars = max(it.best_stars, it.shift.stars()) }
   })

@@ -1,5 +1,5 @@
 import test_tabs { css, open_blank_tab, open_tab }
-import ./helpers { an_innocent, dealt, open_shift }
+import ./helpers { an_innocent, dealt, open_level, open_shift, save_at }
 
 with test_tabs
 
@@ -50,4 +50,26 @@ test "an accusation in a tab that's out of date isn't counted against a later ro
   helpers.accuse(tab, dealt(:coffee), 0)
   tab.reload()
   expect tab.is_visible("Luncheon") and tab.is_visible("Accuse")
+}
+
+test "a tip that's bought in a tab that's out of date doesn't cost a later round a star" {
+  set_time_limit(2m)
+  tab = open_level(:luncheon)
+  tab.store(:local, "ballroom", save_at(:tea), is_heard: false)
+  tab.click("Buy a tip for a star")
+  expect tab.is_visible("Afternoon tea")
+  tab.reload()
+  expect tab.is_visible("Afternoon tea") and tab.texts(css(".stakes .stars")) == ["★★★"]
+}
+
+test "moving on in a tab that's out of date doesn't skip a later round's reveal" {
+  set_time_limit(2m)
+  tab = open_shift()
+  helpers.accuse(tab, dealt(:coffee), 0)
+  missed = `{"verdict":{"accused":"Ada","stray":"Zev"}}`
+  later = `{"shift":{"number":1,"earlier":[` + missed + `],"current":` + missed + `}}`
+  tab.store(:local, "ballroom", later, is_heard: false)
+  tab.click("Next round")
+  tab.reload()
+  expect tab.texts(css("#verdict strong")) == ["Ada is most offended. It was Zev."]
 }
