@@ -64,19 +64,25 @@ pub fn deal(
   most_plans: Int = usual_plans,
 ) -> Round? {
   claim if result is some(round) {
-    identical((round.guests, round.stray), cast(seed, headcount))
+    identical(round.guests, draw_guests(seed, headcount))
+      and round.stray == draw_stray(seed, headcount)
   }
 
-  (invited, stray) = cast(seed, headcount)
+  (invited, stray) = (draw_guests(seed, headcount), draw_stray(seed, headcount))
   var rng = random.stream(seed, 2)
   stage(edit rng, invited, stray, difference_count, most_plans)
 }
 
 // The guests and the stray come from separate streams of random numbers, and neither draw sees the
 // other. So clothing and starting position say nothing about who the stray is.
-fn cast(seed: Int, headcount: Headcount) -> (List<Guest>, Int) {
-  var guest_rng = random.stream(seed, 0), stray_rng = random.stream(seed, 1)
-  (guests.invite(edit guest_rng, headcount), stray_rng.below(headcount))
+fn draw_guests(seed: Int, headcount: Headcount) -> List<Guest> {
+  var rng = random.stream(seed, 0)
+  guests.invite(edit rng, headcount)
+}
+
+fn draw_stray(seed: Int, headcount: Headcount) -> Int {
+  var rng = random.stream(seed, 1)
+  rng.below(headcount)
 }
 
 fn stage(

@@ -77,16 +77,49 @@ fn hunches(guest: Guest, everyone: [Guest]) -> List<F64> {
 test "guessing from clothes or starting places does no better or worse than chance" {
   set_time_limit(2m)
   sign = each(1.0, -1.0)
+  headcount = each(Level.all).headcount
   var wins = List.filled(12, 0)
-  for seed in 0..4200 {
-    (invited, stray) = cast(seed, 14)
+  for seed in 0..300 * headcount {
+    (invited, stray) = (draw_guests(seed, headcount), draw_stray(seed, headcount))
     scores = invited.map(guest => hunches(guest, invited))
     for hunch in 0..wins.size {
-      guess = List.filled_by(14, i => i).min_by(i => sign * scores[i][hunch])
+      guess = List.filled_by(headcount, i => i).min_by(i => sign * scores[i][hunch])
       if guess == stray { wins[hunch] += 1 }
     }
   }
 
-  // Chance wins 300 times, and 67 is four standard deviations.
+  // Chance wins 300 times, and 67 is about four standard deviations.
   expect wins.all(count => (count - 300).abs() < 67)
+}
+
+fn features(guest: Guest) -> List<Text> {
+  looks = guest.looks
+  [
+    "{looks.coat.name} coat",
+    "{looks.skin.name} skin",
+    "{looks.hair.name} hair",
+    "{looks.hairdo.name} hairdo",
+    "{guest.badge.name} badge",
+  ]
+}
+
+test "a guest with any one coat, skin, hair or badge is the stray as often as anyone else" {
+  set_time_limit(2m)
+  headcount = each(Level.all).headcount
+  var wearers = Map<Text, Int>(), strays = Map<Text, Int>()
+  for seed in 0..4000 {
+    stray = draw_stray(seed, headcount)
+    for i, guest in draw_guests(seed, headcount) {
+      for feature in features(guest) {
+        wearers.get_or_insert(feature, 0) += 1
+        if i == stray { strays.get_or_insert(feature, 0) += 1 }
+      }
+    }
+  }
+
+  expect wearers.size == Coat.all.size + Skin.all.size + Hair.all.size + Hairdo.all.size + 2
+  for feature, count in wearers {
+    by_chance = F64(count) / F64(headcount)
+    expect (F64(strays.get(feature) else 0) - by_chance).abs() < 4.0 * by_chance.sqrt()
+  }
 }
