@@ -42,6 +42,21 @@ test "the reveal gives the stray's figures beside those of both crowds" {
   }
 }
 
+test "the reveal names each badge's crowd, and puts the lower figure on the left, as the plot does" {
+  tab = open_shift()
+  (round, names) = (dealt(:coffee), Level.coffee.conventions(1))
+  accuse(tab, round, round.stray())
+  expect tab.texts(css(".legend > span:has(.pin:not(.blue))")) == [names.gold]
+  expect tab.texts(css(".legend > span:has(.pin.blue)")) == [names.blue]
+
+  notes = onlooker.Notes(round.guests, round.tape, round.stray())
+  for i, aspect in Aspect.all {
+    gold = tab.bounding_box(css(".{aspect.name} dl > .gold"))
+    blue = tab.bounding_box(css(".{aspect.name} dl > .blue"))
+    expect (gold.x < blue.x) == (notes.average(:gold, i) < notes.average(:blue, i))
+  }
+}
+
 fn mark_position(tab: BrowserTab, aspect: Aspect, guest: Int) -> F64? {
   transform = try tab.attribute(css(".{aspect.name} .mark-{guest}"), "transform")
   (try transform.strip_prefix("translate(")).cut(' ').0.to_float()
