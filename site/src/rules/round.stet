@@ -140,6 +140,9 @@ fn rehearse(invited: [Guest], stray: Int, crowds: BySide<Habits>, tape_seed: Int
 }
 
 fn opening_poses(invited: [Guest]) -> List<Pose> {
+  claim result.size == invited.size
+  claim every i, guest in invited { identical(result[i].place, guest.start) }
+
   invited.map(guest => Pose { place: guest.start, facing: guest.facing })
 }
 
