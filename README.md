@@ -15,31 +15,39 @@ It's written in Stet, whose pages are experimental. It has been tried only in Ch
 
 ## The rules that it keeps
 
-**Exactly one guest wears the wrong badge.** It's proved that in every round the simulation is given the other crowd's habits for one guest, and their own crowd's for everyone else.
+**Exactly one guest wears the wrong badge.** It's proved that in every round the simulation is given the other crowd's habits for one guest, and their own crowd's for everyone else. How it moves them is only tested.
 
-**A round is used only if the stray measures closer to the other crowd.** Each round is simulated and checked before it's shown, and simulated again if it fails. It's proved that no round gets past without these being true:
+**A round is used only if the stray measures closer to the other crowd.** This is checked on every deal: each round is simulated and judged before it's shown, and simulated again if it fails. It's proved that no round gets past that check without these being true:
 
 - The round's tape is the one that was measured.
 - The stray is strictly closer to the other crowd than to the one on their badge.
 - Everyone else is closer to their own crowd, so there's no second answer.
 - Each habit in which the crowds differ, taken alone, also puts the stray closer to the other crowd.
+- The crowds noticeably differ in each habit that you can be told of, the way round that its words say. That only compares the two: those who "talk in pairs" have smaller chats than the other crowd, but often join larger ones.
 
-"Closer" adds up a guest's gaps from a crowd's averages in the five measures, each scaled by a gap that we judged to be noticeable. The stray counts toward neither average. The measuring, the averages and that sum are only tested, against answers worked out by hand. So is the check that each crowd shows the habits that you're told of.
+"Closer" adds up a guest's gaps from a crowd's averages in the five measures, each scaled by a gap that we judged to be noticeable. The stray counts toward neither average. The proofs use exact averages and sums, and allow for every reading being half a millionth out, since it's rounded. They stop at the readings. Taking those from the tape is only tested, against answers worked out by hand and a plain model that rounds nothing.
 
-That a fair round is found at all is only tested. After 240 failed tries the page would cancel the party and offer a new shift. No shift is known to do that, and that screen has no test.
+That a fair round is found at all is only tested, at each of the five levels. After 240 failed tries the page would cancel the party and offer a new shift, which is tested by cutting the search short. In a sample of 10,000 rounds, none took more than 36 tries.
 
-**Clothing and starting position never betray the answer.** The guests are named, dressed, badged and placed by code that doesn't know the stray, and the stray is a separate draw. It's proved that the round keeps those very guests and that stray however many tries it takes, and that its tape opens on their starting places. That the two draws are unrelated is only tested, by 24 ways of guessing from the opening picture, which all do about as well as chance.
+**Clothing and starting position never betray the answer.** The guests are named, dressed, badged and placed by code that doesn't know the stray, and the stray is a separate draw.
 
-**Scoring.** It's proved that a round's first accusation stands, that a round can't be skipped, that no tip can be bought after the accusation, and that a round earns stars just when the accused is the stray. The totals are only tested.
+- It's proved that the round keeps those very guests and that stray however many tries it takes, and that its tape opens on their starting places.
+- That the two draws are unrelated is only tested. At each level's size, 24 ways of guessing from the opening picture do about as well as chance, and so does each coat, skin, hair color, hairdo and badge.
+- The compiler lets only game.stet, which takes the accusation, and the reveal ask a round who the stray is. So the code that paints the party, briefs you or names your suspect can't. The limit is in package.stet.
+- That guests are drawn in the looks that they were dealt is only tested, by pixels of each guest's coat, hand and head as each level opens, and of their coats as the tape plays.
 
-All that the page draws, saves and does with a click or a key is only tested. Page tests read back its figures, its plots and pixels of the canvas. The lettering on the canvas was checked by eye.
+**Tips.** It's proved that a crowd's card has its own habits and never the other's, and that a tip costs a star just when it adds one to the count of habits told. That a round has as many differing habits as its level says, and that the page shows each card under the right name, are only tested.
+
+**Scoring.** It's proved that a round's first accusation stands, that a round can't be skipped, and that no tip can be bought after the accusation. It's also proved that moving on keeps every result, and that the total is three stars, less the tips, for each round in which the accused has the stray's name. That no two guests share a name is only tested. A save that was edited by hand is trusted, as long as its numbers are in range.
+
+All that the page draws, saves and does with a click or a key is only tested. That includes ignoring an accusation, a tip or a move on from a tab that's showing an old round. Page tests read back its figures, its plots and pixels of the canvas. The lettering on the canvas was checked by eye.
 
 ## The code
 
-- site/src/rules has the game, with no page in it. Begin at round.stet.
+- site/src/rules has the game, with no page in it. Begin at round.stet. fairness.stet defines a fair round for the claims, and rounding.stet has their lemmas. onlooker.tests is the plain model. Keep that definition and that model apart from the code that they check.
 - site/src/paint draws on the canvas.
 - site/src/views has the markup, and game.stet, playback.stet and watching.stet have the state.
 
-A saved shift or a link holds only the shift's number, and not its rounds. So a change to the simulation changes the rounds that they give.
+A saved shift or a link holds only the shift's number, and not its rounds. So a change to the simulation changes the rounds that they give, and levels.tests then fails to say so.
 
 The page uses Stet's look, icons, dialog, toasts, shortcuts and data_table. It leaves out zoomable, because the game is to watch the whole room at once, so on a phone the room is turned upright instead. It leaves out tooltips, because the name tags follow figures on a canvas, which aren't elements.
