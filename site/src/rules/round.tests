@@ -51,6 +51,13 @@ test "a search that runs out gives no round, rather than an unfair one" {
   expect_fair(Level.coffee.deal(unlucky_shift) else panic("no fair round was found"))
 }
 
+// A room of another size has other guests, in other places, and mostly another stray.
+test "the crowds' habits are the same whoever the stray is, and wherever they start" {
+  seed = each(0..20)
+  round = deal(seed, 14, 4) else panic("no fair round was found")
+  expect deal(seed, 18, 4)?.crowds == round.crowds
+}
+
 // Each of these is a way to guess from the opening picture, by picking whoever scores least.
 fn hunches(guest: Guest, everyone: [Guest]) -> List<F64> {
   looks = guest.looks
