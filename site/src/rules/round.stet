@@ -65,6 +65,7 @@ pub fn deal(
 ) -> Round? {
   claim if result is some(round) {
     identical(round.guests, draw_guests(seed, headcount))
+      and round.crowds == draw_crowds(seed, difference_count)
       and round.stray == draw_stray(seed, headcount)
   }
 
@@ -73,8 +74,8 @@ pub fn deal(
   stage(edit rng, invited, stray, difference_count, most_plans)
 }
 
-// The guests and the stray come from separate streams of random numbers, and neither draw sees the
-// other. So clothing and starting position say nothing about who the stray is.
+// The guests, the stray and the habits come from separate streams of random numbers, and no draw
+// sees another. So clothing, starting position and the cards say nothing about who the stray is.
 fn draw_guests(seed: Int, headcount: Headcount) -> List<Guest> {
   var rng = random.stream(seed, 0)
   guests.invite(edit rng, headcount)
@@ -83,6 +84,12 @@ fn draw_guests(seed: Int, headcount: Headcount) -> List<Guest> {
 fn draw_stray(seed: Int, headcount: Headcount) -> Int {
   var rng = random.stream(seed, 1)
   rng.below(headcount)
+}
+
+fn draw_crowds(seed: Int, difference_count: Int) -> BySide<Habits> {
+  var rng = random.stream(seed, 2)
+  differences = habits.pick_differences(edit rng, difference_count)
+  habits.generate(edit rng, differences)
 }
 
 fn stage(
