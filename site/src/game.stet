@@ -22,7 +22,7 @@ pub live verdict = @progress.current.verdict
 pub live shift_number = @progress.number
 pub live level = @progress.level()
 
-pub live round = @level.deal(@shift_number, most_plans: Patience.most_plans(@shift_number))
+pub live round = @level.deal(@shift_number, most_tries: Patience.most_tries(@shift_number))
   .map(dealt => Frozen.of(dealt))
 
 pub live conventions = @level.conventions(@shift_number)

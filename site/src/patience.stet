@@ -4,11 +4,11 @@ import ./rules/levels { ShiftNumber }
 import ./rules/round
 
 pub port Patience {
-  most_plans(shift: ShiftNumber) pure -> Int
+  most_tries(shift: ShiftNumber) pure -> Int
 }
 
 pub data UsualPatience {}
 
 pub UsualPatience is Patience {
-  fn most_plans(self, _shift: ShiftNumber) -> Int { round.usual_plans }
+  fn most_tries(self, _shift: ShiftNumber) -> Int { round.usual_tries }
 }

@@ -5,8 +5,8 @@ import ./helpers { open_level }
 type Impatient {}
 
 Impatient is Patience {
-  fn most_plans(self, shift: ShiftNumber) -> Int {
-    if shift == 1 { 0 } else { round.usual_plans }
+  fn most_tries(self, shift: ShiftNumber) -> Int {
+    if shift == 1 { 0 } else { round.usual_tries }
   }
 }
 

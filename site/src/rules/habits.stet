@@ -1,7 +1,7 @@
 // The social habits that a crowd can have, and how two crowds' habits are generated.
 import random { Rng }
 import ./fairness
-import ./sides { BySide }
+import ./sides { BySide, Side }
 
 // The ways in which crowds can differ. Each is both a habit and something that's measured.
 pub table Aspect | title: Str {
@@ -93,6 +93,27 @@ pub fn pick_differences(edit rng: Rng, count: Int) -> List<Aspect> {
 
 // Habits for both crowds, which are alike except in `differences`.
 pub fn generate(edit rng: Rng, differences: [Aspect]) -> BySide<Habits> {
+  loop {
+    crowds = propose(edit rng, differences)
+    if not Side.all.any(side => blurs_company(crowds.of(side), crowds.of(side.other()))) {
+      return crowds
+    }
+  }
+}
+
+// Circles are often short of a guest, and most often if their guests soon leave or are slow to come
+// back. So these crowds' chats come out too near in size for a fair round to be found soon.
+fn blurs_company(smaller: Habits, larger: Habits) -> Bool {
+  is_slow_to_return = larger.route == :walls and larger.pace == :slow
+  match (smaller.company, larger.company) {
+    (:pairs, :threes) => true
+    (:pairs, :huddles) => is_slow_to_return
+    (:threes, :huddles) => is_slow_to_return or larger.pauses == :brief
+    else => false
+  }
+}
+
+fn propose(edit rng: Rng, differences: [Aspect]) -> BySide<Habits> {
   spacing = pick_two(edit rng, Spacing.all, differences.has(:spacing))
   company = pick_two(edit rng, Company.all, differences.has(:company))
   pace = pick_two(edit rng, Pace.all, differences.has(:pace))

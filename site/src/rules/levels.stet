@@ -23,8 +23,8 @@ const convention_names: List<Text> = [
   "Volcanologists", "Yodelers",
 ]
 
-pub fn Level.deal(self, shift: ShiftNumber, most_plans: Int = round.usual_plans) -> Round? {
-  round.deal(shift * Level.all.size + Int(self), @headcount, @differences, most_plans: most_plans)
+pub fn Level.deal(self, shift: ShiftNumber, most_tries: Int = round.usual_tries) -> Round? {
+  round.deal(shift * Level.all.size + Int(self), @headcount, @differences, most_tries: most_tries)
 }
 
 // The names are only for show, and have nothing to do with the habits.

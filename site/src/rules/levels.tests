@@ -12,6 +12,6 @@ fn summary(shift: ShiftNumber) -> Text {
 // Saves and links hold only a shift's number, so a change that fails this changes their rounds. If
 // that's meant, record the new answers here.
 test "a shift's number gives the rounds that it has given before" {
-  expect summary(1) == "Mabel 719.5, Gus 969.9, Olga 1666.0, Edie 1414.7, Dev 1565.2"
-  expect summary(999_999) == "Vera 837.0, Ned 1041.2, Ada 1819.0, Kit 2438.3, Theo 2435.9"
+  expect summary(1) == "Mabel 610.9, Gus 1468.2, Olga 1685.8, Edie 1264.8, Dev 1676.1"
+  expect summary(999_999) == "Vera 961.6, Ned 1167.6, Ada 1843.5, Kit 2360.9, Theo 2795.4"
 }

@@ -1,5 +1,5 @@
 // A round of the game. Only this file can make one, and the claims say what's true of them all.
-import random { Rng }
+import random
 import ./fairness
 import ./findings { Findings, Sighting }
 import ./guests { Guest, Headcount }
@@ -9,9 +9,7 @@ import ./mingling { mingle }
 import ./sides { BySide }
 import ./tape { Pose, Tape }
 
-// A set of differences gets several tries before it's dropped, or only the blatant would survive.
-const tries_per_plan = 6
-pub const usual_plans = 40
+pub const usual_tries = 600
 
 pub type Round {
   pub readonly guests: List<Guest>,
@@ -56,12 +54,12 @@ pub fn Round.stray(self) -> Int { @stray }
 pub fn Round.profiles(self) -> [Profile] { @profiles }
 pub fn Round.findings(self) -> read Findings { @findings }
 
-// Gives none if no fair round turns up, which no seed is known to do with the usual plans.
+// Gives none if no fair round turns up, which no seed is known to do with the usual tries.
 pub fn deal(
   seed: Int,
   headcount: Headcount,
   difference_count: Int,
-  most_plans: Int = usual_plans,
+  most_tries: Int = usual_tries,
 ) -> Round? {
   claim if result is some(round) {
     identical(round.guests, draw_guests(seed, headcount))
@@ -70,8 +68,17 @@ pub fn deal(
   }
 
   (invited, stray) = (draw_guests(seed, headcount), draw_stray(seed, headcount))
-  var rng = random.stream(seed, 2)
-  stage(edit rng, invited, stray, difference_count, most_plans)
+  crowds = draw_crowds(seed, difference_count)
+
+  // An unfair try is repeated with nothing new but its tape. If anything else were drawn again, the
+  // rounds that passed could favor strays in certain spots, or with certain habits.
+  var rng = random.stream(seed, 3)
+  for _ in 0..most_tries {
+    round = rehearse(invited, stray, crowds, rng.below(1_000_000_000))
+    if round is not none { return round }
+  }
+
+  none
 }
 
 // The guests, the stray and the habits come from separate streams of random numbers, and no draw
@@ -90,33 +97,6 @@ fn draw_crowds(seed: Int, difference_count: Int) -> BySide<Habits> {
   var rng = random.stream(seed, 2)
   differences = habits.pick_differences(edit rng, difference_count)
   habits.generate(edit rng, differences)
-}
-
-fn stage(
-  edit rng: Rng,
-  invited: [Guest],
-  stray: Int,
-  difference_count: Int,
-  most_plans: Int,
-) -> Round? {
-  require 0 <= stray < invited.size
-
-  // An unfair try is repeated with the same guests, in the same clothes and places, and the same
-  // stray. If those were drawn again, the rounds that passed could favor strays in certain spots.
-  claim if result is some(round) {
-    identical(round.guests[..], invited) and round.stray == stray
-  }
-
-  for _ in 0..most_plans {
-    differences = habits.pick_differences(edit rng, difference_count)
-    for _ in 0..tries_per_plan {
-      crowds = habits.generate(edit rng, differences)
-      round = rehearse(invited, stray, crowds, rng.below(1_000_000_000))
-      if round is not none { return round }
-    }
-  }
-
-  none
 }
 
 // Simulates and measures one try, and gives it back only if it's fair.

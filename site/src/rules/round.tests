@@ -29,25 +29,36 @@ test "a round is always found, and the stray alone is closer to the other crowd"
   expect_fair(round)
 }
 
-// With readings in hundredths, this round was dealt with Noor closer to the other crowd too.
+// With readings in hundredths, this try was dealt with Noor closer to the other crowd too.
 test "rounding doesn't hide a second answer in shift 70000's cocktail hour" {
-  expect_fair(Level.cocktails.deal(70_000) else panic("no fair round was found"))
+  round = Level.cocktails.deal(70_000) else panic("no fair round was found")
+  expect_fair(round)
+
+  gold = Habits {
+    spacing: :distant,
+    pauses: :long,
+    company: :huddles,
+    route: :direct,
+    pace: :brisk,
+  }
+
+  crowds = BySide { gold, blue: Habits { ..gold, pauses: :brief, company: :threes } }
+  expect rehearse(round.guests, round.stray(), crowds, 433_288_998) is none
 }
 
-// Of 10,000 rounds that were tried, none took more than six plans. This notices a change that makes
-// fair rounds scarce, well before any party has to be canceled.
+// This notices a change that makes fair rounds scarce, well before any party has to be canceled.
 test "any shift's five rounds are found with most of the search to spare" (shift: ShiftNumber) {
   set_time_limit(3m)
   for level in Level.all {
     expect_fair(
-      level.deal(shift, most_plans: usual_plans / 3) else panic("{level.title} is scarce")
+      level.deal(shift, most_tries: usual_tries / 3) else panic("{level.title} is scarce")
     )
   }
 }
 
 test "a search that runs out gives no round, rather than an unfair one" {
-  unlucky_shift = 40_420
-  expect Level.coffee.deal(unlucky_shift, most_plans: 4) is none
+  unlucky_shift = 602
+  expect Level.coffee.deal(unlucky_shift, most_tries: 24) is none
   expect_fair(Level.coffee.deal(unlucky_shift) else panic("no fair round was found"))
 }
 
