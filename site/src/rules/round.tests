@@ -46,6 +46,15 @@ test "rounding doesn't hide a second answer in shift 70000's cocktail hour" {
   expect rehearse(round.guests, round.stray(), crowds, 433_288_998) is none
 }
 
+test "shift 928's gala has no innocent guest who passes for the stray" {
+  round = Level.gala.deal(928) else panic("no fair round was found")
+  expect round.stray() != 0
+  expect Notes(round.guests, round.tape, 0).overall_lean(0) < 0.0
+
+  notes = Notes(round.guests, round.tape, round.stray())
+  expect habits.differences_between(round.crowds).any(aspect => notes.lean(0, Int(aspect)) < 0.0)
+}
+
 // This notices a change that makes fair rounds scarce, well before any party has to be canceled.
 test "any shift's five rounds are found with most of the search to spare" (shift: ShiftNumber) {
   set_time_limit(3m)
