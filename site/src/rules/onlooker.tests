@@ -62,6 +62,9 @@ pub fn Notes.new(guests: [Guest], tape: Tape, stray: Int) -> Notes {
   }
 }
 
+// The notes of an onlooker who takes this guest for the stray.
+pub fn Notes.suspecting(self, guest: Int) -> Notes { Notes { ..self, stray: guest } }
+
 pub fn Notes.average(self, side: Side, aspect: Int) -> F64 {
   crowd = List.filled_by(@badges.size, i => i).filter(i => i != @stray and @badges[i] == side)
   mean(crowd.map(i => @readings[i][aspect]))

@@ -35,12 +35,21 @@ pub type Round {
   claim identical(@tape.frames[0], opening_poses(@guests))
   // The stray measures closer to the other crowd, however the readings were rounded.
   claim fairness.is_closer(@findings, @profiles[@stray], @guests[@stray].badge.other())
-  // A player who reads the room rightly is never told that they're wrong, since nobody else
-  // measures closer to the other crowd, and no habit that tells the crowds apart points away from
-  // the stray.
+  // Everyone else is closer to their own crowd, both overall and in some habit on the cards.
   claim every other in @findings.others {
     fairness.is_closer(@findings, other.profile, other.badge)
   }
+  claim every other in @findings.others {
+    any aspect in habits.differences_between(@crowds) {
+      fairness.is_closer_in(@findings, other.profile, other.badge, aspect)
+    }
+  }
+  // A player who suspects each guest in turn, and compares them with the rest by their badges, can
+  // clear everyone but the stray.
+  claim every i in 0..@guests.size {
+    i == @stray or fairness.is_closer(gather(@guests, @profiles, i), @profiles[i], @guests[i].badge)
+  }
+  // No habit that tells the crowds apart points away from the stray.
   claim every aspect in habits.differences_between(@crowds) {
     fairness.is_closer_in(@findings, @profiles[@stray], @guests[@stray].badge.other(), aspect)
   }

@@ -5,9 +5,13 @@ import ./onlooker { Notes, noticeable_gaps }
 // Judges a round afresh from its tape, with nothing rounded.
 fn expect_fair(round: Round) {
   notes = Notes(round.guests, round.tape, round.stray())
+  on_cards = habits.differences_between(round.crowds)
   for guest in 0..round.guests.size {
-    lean = notes.overall_lean(guest)
-    expect if guest == round.stray() { lean > 0.0 } else { lean < 0.0 }
+    for lean in [notes.overall_lean(guest), notes.suspecting(guest).overall_lean(guest)] {
+      expect if guest == round.stray() { lean > 0.0 } else { lean < 0.0 }
+    }
+
+    expect guest == round.stray() or on_cards.any(aspect => notes.lean(guest, Int(aspect)) < 0.0)
   }
 
   for i, aspect in habits.Aspect.all {
