@@ -67,10 +67,13 @@ pub fn Findings.is_closer_to(self, side: Side, profile: Profile) -> Bool {
 }
 
 pub fn Findings.is_fair(self, crowds: BySide<Habits>) -> Bool {
+  on_cards = habits.differences_between(crowds)
   @is_closer_to(@stray.badge.other(), @stray.profile)
     and @others.all(other => @is_closer_to(other.badge, other.profile))
-    and habits.differences_between(crowds)
-      .all(aspect => @shows_habit(crowds, aspect) and @gives_stray_away(aspect))
+    and @others.all(
+      other => on_cards.any(aspect => @is_closer_in(aspect, other.badge, other.profile))
+    )
+    and on_cards.all(aspect => @shows_habit(crowds, aspect) and @gives_stray_away(aspect))
 }
 
 // Whether the crowds noticeably differ in this aspect, the way round that their habits say.
@@ -96,13 +99,15 @@ fn Findings.is_noticeably_higher(self, side: Side, aspect: Aspect) -> Bool {
   true
 }
 
-// Whether the stray is nearer to the other crowd in this aspect alone.
-pub fn Findings.gives_stray_away(self, aspect: Aspect) -> Bool {
-  claim if result {
-    fairness.is_closer_in(self, @stray.profile, @stray.badge.other(), aspect)
-  }
+fn Findings.gives_stray_away(self, aspect: Aspect) -> Bool {
+  @is_closer_in(aspect, @stray.badge.other(), @stray.profile)
+}
 
-  (near, far) = (@average(@stray.badge.other()), @average(@stray.badge))
-  proof rounding.keeps_lead(self, @stray.profile, @stray.badge.other(), near, far, aspect)
-  gap(@stray.profile, near, aspect) + margin < gap(@stray.profile, far, aspect)
+// Whether a profile is closer to this side's crowd in one aspect alone.
+fn Findings.is_closer_in(self, aspect: Aspect, side: Side, profile: Profile) -> Bool {
+  claim if result { fairness.is_closer_in(self, profile, side, aspect) }
+
+  (near, far) = (@average(side), @average(side.other()))
+  proof rounding.keeps_lead(self, profile, side, near, far, aspect)
+  gap(profile, near, aspect) + margin < gap(profile, far, aspect)
 }

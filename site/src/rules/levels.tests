@@ -13,5 +13,5 @@ fn summary(shift: ShiftNumber) -> Text {
 // that's meant, record the new answers here.
 test "a shift's number gives the rounds that it has given before" {
   expect summary(1) == "Mabel 610.9, Gus 1468.2, Olga 1685.8, Edie 1264.8, Dev 1676.1"
-  expect summary(999_999) == "Vera 961.6, Ned 1167.6, Ada 1843.5, Kit 2360.9, Theo 2795.4"
+  expect summary(999_999) == "Vera 961.6, Ned 1167.6, Ada 1843.5, Kit 2373.4, Theo 2795.4"
 }

@@ -122,7 +122,7 @@ fn rehearse(invited: [Guest], stray: Int, crowds: BySide<Habits>, tape_seed: Int
   recorded = mingle(opening_poses(invited), behaviors, tape_seed)
   profiles = try measure_everyone(recorded)
   found = gather(invited, profiles, stray)
-  if not found.is_fair(crowds) { return none }
+  if not found.is_fair(crowds) or has_second_answer(invited, profiles, stray) { return none }
   Round {
     guests: invited,
     stray,
@@ -133,6 +133,22 @@ fn rehearse(invited: [Guest], stray: Int, crowds: BySide<Habits>, tape_seed: Int
     behaviors,
     tape_seed,
   }
+}
+
+// A guest pulls their crowd's average toward themselves, so each is also judged as the stray is,
+// against the averages of everyone else.
+fn has_second_answer(invited: [Guest], profiles: [Profile], stray: Int) -> Bool {
+  claim result or every i, guest in invited {
+    i == stray or fairness.is_closer(gather(invited, profiles, i), profiles[i], guest.badge)
+  }
+
+  for i, guest in invited {
+    if i != stray and not gather(invited, profiles, i).is_closer_to(guest.badge, profiles[i]) {
+      return true
+    }
+  }
+
+  false
 }
 
 fn opening_poses(invited: [Guest]) -> List<Pose> {
