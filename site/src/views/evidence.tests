@@ -1,5 +1,5 @@
 import test_tabs { BrowserTab, css }
-import ../helpers { accuse, an_innocent, dealt, open_shift }
+import ../helpers { accuse, an_innocent, dealt, open_level, open_shift }
 import ../rules/levels { Level }
 import ../rules/onlooker
 
@@ -55,6 +55,22 @@ test "the reveal names each badge's crowd, and puts the lower figure on the left
     blue = tab.bounding_box(css(".{aspect.name} dl > .blue"))
     expect (gold.x < blue.x) == (notes.average(:gold, i) < notes.average(:blue, i))
   }
+}
+
+// A figure such as "1.25 m" as 125, since those of one aspect all have as many decimals.
+fn digits(figure: Str) -> Int {
+  figure.bytes.filter(byte => byte.is_digit()).utf8()?.to_int() else panic("it has no digits")
+}
+
+test "the figures for company at afternoon tea put the stray with the other crowd" {
+  (tab, round) = (open_level(:tea), dealt(:tea))
+  accuse(tab, round, round.stray())
+  badge = round.guests[round.stray()].badge
+  shown = ["stray", badge.other().name, badge.name].map(
+    who => digits(tab.texts(css(".company .{who} .figure"))[0])
+  )
+  expect tab.texts(css(".company .finding")) == ["Giveaway"]
+  expect (shown[0] - shown[1]).abs() < (shown[0] - shown[2]).abs()
 }
 
 fn mark_position(tab: BrowserTab, aspect: Aspect, guest: Int) -> F64? {
