@@ -1,6 +1,6 @@
 import test_tabs { BrowserTab, css }
 import ../helpers { accuse, an_innocent, dealt, open_level, open_shift }
-import ../rules/levels { Level }
+import ../rules/levels { Level, ShiftNumber }
 import ../rules/onlooker
 
 with test_tabs
@@ -71,6 +71,20 @@ test "the figures for company at afternoon tea put the stray with the other crow
   )
   expect tab.texts(css(".company .finding")) == ["Giveaway"]
   expect (shown[0] - shown[1]).abs() < (shown[0] - shown[2]).abs()
+}
+
+test "in any giveaway, the stray's figure reads nearer to the other crowd's" (shift: ShiftNumber) {
+  set_time_limit(3m)
+  for level in [Level.coffee, Level.tea] {
+    round = level.deal(shift) else panic("no fair round was found")
+    (found, stray) = (round.findings(), round.findings().stray)
+    for aspect in differences_between(round.crowds) {
+      shown = [stray.profile, found.average(stray.badge.other()), found.average(stray.badge)].map(
+        profile => digits(reading_text(aspect, profile.of(aspect)))
+      )
+      expect (shown[0] - shown[1]).abs() < (shown[0] - shown[2]).abs()
+    }
+  }
 }
 
 fn mark_position(tab: BrowserTab, aspect: Aspect, guest: Int) -> F64? {
