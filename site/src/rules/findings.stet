@@ -1,7 +1,7 @@
 // Compares the guests with the two crowds, and decides whether a simulated round is fair to ask.
 import ./fairness
 import ./habits { Aspect, Habits }
-import ./measures { Profile, Reading, millionths }
+import ./measures { Profile, Reading, figure, millionths }
 import ./rounding
 import ./sides { BySide, Side }
 
@@ -99,8 +99,13 @@ fn Findings.is_noticeably_higher(self, side: Side, aspect: Aspect) -> Bool {
   true
 }
 
+// The player sees only the reveal's rounded figures, so those have to show it too.
 fn Findings.gives_stray_away(self, aspect: Aspect) -> Bool {
+  shown = figure(aspect, @stray.profile.of(aspect))
+  near = figure(aspect, @average(@stray.badge.other()).of(aspect))
+  far = figure(aspect, @average(@stray.badge).of(aspect))
   @is_closer_in(aspect, @stray.badge.other(), @stray.profile)
+    and (shown - near).abs() < (shown - far).abs()
 }
 
 // Whether a profile is closer to this side's crowd in one aspect alone.

@@ -45,14 +45,14 @@ test "a crowd's average leaves the stray out, and is rounded to the nearest" {
 }
 
 test "a round is fair only if the stray is closer to the other crowd" {
-  expect with_stray(seen(:gold, 126, 1001)).is_fair(crowds)
+  expect with_stray(seen(:gold, 126, 1005)).is_fair(crowds)
   expect with_stray(seen(:blue, 90, 500)).is_fair(crowds)
   expect not with_stray(seen(:gold, 90, 500)).is_fair(crowds)
   expect not with_stray(seen(each(Side.all), 125, 1000)).is_fair(crowds)
 }
 
 test "a habit that the crowds share still counts toward who is closer" {
-  var findings = with_stray(seen(:gold, 126, 1001))
+  var findings = with_stray(seen(:gold, 126, 1005))
   findings.others[1] = seen(:blue, 150, 1400, pace: 145)
   expect not findings.is_fair(crowds)
 }
@@ -81,4 +81,9 @@ test "a lead so small that rounding could have made it counts as a tie" {
   findings = with_stray(stray)
   expect not findings.is_closer_to(each(Side.all), stray.profile)
   expect not findings.gives_stray_away(:spacing)
+  expect not findings.is_closer_in(:spacing, :blue, stray.profile)
+}
+
+test "a round isn't fair if the reveal would show the stray midway between the crowds" {
+  expect not with_stray(seen(:gold, 126, 1004)).is_fair(crowds)
 }

@@ -29,6 +29,18 @@ pub fn Profile.of(self, aspect: Aspect) -> Reading {
   }
 }
 
+// What the last digit of a figure in the reveal is worth.
+table figure_step(aspect: Aspect) -> Int {
+  :spacing or :route           => 10_000
+  :pauses or :company or :pace => 100_000
+}
+
+// A reading as the reveal rounds it, still in millionths.
+pub fn figure(aspect: Aspect, reading: Reading) -> Int {
+  step = figure_step(aspect)
+  (Int(reading) + step / 2) / step * step
+}
+
 // The guest reached `place` in the frame `arrived`, and stood there for `frames` more.
 pub data Stop { place: Vector, arrived: Int, frames: Int, is_cut_off: Bool = false }
 

@@ -1,7 +1,7 @@
 // The reveal's comparison of the stray with both crowds.
 import ../game
 import ../rules/habits { Aspect, differences_between }
-import ../rules/measures { Reading, millionths }
+import ../rules/measures { Reading, figure, millionths }
 import ../rules/round { Round }
 import ../rules/shift { Verdict }
 import ../rules/sides { Side }
@@ -17,7 +17,7 @@ table meaning(aspect: Aspect) -> Str {
 }
 
 fn reading_text(aspect: Aspect, reading: Reading) -> Text {
-  amount = F64(reading) / F64(millionths)
+  amount = F64(figure(aspect, reading)) / F64(millionths)
   match aspect {
     :spacing => "{amount.to_fixed(2)} m"
     :pauses => "{amount.to_fixed(1)} s"
