@@ -30,6 +30,21 @@ pub fn readings(tape: Tape, guest: Int) -> List<F64> {
   [mean(gaps), mean(pauses), mean(sizes), mean(lanes), mean(speeds)]
 }
 
+// The most seconds for which a guest keeps walking without getting a meter from where they were.
+pub fn longest_holdup(tape: Tape, guest: Int) -> F64 {
+  trail = tape.frames.map(poses => poses[guest])
+  var longest = 0
+  for from in 0..trail.size {
+    for to in from + 1..trail.size {
+      if trail[to].walked == trail[to - 1].walked { break }
+      if meters_between(trail[from], trail[to]) >= 1.0 { break }
+      longest = max(longest, to - from)
+    }
+  }
+
+  F64(longest) / 10.0
+}
+
 fn distances_to_company(tape: Tape, guest: Int, frame: Int) -> List<F64> {
   var found = List<F64>()
   pose = tape.frames[frame][guest]

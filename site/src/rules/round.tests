@@ -59,6 +59,11 @@ test "shift 928's gala has no innocent guest who passes for the stray" {
   expect habits.differences_between(round.crowds).any(aspect => notes.lean(0, Int(aspect)) < 0.0)
 }
 
+test "nobody in shift 86's gala spends the party walking on the spot" {
+  round = Level.gala.deal(86) else panic("no fair round was found")
+  for guest in 0..30 { expect onlooker.longest_holdup(round.tape, guest) < 30.0 }
+}
+
 // This notices a change that makes fair rounds scarce, well before any party has to be canceled.
 test "any shift's five rounds are found with most of the search to spare" (shift: ShiftNumber) {
   set_time_limit(3m)
