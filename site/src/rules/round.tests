@@ -12,6 +12,7 @@ fn expect_fair(round: Round) {
     }
 
     expect guest == round.stray() or on_cards.any(aspect => notes.lean(guest, Int(aspect)) < 0.0)
+    expect onlooker.longest_holdup(round.tape, guest) < 5.0
   }
 
   for i, aspect in habits.Aspect.all {
