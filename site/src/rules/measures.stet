@@ -7,6 +7,10 @@ import ./vector { Vector, polar }
 // Two guests can be in conversation if they're within this many meters.
 const earshot = 2.5
 
+// A guest is stuck if they walk for this many frames, and never get this many meters away.
+const stuck_frames = 50
+const least_headway = 1.0
+
 // Readings are whole millionths, so that the comparisons which decide a round can be proved.
 pub type Reading = u32
 pub const millionths = 1_000_000
@@ -76,6 +80,27 @@ pub fn partners(tape: Tape, guest: Int, frame: Int) -> List<Int> {
 
 fn faces(pose: Pose, other: Pose) -> Bool {
   polar(pose.facing, 1.0).dot(other.place - pose.place) > 0.0
+}
+
+// Walkers can block each other, and a player would take their jiggling for a clue.
+pub fn is_anyone_stuck(tape: Tape) -> Bool {
+  for guest in 0..tape.frames[0].size {
+    for from in 0..tape.frames.size - stuck_frames {
+      if is_stuck(tape, guest, from) { return true }
+    }
+  }
+
+  false
+}
+
+fn is_stuck(tape: Tape, guest: Int, from: Int) -> Bool {
+  spot = tape.frames[from][guest].place
+  for frame in from + 1..=from + stuck_frames {
+    headway = tape.frames[frame][guest].place.distance_to(spot)
+    if tape.is_standing(guest, frame) or headway >= least_headway { return false }
+  }
+
+  true
 }
 
 // Gives none if some guest has a blank in their profile, as one who never talks would.

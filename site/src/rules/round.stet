@@ -4,7 +4,7 @@ import ./fairness
 import ./findings { Findings, Sighting }
 import ./guests { Guest, Headcount }
 import ./habits { Habits }
-import ./measures { Profile, measure_everyone }
+import ./measures { Profile, is_anyone_stuck, measure_everyone }
 import ./mingling { mingle }
 import ./sides { BySide }
 import ./tape { Pose, Tape }
@@ -120,6 +120,7 @@ fn rehearse(invited: [Guest], stray: Int, crowds: BySide<Habits>, tape_seed: Int
   behaviors[stray] = crowds.of(invited[stray].badge.other())
 
   recorded = mingle(opening_poses(invited), behaviors, tape_seed)
+  if is_anyone_stuck(recorded) { return none }
   profiles = try measure_everyone(recorded)
   found = gather(invited, profiles, stray)
   if not found.is_fair(crowds) or has_second_answer(invited, profiles, stray) { return none }
