@@ -129,9 +129,9 @@ test "guessing from clothes or starting places does no better or worse than chan
   expect wins.all(count => (count - 300).abs() < 67)
 }
 
-fn features(guest: Guest) -> List<Text> {
+fn features(guest: Guest, crowds: BySide<Habits>) -> List<Text> {
   looks = guest.looks
-  [
+  habits.Aspect.all.map(aspect => crowds.of(guest.badge).words(aspect)) + [
     "{looks.coat.name} coat",
     "{looks.skin.name} skin",
     "{looks.hair.name} hair",
@@ -140,21 +140,23 @@ fn features(guest: Guest) -> List<Text> {
   ]
 }
 
-test "a guest with any one coat, skin, hair or badge is the stray as often as anyone else" {
+test "a guest with any one coat, skin, hair, badge or card is the stray as often as anyone else" {
   set_time_limit(2m)
-  headcount = each(Level.all).headcount
+  level = each(Level.all)
+  headcount = level.headcount
   var wearers = Map<Text, Int>(), strays = Map<Text, Int>()
   for seed in 0..4000 {
-    stray = draw_stray(seed, headcount)
+    (stray, crowds) = (draw_stray(seed, headcount), draw_crowds(seed, level.differences))
     for i, guest in draw_guests(seed, headcount) {
-      for feature in features(guest) {
+      for feature in features(guest, crowds) {
         wearers.get_or_insert(feature, 0) += 1
         if i == stray { strays.get_or_insert(feature, 0) += 1 }
       }
     }
   }
 
-  expect wearers.size == Coat.all.size + Skin.all.size + Hair.all.size + Hairdo.all.size + 2
+  // There are two badges and thirteen habits.
+  expect wearers.size == Coat.all.size + Skin.all.size + Hair.all.size + Hairdo.all.size + 2 + 13
   for feature, count in wearers {
     by_chance = F64(count) / F64(headcount)
     expect (F64(strays.get(feature) else 0) - by_chance).abs() < 4.0 * by_chance.sqrt()
