@@ -73,3 +73,26 @@ test "moving on in a tab that's out of date doesn't skip a later round's reveal"
   tab.reload()
   expect tab.texts(css("#verdict strong")) == ["Ada is most offended. It was Zev."]
 }
+
+// A shift after this many moves. Each round takes three: a tip, a wrong guess and moving on.
+fn played(number: ShiftNumber, moves: Int) -> Text {
+  var begun = Shift(number)
+  for move in 0..moves {
+    match move % 3 {
+      0 => begun.take_tip()
+      1 => begun.accuse(Verdict { accused: "Ada", stray: "Zev" })
+      else => begun.move_on()
+    }
+  }
+
+  json.encode(Saved { shift: begun })
+}
+
+test "an old report's button doesn't wipe a shift that another tab has begun since" {
+  tab = open_blank_tab()
+  tab.store(:local, "ballroom", played(2, 15))
+  tab.visit("/")
+  tab.store(:local, "ballroom", save_at(:tea), is_heard: false)
+  tab.click("Start a new shift")
+  expect tab.is_visible("Afternoon tea")
+}
