@@ -96,3 +96,23 @@ test "an old report's button doesn't wipe a shift that another tab has begun sin
   tab.click("Start a new shift")
   expect tab.is_visible("Afternoon tea")
 }
+
+test "no move from a tab that has missed another's changes the save" {
+  set_time_limit(3m)
+  (moves, button) = each(
+    (3, "Buy a tip for a star"),
+    (3, "Accuse"),
+    (5, "Next round"),
+    (14, "Finish the shift"),
+    (15, "Start a new shift"),
+  )
+  newer = each(played(1, (moves + 1) % 16), played(1, (moves + 3) % 16), played(2, moves))
+  tab = open_blank_tab()
+  tab.set_frame_rate(2)
+  tab.store(:local, "ballroom", played(1, moves))
+  tab.visit("/")
+  tab.press("n")
+  tab.store(:local, "ballroom", newer, is_heard: false)
+  tab.click(button)
+  expect tab.stored(:local, "ballroom") == newer
+}
