@@ -27,36 +27,33 @@ pub live round = @level.deal(@shift_number, most_tries: Patience.most_tries(@shi
 
 pub live conventions = @level.conventions(@shift_number)
 
-// A tab that was asleep may still be showing a round that another tab has moved on from. So a move
-// counts only if the save is at the round that's shown.
-fn Saved.is_at(self, shown: (ShiftNumber, Level)) -> Bool {
-  (@shift.number, @shift.level()) == shown
+// A tab that was asleep may have missed another tab's moves. So a move counts only if the saved
+// shift is the one that's shown, and otherwise the tab just catches up.
+fn make_move(move: pure fn(edit Saved)) {
+  shown = copy @progress
+  @saved.change(it => if it.shift == shown { move(edit it) })
 }
 
-pub fn take_tip() {
-  shown = (@shift_number, @level)
-  @saved.change(it => if it.is_at(shown) { it.shift.take_tip() })
-}
+pub fn take_tip() { make_move(it => it.shift.take_tip()) }
 
 pub fn accuse(guest: Int) {
   dealt = @round else return
   given = Verdict { accused: dealt.guests[guest].name, stray: dealt.guests[dealt.stray()].name }
-  shown = (@shift_number, @level)
-  @saved.change(it => if it.is_at(shown) { it.shift.accuse(given) })
+  make_move(it => it.shift.accuse(given))
 }
 
 pub fn move_on() {
-  shown = (@shift_number, @level)
-  @saved.change(it => {
-    if not it.is_at(shown) { return }
+  make_move(it => {
     it.shift.move_on()
     if it.shift.is_over { it.best_stars = max(it.best_stars, it.shift.stars()) }
   })
 }
 
-pub fn start_new_shift() { start_shift(random_number()) }
+pub fn start_new_shift() {
+  number = random_number()
+  make_move(it => it.shift = Shift(number))
+}
 
-fn start_shift(number: ShiftNumber) { @saved.change(it => it.shift = Shift(number)) }
 fn random_number() -> ShiftNumber { 1 + Random.below(last_shift_number) }
 
 fn linked_number() -> ShiftNumber? { ShiftNumber.of(try router.query("shift")?.to_int()) }
@@ -68,7 +65,10 @@ task keep_first_shift { @saved.set(@saved.value) }
 // reload doesn't follow it again.
 task follow_link {
   number = linked_number() else return
-  if number != @shift_number and await may_leave_shift(number) { start_shift(number) }
+  if number != @shift_number and await may_leave_shift(number) {
+    @saved.change(it => it.shift = Shift(number))
+  }
+
   router.replace("/")
 }
 
