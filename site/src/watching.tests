@@ -79,3 +79,11 @@ test "the guest who is being followed leaves footprints" {
   wait(400ms)
   expect 100 < color_of(tab, footprint).a < 153
 }
+
+test "a guest who has been ruled out still is after a reload" {
+  tab = open_shift()
+  for key in ["n", "x"] { tab.press(key) }
+  tab.reload()
+  tab.press("n")
+  expect tab.is_visible("Rule back in")
+}
