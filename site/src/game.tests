@@ -1,4 +1,4 @@
-import test_tabs { css, open_blank_tab, open_tab }
+import test_tabs { BrowserTab, css, open_blank_tab, open_tab }
 import ./helpers { an_innocent, dealt, open_level, open_shift, save_at }
 
 with test_tabs
@@ -115,4 +115,32 @@ test "no move from a tab that has missed another's changes the save" {
   tab.store(:local, "ballroom", newer, is_heard: false)
   tab.click(button)
   expect tab.stored(:local, "ballroom") == newer
+}
+
+// All that the page shows of the player's work, including what it offers to do with each guest.
+fn work_shown(tab: BrowserTab, headcount: Int) -> List<Text> {
+  var shown = tab.texts(css(".masthead, .sidebar"))
+  for _ in 0..headcount {
+    tab.press("n")
+    shown += tab.texts(css(".action-bar"))
+  }
+
+  shown.sorted()
+}
+
+test "whatever a player has done outlasts a reload, and a link asks before it's lost" {
+  set_time_limit(3m)
+  (party, buttons) = each(
+    (Level.coffee, "Next guest, Rule out, Next guest, Rule out, Rule back in"),
+    (Level.coffee, "Next guest, Accuse"),
+    (Level.luncheon, "Previous guest, Rule out, Buy a tip for a star, Next guest, Rule out"),
+  )
+  tab = open_level(party)
+  for button in buttons.split_text(", ") { tab.click(button) }
+  work = work_shown(tab, party.headcount)
+  tab.reload()
+  expect work_shown(tab, party.headcount) == work
+  tab.visit("/?shift=2")
+  tab.click("Keep mine")
+  expect work_shown(tab, party.headcount) == work
 }
