@@ -36,6 +36,12 @@ fn make_move(move: pure fn(edit Saved)) {
 
 pub fn take_tip() { make_move(it => it.shift.take_tip()) }
 
+pub fn toggle_ruled_out(guest: Int) {
+  dealt = @round else return
+  name = copy dealt.guests[guest].name
+  make_move(it => it.shift.toggle_ruled_out(name))
+}
+
 pub fn accuse(guest: Int) {
   dealt = @round else return
   given = Verdict { accused: dealt.guests[guest].name, stray: dealt.guests[dealt.stray()].name }

@@ -3,15 +3,20 @@ import ./game
 import ./rules/sides { Side }
 
 pub var suspect: Int? = none
-pub var ruled_out = Set<Int>()
 pub var highlighted: Side? = none
+
+pub live ruled_out = if game.round is some(round) {
+  names = game.progress.current.ruled_out
+  Set.of(names.filter_map(name => round.guests.find_where(guest => guest.name == name)))
+} else {
+  Set<Int>()
+}
 
 task start_each_round {
   restart on game.shift_number, game.level
 
   @suspect = none
   @highlighted = none
-  @ruled_out = Set<Int>()
 }
 
 pub fn follow(guest: Int?) { @suspect = guest }
@@ -26,7 +31,4 @@ pub fn toggle_highlight(side: Side) {
   @highlighted = if @highlighted == side { none } else { side }
 }
 
-pub fn toggle_ruled_out() {
-  guest = @suspect else return
-  if @ruled_out.has(guest) { @ruled_out.swap_remove(guest) } else { @ruled_out.add(guest) }
-}
+pub fn toggle_ruled_out() { game.toggle_ruled_out(@suspect else return) }

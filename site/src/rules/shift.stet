@@ -13,7 +13,7 @@ pub Verdict is Json
 pub fn Verdict.is_right(self) -> Bool { @accused == @stray }
 
 pub type TipCount = Int where 0 <= it < stars_per_round
-pub data Attempt { tips: TipCount = 0, verdict: Verdict? = none }
+pub data Attempt { tips: TipCount = 0, verdict: Verdict? = none, ruled_out: List<Text> = [] }
 pub Attempt is Json
 
 pub fn Attempt.stars_at_stake(self) -> Int { stars_per_round - @tips }
@@ -78,6 +78,21 @@ pub fn Shift.take_tip(edit self) {
   if @can_take_tip() { @current.tips += 1 }
 }
 
+pub fn Shift.toggle_ruled_out(edit self, name: Text) {
+  // The player's marks never affect their score.
+  claim identical(self, Shift {
+    ..old self,
+    current: Attempt { ..old @current, ruled_out: @current.ruled_out },
+  })
+
+  if @current.verdict is not none { return }
+  if @current.ruled_out.has(name) {
+    @current.ruled_out.retain(other => other != name)
+  } else {
+    @current.ruled_out.push(name)
+  }
+}
+
 pub fn Shift.accuse(edit self, verdict: Verdict) {
   // There's one accusation to a round.
   claim @current.verdict == some((old @current.verdict) else verdict)
@@ -96,7 +111,7 @@ pub fn Shift.move_on(edit self) {
   // Each round's result is kept, the next starts afresh, and the shift ends after the fifth.
   claim if old @current.verdict is not none and old @earlier.size < 4 {
     @earlier == old @earlier + [old @current]
-      and @current == Attempt { tips: 0, verdict: none }
+      and @current == Attempt { tips: 0, verdict: none, ruled_out: [] }
       and @number == old @number
       and @is_over == old @is_over
   }
