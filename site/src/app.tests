@@ -27,6 +27,15 @@ test "a round can be played by touch on a phone, with nothing spilling over" wit
   expect not tab.overflows_horizontally(css("html"))
 }
 
+test "the whole room can be seen on a narrow phone, and on one that's held sideways"
+    with test_tabs {
+  tab = open_shift()
+  (width, height) = each((320, 568), (844, 390))
+  tab.resize(width, height)
+  room = tab.bounding_box(css("#party"))
+  expect room.x + room.width <= F64(width) and room.height <= F64(height)
+}
+
 test "random use doesn't break the page" with test_tabs {
   set_time_limit(3m)
   open_shift().run_random_steps(60)
