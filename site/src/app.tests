@@ -36,6 +36,22 @@ test "the whole room can be seen on a narrow phone, and on one that's held sidew
   expect room.x + room.width <= F64(width) and room.height <= F64(height)
 }
 
+test "in any window the page fits across, and the room can be seen all at once" with test_tabs {
+  set_time_limit(2m)
+  tab = open_shift()
+  if each(false, true) { helpers.accuse(tab, dealt(:coffee), 0) }
+  for width in [320, 375, 430, 600, 601, 844, 900, 901, 1280, 1920] {
+    for height in [360, 430, 568, 664, 800, 1080] {
+      tab.resize(width, height)
+      expect not tab.overflows_horizontally(css("html"))
+
+      // In a narrow window, the bar stays over the foot of the page.
+      bar = if width <= 600 { tab.bounding_box(css(".action-bar")).height } else { 0.0 }
+      expect tab.bounding_box(css("#party")).height + bar <= F64(height)
+    }
+  }
+}
+
 test "random use doesn't break the page" with test_tabs {
   set_time_limit(3m)
   open_shift().run_random_steps(60)
