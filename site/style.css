@@ -20,7 +20,7 @@ dialog { border-color: var(--brass-line); background: var(--panel); }
 .hotel { background: none; max-width: max(58rem, (100dvh - 14rem) * 23 / 15 + 27rem); margin-inline: auto; padding: 0 1.5rem 1.5rem; }
 
 .floor-plan { display: grid; grid-template-columns: minmax(0, 1fr) 22.5rem; gap: 1.5rem; align-items: start; }
-.screening { display: grid; gap: 0.75rem; }
+.screening { display: grid; grid-template-columns: minmax(0, 1fr); gap: 0.75rem; }
 
 .sidebar { display: grid; gap: 0.85rem; font-size: 0.95rem; }
 .sidebar h2 { font: 500 1.9rem / 1.15 var(--font-heading); }
