@@ -35,6 +35,18 @@ test "every guest is drawn where the tape has them, in the badge that they wear"
   }
 }
 
+test "the guests stay in place after a zoom that leaves the canvas as many pixels as before" {
+  (tab, round) = (open_shift(), dealt(:coffee))
+  for (width, ratio) in [(829, 1.0), (668, 1.25), (829, 1.0)] {
+    tab.resize(width, 1000, pixel_ratio: ratio)
+    pause_at(tab, 0)
+    expect tab.attribute(css("#party"), "width") == "805"
+    for i, guest in round.guests {
+      expect badge_color(tab, round, i, 0) == (if guest.badge == :gold { gold } else { blue })
+    }
+  }
+}
+
 test "the tape waits for someone who has asked for less motion" {
   tab = open_blank_tab()
   tab.set_reduced_motion(true)
