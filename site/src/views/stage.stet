@@ -97,9 +97,12 @@ fn fit_to_screen(canvas: HTMLCanvasElement, pen: Pen) -> Bool {
   ratio = window.device_pixel_ratio
   width = (F64(canvas.client_width) * ratio).to_int_clamped(1, 8192)
   height = (F64(canvas.client_height) * ratio).to_int_clamped(1, 8192)
-  if canvas.width == width and canvas.height == height { return false }
-  canvas.width = width
-  canvas.height = height
-  pen.scale(ratio, ratio)
-  true
+  is_resized = canvas.width != width or canvas.height != height
+  if is_resized {
+    canvas.width = width
+    canvas.height = height
+  }
+
+  pen.set_transform(ratio, 0, 0, ratio, 0, 0)
+  is_resized
 }
