@@ -87,8 +87,11 @@ fn group_by_spot(stops: [Stop]) -> List<List<Stop>> {
 }
 
 fn label_spot(pen: Pen, camera: Camera, visits: [Stop]) {
-  below = Vector { y: stop_radius(visits[0]) * camera.pixels_per_meter() + 12.0 }
-  marks.paint_tag(pen, camera, camera.to_screen(visits[0].place) + below, spot_text(visits), ink)
+  marks.paint_tag(pen, camera, label_middle(camera, visits[0]), spot_text(visits), ink)
+}
+
+fn label_middle(camera: Camera, stop: Stop) -> Vector {
+  camera.to_screen(stop.place) + Vector { y: stop_radius(stop) * camera.pixels_per_meter() + 12.0 }
 }
 
 fn spot_text(visits: [Stop]) -> Text { visits.map(stop_text).join(", ") }
