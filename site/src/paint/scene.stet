@@ -11,6 +11,7 @@ import ./camera { Camera }
 import ./marks
 import ./people
 import ./shapes { Pen, ink, placed }
+import ./tags { Tag, name_tag }
 
 // A moment of the tape, with the player's marks on it.
 pub data Shot {
@@ -40,11 +41,14 @@ pub fn paint_party(pen: Pen, camera: Camera, round: Round, shot: Shot) {
     }
   })
 
+  var names = List<Tag>()
   for i, pose in poses {
     if i == shot.suspect or i == shot.hovered {
-      marks.paint_name_tag(pen, camera, pose.place, round.guests[i].name, ink)
+      names.push(name_tag(camera, pose.place, round.guests[i].name, ink))
     }
   }
+
+  tags.paint(pen, camera, names)
 }
 
 pub fn paint_guest(

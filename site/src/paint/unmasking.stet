@@ -8,6 +8,7 @@ import ./camera { Camera }
 import ./marks
 import ./scene { in_meters, paint_guest }
 import ./shapes { Pen, disc, ink, line, outline, placed }
+import ./tags { Tag, name_tag }
 
 // style.css has the trail's color too.
 const trail_color = "#ff5c8a"
@@ -20,30 +21,35 @@ pub fn paint(pen: Pen, camera: Camera, round: Round, accused: Str, seconds: F64,
   poses = round.tape.poses_at(seconds)
   reached = (progress * F64(last_frame)).to_int_clamped(0, last_frame)
   stops = measures.stops(round.tape, round.stray()).filter(stop => stop.arrived <= reached)
+  picked = round.guests.find_where(guest => guest.name == accused)
+  wronged = if picked == round.stray() { none } else { picked }
   in_meters(pen, camera, () => {
     for i, pose in poses { paint_guest(pen, round, i, pose, seconds) }
     dim_lights(pen, poses[round.stray()].place, min(1.0, 5.0 * progress))
     for stop in stops { paint_stop(pen, stop) }
     paint_trail(pen, round.tape.frames[..reached + 1].map(frame => frame[round.stray()]))
+    if wronged is some(guest) { single_out(pen, round, guest, seconds, ink) }
+    single_out(pen, round, round.stray(), seconds, tag_color)
   })
 
-  marks.paint_tag(pen, camera, camera.to_screen(round.guests[round.stray()].start), "Start", ink)
-  for visits in group_by_spot(stops) { label_spot(pen, camera, visits) }
-  for i, guest in round.guests {
-    if guest.name == accused and i != round.stray() {
-      single_out(pen, camera, round, i, seconds, "{guest.name}, your pick", ink)
-    }
+  tags.paint(pen, camera, labels(camera, round, stops, wronged, poses))
+}
+
+fn labels(camera: Camera, round: Round, stops: [Stop], wronged: Int?, poses: [Pose]) -> List<Tag> {
+  stray = round.guests[round.stray()]
+  var found = group_by_spot(stops).map(visits => Tag {
+    text: spot_text(visits),
+    color: ink,
+    middle: label_middle(camera, visits[0]),
+  })
+
+  found.push(Tag { text: "Start", color: ink, middle: camera.to_screen(stray.start) })
+  found.push(name_tag(camera, poses[round.stray()].place, stray.name, tag_color))
+  if wronged is some(guest) {
+    found.push(name_tag(camera, poses[guest].place, "{round.guests[guest].name}, your pick", ink))
   }
 
-  single_out(
-    pen,
-    camera,
-    round,
-    round.stray(),
-    seconds,
-    round.guests[round.stray()].name,
-    tag_color,
-  )
+  found
 }
 
 fn dim_lights(pen: Pen, spotlight: Vector, amount: F64) {
@@ -86,10 +92,6 @@ fn group_by_spot(stops: [Stop]) -> List<List<Stop>> {
   spots
 }
 
-fn label_spot(pen: Pen, camera: Camera, visits: [Stop]) {
-  marks.paint_tag(pen, camera, label_middle(camera, visits[0]), spot_text(visits), ink)
-}
-
 fn label_middle(camera: Camera, stop: Stop) -> Vector {
   camera.to_screen(stop.place) + Vector { y: stop_radius(stop) * camera.pixels_per_meter() + 12.0 }
 }
@@ -110,21 +112,9 @@ test "each stop's length is labeled, even if the stray comes back to the same sp
 }
 
 // Lights up a guest, along with whoever they're talking to.
-fn single_out(
-  pen: Pen,
-  camera: Camera,
-  round: Round,
-  guest: Int,
-  seconds: F64,
-  label: Str,
-  color: Str,
-) {
+fn single_out(pen: Pen, round: Round, guest: Int, seconds: F64, color: Str) {
   poses = round.tape.poses_at(seconds)
   company = measures.partners(round.tape, guest, round.tape.frame_at(seconds))
-  in_meters(pen, camera, () => {
-    marks.paint_halo(pen, poses[guest].place, color)
-    for i in company + [guest] { paint_guest(pen, round, i, poses[i], seconds) }
-  })
-
-  marks.paint_name_tag(pen, camera, poses[guest].place, label, color)
+  marks.paint_halo(pen, poses[guest].place, color)
+  for i in company + [guest] { paint_guest(pen, round, i, poses[i], seconds) }
 }

@@ -1,5 +1,6 @@
 import test_tabs { TestColor, css, wait }
 import ../helpers { accuse, an_innocent, dealt, open_shift, pause_at }
+import ../rules/levels { Level, ShiftNumber }
 
 test "nobody covers a stop's label as the tape plays" with test_tabs {
   set_time_limit(2m)
@@ -17,6 +18,31 @@ test "nobody covers a stop's label as the tape plays" with test_tabs {
       for (x, y) in [(-9.0, -8.0), (9.0, -8.0), (-9.0, 8.0), (9.0, 8.0)] {
         expect tab.color_at(css("#party"), middle.x + x, middle.y + y)
           == TestColor { r: 36, g: 26, b: 34, a: 255 }
+      }
+    }
+  }
+}
+
+test "in any reveal, each label is on the canvas and clear of the others" (
+  shift: ShiftNumber,
+  level: Level,
+) {
+  set_time_limit(3m)
+  round = level.deal(shift) else panic("no fair round was found")
+  stops = measures.stops(round.tape, round.stray())
+  for (width, height) in [(276.0, 424.0), (331.0, 216.0), (848.0, 553.0)] {
+    camera = Camera { width, height }
+    for frame in 0..=900 by 50 {
+      wanted = labels(camera, round, stops, an_innocent(round), round.tape.frames[frame])
+      plates = tags.arrange(camera, wanted, text => 7.0 * F64(text.size))
+      expect plates.size == wanted.size
+      for i, plate in plates {
+        expect 0.0 <= plate.left <= width - plate.width and 0.0 <= plate.top <= height - 20.0
+        for other in plates[..i] {
+          expect (plate.top - other.top).abs() >= 20.0
+            or plate.left >= other.left + other.width
+            or other.left >= plate.left + plate.width
+        }
       }
     }
   }
