@@ -4,11 +4,12 @@ import ../rules/tape { Tape }
 import ../rules/vector { Vector }
 import ./shapes { Pen, disc, ink, line, outline, oval, placed }
 
+pub const halo_radius = 0.66
 const footprint_gap = 0.5
 const frames_to_fade = 120
 
 pub fn paint_halo(pen: Pen, place: Vector, color: Str) {
-  disc(pen, place.x, place.y, 0.66, "#fffdf5")
+  disc(pen, place.x, place.y, halo_radius, "#fffdf5")
   outline(pen, 0.08, color)
 }
 

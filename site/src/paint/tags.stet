@@ -35,13 +35,51 @@ pub fn paint(pen: Pen, camera: Camera, tags: [Tag]) {
   }
 }
 
+// Each tag makes way for those before it.
 pub fn arrange(camera: Camera, tags: [Tag], text_width: fn(Str) -> F64) -> List<Plate> {
   var plates = List<Plate>()
   for tag in tags {
     width = text_width(tag.text) + 2.0 * padding
-    left = max(gap, min(tag.middle.x - width / 2.0, camera.width - width - gap))
-    plates.push(Plate { left, top: tag.middle.y - height / 2.0, width })
+    wanted = Plate { left: tag.middle.x - width / 2.0, top: tag.middle.y - height / 2.0, width }
+    plates.push(nearest_clear(camera, wanted.on_canvas(camera), plates))
   }
 
   plates
+}
+
+// Tries the places that are just beside the plates already taken. If none is clear, it gives the
+// one that covers the fewest.
+fn nearest_clear(camera: Camera, wanted: Plate, taken: [Plate]) -> Plate {
+  if wanted.count_covered(taken) == 0 { return wanted }
+
+  lefts = taken.flat_map(other => [other.left - wanted.width - gap, other.left + other.width + gap])
+  tops = taken.flat_map(other => [other.top - height - gap, other.top + height + gap])
+  var best = wanted, lowest_cost = (wanted.count_covered(taken), 0.0)
+  for left in lefts + [wanted.left] {
+    for top in tops + [wanted.top] {
+      plate = Plate { ..wanted, left, top }.on_canvas(camera)
+      cost = (plate.count_covered(taken), (plate.left - wanted.left).hypot(plate.top - wanted.top))
+      if cost < lowest_cost {
+        best = plate
+        lowest_cost = cost
+      }
+    }
+  }
+
+  best
+}
+
+fn Plate.on_canvas(self, camera: Camera) -> Plate {
+  Plate {
+    ..self,
+    left: max(gap, min(@left, camera.width - @width - gap)),
+    top: max(gap, min(@top, camera.height - height - gap)),
+  }
+}
+
+fn Plate.count_covered(self, others: [Plate]) -> Int {
+  others.count(
+    other => (@top - other.top).abs() < height
+      and other.left - @width < @left < other.left + other.width
+  )
 }

@@ -35,6 +35,7 @@ pub fn paint(pen: Pen, camera: Camera, round: Round, accused: Str, seconds: F64,
   tags.paint(pen, camera, labels(camera, round, stops, wronged, poses))
 }
 
+// The stops come first, so that their labels stay put as the names go by.
 fn labels(camera: Camera, round: Round, stops: [Stop], wronged: Int?, poses: [Pose]) -> List<Tag> {
   stray = round.guests[round.stray()]
   var found = group_by_spot(stops).map(visits => Tag {
@@ -43,7 +44,11 @@ fn labels(camera: Camera, round: Round, stops: [Stop], wronged: Int?, poses: [Po
     middle: label_middle(camera, visits[0]),
   })
 
-  found.push(Tag { text: "Start", color: ink, middle: camera.to_screen(stray.start) })
+  // This label is on the very spot, so it waits until the stray has left.
+  if poses[round.stray()].place.distance_to(stray.start) >= same_spot {
+    found.push(Tag { text: "Start", color: ink, middle: camera.to_screen(stray.start) })
+  }
+
   found.push(name_tag(camera, poses[round.stray()].place, stray.name, tag_color))
   if wronged is some(guest) {
     found.push(name_tag(camera, poses[guest].place, "{round.guests[guest].name}, your pick", ink))
@@ -92,8 +97,10 @@ fn group_by_spot(stops: [Stop]) -> List<List<Stop>> {
   spots
 }
 
+// A label goes below its circle, and far enough that it doesn't hide the stray standing there.
 fn label_middle(camera: Camera, stop: Stop) -> Vector {
-  camera.to_screen(stop.place) + Vector { y: stop_radius(stop) * camera.pixels_per_meter() + 12.0 }
+  radius = max(stop_radius(stop), marks.halo_radius)
+  camera.to_screen(stop.place) + Vector { y: radius * camera.pixels_per_meter() + 12.0 }
 }
 
 fn spot_text(visits: [Stop]) -> Text { visits.map(stop_text).join(", ") }
