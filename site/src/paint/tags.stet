@@ -52,11 +52,11 @@ pub fn arrange(camera: Camera, tags: [Tag], text_width: fn(Str) -> F64) -> List<
 fn nearest_clear(camera: Camera, wanted: Plate, taken: [Plate]) -> Plate {
   if wanted.count_covered(taken) == 0 { return wanted }
 
-  lefts = taken.flat_map(other => [other.left - wanted.width - gap, other.left + other.width + gap])
-  tops = taken.flat_map(other => [other.top - height - gap, other.top + height + gap])
+  lefts = [wanted.left] + taken.flat_map(other => [other.left - wanted.width - gap, other.left + other.width + gap])
+  tops = [wanted.top] + taken.flat_map(other => [other.top - height - gap, other.top + height + gap])
   var best = wanted, lowest_cost = (wanted.count_covered(taken), 0.0)
-  for left in lefts + [wanted.left] {
-    for top in tops + [wanted.top] {
+  for left in lefts {
+    for top in tops {
       plate = Plate { ..wanted, left, top }.on_canvas(camera)
       cost = (plate.count_covered(taken), (plate.left - wanted.left).hypot(plate.top - wanted.top))
       if cost < lowest_cost {
