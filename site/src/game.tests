@@ -144,3 +144,27 @@ test "whatever a player has done outlasts a reload, and a link asks before it's 
   tab.click("Keep mine")
   expect work_shown(tab, party.headcount) == work
 }
+
+test "two open tabs can take turns, and neither's moves are lost" {
+  set_time_limit(2m)
+  tab = open_level(:luncheon)
+  other = open_tab("/")
+  other.set_frame_rate(2)
+  for key in ["n", "x"] { tab.press(key) }
+  for key in ["p", "x"] { other.press(key) }
+  tab.click("Buy a tip for a star")
+  tab.press("p")
+  other.press("n")
+  expect tab.is_visible("Rule back in") and other.is_visible("Rule back in")
+  expect other.texts(css(".stakes .stars")) == ["★★☆"]
+}
+
+test "a tab that can't save isn't taken to be out of date" {
+  tab = open_shift()
+  tab.set_storage_full(true)
+  for button in ["Next guest", "Rule out", "Next guest", "Accuse", "Next round"] {
+    tab.click(button)
+  }
+
+  expect tab.is_visible("Luncheon")
+}
