@@ -8,4 +8,9 @@ limits site
   only site/src/game, site/src/paint/unmasking, site/src/views/evidence, site/src/views/dot_plot may use site/src/rules/round.Round.stray
   only site/src/views/evidence, site/src/views/dot_plot may use site/src/rules/round.Round.profiles, site/src/rules/round.Round.findings
 
+  // Nor can it draw a part of the reveal.
+  only site/src/app may use site/src/views/evidence.Evidence
+  only site/src/views/evidence may use site/src/views/dot_plot.DotPlot
+  only site/src/views/stage may use site/src/paint/unmasking.paint
+
 ui site/
