@@ -4,7 +4,7 @@ A people-watching game. A hotel has booked two conventions into one ballroom, an
 
 Watch the 90-second tape, which you can pause, scrub and speed up. Click a guest to follow them, rule out those who fit in, and accuse the one who doesn't. The reveal draws the stray's trail, and compares their spacing, pauses, company, route and pace with both crowds. "How to play" lists the keys.
 
-A shift has five rounds, which grow from 14 guests to 30 while the crowds grow more alike. The right guest earns three stars, less one for each tip that you buy. Your shift and your best score are kept in the browser, though who you've ruled out isn't. At the end you can copy a link that gives a friend the same five rounds.
+A shift has five rounds, which grow from 14 guests to 30 while the crowds grow more alike. The right guest earns three stars, less one for each tip that you buy. Your shift, the guests that you've ruled out and your best score are kept in the browser. At the end you can copy a link that gives a friend the same five rounds.
 
     stet run --watch    # serves the page
     stet test           # needs Node 22.15 or later, and Chromium
@@ -12,6 +12,12 @@ A shift has five rounds, which grow from 14 guests to 30 while the crowds grow m
     stet release        # writes site/dist, to be served at the top of a site
 
 It's written in Stet, whose pages are experimental. It has been tried only in Chromium.
+
+## Questions for the owner
+
+- **Should a crowd's company match its card more closely?** Guests come and go, and visit each other's circles. So those who "form rings of three" spend 23% of their standing time in threes, 42% in pairs and 24% alone. Those who "talk in pairs" are alone for 40% of it, and both crowds average 2.6 people in a chat. Having guests wait longer, and closing a circle once it fills, raises the threes to 36%. But it blurs "say hello and move on", since a tenth of those crowds would then stop for over 8.5 seconds.
+- **Should a replayed shift count toward the best score?** It does now. Once you've begun another shift, a link starts the old one afresh, with the same answers.
+- **Should a shift count toward the best score before "Finish the shift" is pressed?** It doesn't now, so following a link from the fifth reveal loses it, after a warning.
 
 ## The rules that it keeps
 
@@ -21,26 +27,29 @@ It's written in Stet, whose pages are experimental. It has been tried only in Ch
 
 - The round's tape is the one that was measured.
 - The stray is strictly closer to the other crowd than to the one on their badge.
-- Everyone else is closer to their own crowd, so there's no second answer.
+- Everyone else is closer to their own crowd. That also holds if you take them for the stray, and compare them with the rest by their badges.
+- Everyone else is closer to their own crowd in at least one habit on the cards. In the others, which may be the only ones that you've been told, they can look like the other crowd.
 - Each habit in which the crowds differ, taken alone, also puts the stray closer to the other crowd.
-- The crowds noticeably differ in each habit that you can be told of, the way round that its words say. That only compares the two: those who "talk in pairs" have smaller chats than the other crowd, but often join larger ones.
+- The crowds noticeably differ in each habit that you can be told of, the way round that its words say. That only compares the two crowds, as the first question above explains.
 
 "Closer" adds up a guest's gaps from a crowd's averages in the five measures, each scaled by a gap that we judged to be noticeable. The stray counts toward neither average. The proofs use exact averages and sums, and allow for every reading being half a millionth out, since it's rounded. They stop at the readings. Taking those from the tape is only tested, against answers worked out by hand and a plain model that rounds nothing.
 
-That a fair round is found at all is only tested, at each of the five levels. After 240 failed tries the page would cancel the party and offer a new shift, which is tested by cutting the search short. In a sample of 10,000 rounds, none took more than 36 tries.
+Two more things are checked on every deal, by code that's only tested. In each of those habits, the reveal's rounded figures put the stray nearer to the other crowd. And nobody walks for five seconds without getting a meter away, as guests who block each other would.
 
-**Clothing and starting position never betray the answer.** The guests are named, dressed, badged and placed by code that doesn't know the stray, and the stray is a separate draw.
+Crowds whose chats would come out too near in size aren't booked together, so pairs never meet rings of three. That a fair round is found at all is only tested, at each of the five levels. After 600 failed tries the page would cancel the party and offer a new shift, which is tested by cutting the search short. In a sample of 20,000 rounds, 99% took at most 17 tries, and none more than 79. A try at the gala takes about 20 ms.
 
-- It's proved that the round keeps those very guests and that stray however many tries it takes, and that its tape opens on their starting places.
-- That the two draws are unrelated is only tested. At each level's size, 24 ways of guessing from the opening picture do about as well as chance, and so does each coat, skin, hair color, hairdo and badge.
-- The compiler lets only game.stet, which takes the accusation, and the reveal ask a round who the stray is. So the code that paints the party, briefs you or names your suspect can't. The limit is in package.stet.
+**Clothing and starting position never betray the answer.** The guests are named, dressed, badged and placed by code that doesn't know the stray, and the stray and the crowds' habits are two more separate draws.
+
+- It's proved that the round keeps those very guests, those habits and that stray however many tries it takes, and that its tape opens on their starting places.
+- That the three draws are unrelated is only tested. At each level's size, 24 ways of guessing from the opening picture do about as well as chance, and so does each coat, skin, hair color, hairdo, badge and habit on a card.
+- The compiler lets only game.stet, which takes the accusation, and the reveal ask a round who the stray is. So the code that paints the party, briefs you or names your suspect can't, and nor can it draw a part of the reveal. The limits are in package.stet. That the reveal waits for the accusation is only tested.
 - That guests are drawn in the looks that they were dealt is only tested, by pixels of each guest's coat, hand and head as each level opens, and of their coats as the tape plays.
 
 **Tips.** It's proved that a crowd's card has its own habits and never the other's, and that a tip costs a star just when it adds one to the count of habits told. That a round has as many differing habits as its level says, and that the page shows each card under the right name, are only tested.
 
-**Scoring.** It's proved that a round's first accusation stands, that a round can't be skipped, and that no tip can be bought after the accusation. It's also proved that moving on keeps every result, and that the total is three stars, less the tips, for each round in which the accused has the stray's name. That no two guests share a name is only tested. A save that was edited by hand is trusted, as long as its numbers are in range.
+**Scoring.** It's proved that a round's first accusation stands, that a round can't be skipped, and that no tip can be bought after the accusation. It's also proved that ruling a guest out changes no score, that moving on keeps every result, and that the total is three stars, less the tips, for each round in which the accused has the stray's name. That no two guests share a name is only tested. A save that was edited by hand is trusted if it can be read, whatever best score it gives.
 
-All that the page draws, saves and does with a click or a key is only tested. That includes ignoring an accusation, a tip or a move on from a tab that's showing an old round. Page tests read back its figures, its plots and pixels of the canvas. The lettering on the canvas was checked by eye.
+All that the page draws, saves and does with a click or a key is only tested. That includes ignoring a move from a tab that has missed another tab's. Page tests read back its figures, its plots and pixels of the canvas, and check that the room fits windows from 320 pixels wide or 360 high. It's tested that the canvas's labels don't cover each other, but their lettering was checked by eye.
 
 ## The code
 
