@@ -52,8 +52,10 @@ pub fn arrange(camera: Camera, tags: [Tag], text_width: fn(Str) -> F64) -> List<
 fn nearest_clear(camera: Camera, wanted: Plate, taken: [Plate]) -> Plate {
   if wanted.count_covered(taken) == 0 { return wanted }
 
-  lefts = [wanted.left] + taken.flat_map(other => [other.left - wanted.width - gap, other.left + other.width + gap])
-  tops = [wanted.top] + taken.flat_map(other => [other.top - height - gap, other.top + height + gap])
+  lefts = [wanted.left]
+    + taken.flat_map(other => [other.left - wanted.width - gap, other.left + other.width + gap])
+  tops =
+    [wanted.top] + taken.flat_map(other => [other.top - height - gap, other.top + height + gap])
   var best = wanted, lowest_cost = (wanted.count_covered(taken), 0.0)
   for left in lefts {
     for top in tops {
