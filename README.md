@@ -16,8 +16,6 @@ It's written in Stet, whose pages are experimental. It has been tried only in Ch
 ## Questions for the owner
 
 - **Should a crowd's company match its card more closely?** Guests come and go, and visit each other's circles. So those who "form rings of three" spend 23% of their standing time in threes, 42% in pairs and 24% alone. Those who "talk in pairs" are alone for 40% of it, and both crowds average 2.6 people in a chat. Having guests wait longer, and closing a circle once it fills, raises the threes to 36%. But it blurs "say hello and move on", since a tenth of those crowds would then stop for over 8.5 seconds.
-- **Should a replayed shift count toward the best score?** It does now. Once you've begun another shift, a link starts the old one afresh, with the same answers.
-- **Should a shift count toward the best score before "Finish the shift" is pressed?** It doesn't now, so following a link from the fifth reveal loses it, after a warning.
 
 ## The rules that it keeps
 
@@ -32,7 +30,7 @@ It's written in Stet, whose pages are experimental. It has been tried only in Ch
 - Each habit in which the crowds differ, taken alone, also puts the stray closer to the other crowd.
 - The crowds noticeably differ in each habit that you can be told of, the way round that its words say. That only compares the two crowds, as the first question above explains.
 
-"Closer" adds up a guest's gaps from a crowd's averages in the five measures, each scaled by a gap that we judged to be noticeable. The stray counts toward neither average. The proofs use exact averages and sums, and allow for every reading being half a millionth out, since it's rounded. They stop at the readings. Taking those from the tape is only tested, against answers worked out by hand and a plain model that rounds nothing.
+"Closer" adds up a guest's gaps from a crowd's averages in all five measures, whether or not they're on the cards, each scaled by a gap that we judged to be noticeable. The stray counts toward neither average. The proofs use exact averages and sums, and allow for every reading being half a millionth out, since it's rounded. They stop at the readings. Taking those from the tape is only tested, against answers worked out by hand and a plain model that rounds nothing.
 
 Two more things are checked on every deal, by code that's only tested. In each of those habits, the reveal's rounded figures put the stray nearer to the other crowd. And nobody walks for five seconds without getting a meter away, as guests who block each other would.
 
@@ -46,6 +44,10 @@ Crowds whose chats would come out too near in size aren't booked together, so pa
 - That guests are drawn in the looks that they were dealt is only tested, by pixels of each guest's coat, hand and head as each level opens, and of their coats as the tape plays.
 
 **Tips.** It's proved that a crowd's card has its own habits and never the other's, and that a tip costs a star just when it adds one to the count of habits told. That a round has as many differing habits as its level says, and that the page shows each card under the right name, are only tested.
+
+**Look-alikes.** An innocent guest may resemble the other crowd in the habits that you've been told. The briefing and "How to play" warn of that, in the same words in every round.
+
+**The best score.** A shift counts toward it from its fifth accusation, whether or not you press "Finish the shift". A shift that you replay by its link counts too.
 
 **Scoring.** It's proved that a round's first accusation stands, that a round can't be skipped, and that no tip can be bought after the accusation. It's also proved that ruling a guest out changes no score, that moving on keeps every result, and that the total is three stars, less the tips, for each round in which the accused has the stray's name. That no two guests share a name is only tested. A save that was edited by hand is trusted if it can be read, whatever best score it gives.
 
