@@ -4,6 +4,7 @@ import ./findings { Findings, Sighting }
 import ./habits { Aspect }
 import ./measures { Profile }
 import ./sides { Side }
+import ./tape { Pose, Tape }
 
 pub spec fn reading(profile: Profile, aspect: Aspect) -> Int {
   match aspect {
@@ -103,4 +104,38 @@ pub spec fn bears_out(
   (gold, blue) = (promise(aspect, gold_words), promise(aspect, blue_words))
   (gold > blue > 0 and is_noticeably_higher(findings, :gold, aspect))
     or (blue > gold > 0 and is_noticeably_higher(findings, :blue, aspect))
+}
+
+// A reading as the reveal prints it: to the hundredth for spacing and route, and else the tenth.
+pub spec fn printed(profile: Profile, aspect: Aspect) -> Int {
+  if aspect is :spacing | :route {
+    (reading(profile, aspect) + 5_000) / 10_000
+  } else {
+    (reading(profile, aspect) + 50_000) / 100_000
+  }
+}
+
+pub spec fn reads_nearer(profile: Profile, near: Profile, far: Profile, aspect: Aspect) -> Bool {
+  (printed(profile, aspect) - printed(near, aspect)).abs()
+    < (printed(profile, aspect) - printed(far, aspect)).abs()
+}
+
+spec fn pose_at(tape: Tape, guest: Int, frame: Int) -> Pose? {
+  (try tape.frames.get(frame)).get(guest)
+}
+
+// Within five seconds of this frame, the guest either stands or gets a meter away.
+pub spec fn gets_somewhere(tape: Tape, guest: Int, from: Int) -> Bool {
+  any frame in from + 1..=from + 50 {
+    pose_at(tape, guest, from) is some(start)
+      and pose_at(tape, guest, frame - 1) is some(before)
+      and pose_at(tape, guest, frame) is some(now)
+      and (now.walked == before.walked or now.place.distance_to(start.place) >= 1.0)
+  }
+}
+
+pub spec fn is_nobody_stuck(tape: Tape) -> Bool {
+  every guest in 0..tape.frames[0].size {
+    every from in 0..tape.frames.size - 50 { gets_somewhere(tape, guest, from) }
+  }
 }

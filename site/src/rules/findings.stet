@@ -101,6 +101,16 @@ fn Findings.is_noticeably_higher(self, side: Side, aspect: Aspect) -> Bool {
 
 // The player sees only the reveal's rounded figures, so those have to show it too.
 fn Findings.gives_stray_away(self, aspect: Aspect) -> Bool {
+  claim if result {
+    fairness.is_closer_in(self, @stray.profile, @stray.badge.other(), aspect)
+      and fairness.reads_nearer(
+        @stray.profile,
+        @average(@stray.badge.other()),
+        @average(@stray.badge),
+        aspect,
+      )
+  }
+
   shown = figure(aspect, @stray.profile.of(aspect))
   near = figure(aspect, @average(@stray.badge.other()).of(aspect))
   far = figure(aspect, @average(@stray.badge).of(aspect))

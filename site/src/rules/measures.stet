@@ -1,4 +1,5 @@
 // Measures a guest's behavior from the tape alone, as an onlooker could.
+import ./fairness
 import ./habits { Aspect }
 import ./room
 import ./tape { Pose, Tape, seconds_per_frame }
@@ -84,6 +85,8 @@ fn faces(pose: Pose, other: Pose) -> Bool {
 
 // Walkers can block each other, and a player would take their jiggling for a clue.
 pub fn is_anyone_stuck(tape: Tape) -> Bool {
+  claim result == not fairness.is_nobody_stuck(tape)
+
   for guest in 0..tape.frames[0].size {
     for from in 0..tape.frames.size - stuck_frames {
       if is_stuck(tape, guest, from) { return true }
@@ -94,6 +97,8 @@ pub fn is_anyone_stuck(tape: Tape) -> Bool {
 }
 
 fn is_stuck(tape: Tape, guest: Int, from: Int) -> Bool {
+  claim result == not fairness.gets_somewhere(tape, guest, from)
+
   spot = tape.frames[from][guest].place
   for frame in from + 1..=from + stuck_frames {
     headway = tape.frames[frame][guest].place.distance_to(spot)

@@ -33,6 +33,8 @@ pub type Round {
   claim @findings == gather(@guests, @profiles, @stray)
   // Everyone starts where they were put before the stray was chosen.
   claim identical(@tape.frames[0], opening_poses(@guests))
+  // Nobody walks on the spot.
+  claim fairness.is_nobody_stuck(@tape)
   // The stray measures closer to the other crowd, however the readings were rounded.
   claim fairness.is_closer(@findings, @profiles[@stray], @guests[@stray].badge.other())
   // Everyone else is closer to their own crowd, both overall and in some habit on the cards.
@@ -52,6 +54,15 @@ pub type Round {
   // No habit that tells the crowds apart points away from the stray.
   claim every aspect in habits.differences_between(@crowds) {
     fairness.is_closer_in(@findings, @profiles[@stray], @guests[@stray].badge.other(), aspect)
+  }
+  // Nor do the reveal's rounded figures for it.
+  claim every aspect in habits.differences_between(@crowds) {
+    fairness.reads_nearer(
+      @profiles[@stray],
+      @findings.average(@guests[@stray].badge.other()),
+      @findings.average(@guests[@stray].badge),
+      aspect,
+    )
   }
   // Wherever the two crowds are described in different words, the tape bears those words out.
   claim every aspect in habits.differences_between(@crowds) {
