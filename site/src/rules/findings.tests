@@ -63,6 +63,24 @@ test "a round isn't fair if a second guest could be taken for the stray" {
   expect not findings.is_fair(crowds)
 }
 
+test "an innocent guest may fit the other crowd in some habits on the cards, but not in all" {
+  (spacing, is_fair) = each((120, true), (140, false))
+
+  // Pace isn't on the cards, and is all that keeps the last guest closer to their own crowd.
+  findings = Findings {
+    stray: seen(:gold, 160, 1500, pace: 400),
+    others: [
+      seen(:gold, 80, 400),
+      seen(:gold, 100, 600),
+      seen(:blue, 160, 1500, pace: 400),
+      seen(:gold, Reading(spacing), 1300),
+    ],
+  }
+
+  expect findings.is_closer_to(:gold, findings.others[3].profile)
+  expect findings.is_fair(crowds) == is_fair
+}
+
 test "a round isn't fair if one of the habits points away from the stray" {
   expect not with_stray(seen(:gold, 120, 1500)).is_fair(crowds)
 }
@@ -85,5 +103,6 @@ test "a lead so small that rounding could have made it counts as a tie" {
 }
 
 test "a round isn't fair if the reveal would show the stray midway between the crowds" {
+  expect with_stray(seen(:gold, 126, 1005)).is_fair(crowds)
   expect not with_stray(seen(:gold, 126, 1004)).is_fair(crowds)
 }

@@ -50,6 +50,22 @@ test "two guests who face each other across the room aren't talking" {
   expect partners(Tape { frames: [poses, poses] }, 0, 1).is_empty()
 }
 
+// The second guest walks for this many frames, back and forth between two places.
+fn pacing(frames: Int, meters: F64) -> Tape {
+  Tape {
+    frames: List.filled_by(80, frame => {
+      steps = (frame - 10).clamp(0, frames)
+      [pose(-5.0, 0.0, 0.0, 0.0), pose(5.0, meters * F64(steps % 2), 0.0, F64(steps))]
+    }),
+  }
+}
+
+test "a guest is stuck after five seconds of walking that never gets them a meter away" {
+  expect is_anyone_stuck(pacing(50, 0.99))
+  expect not is_anyone_stuck(pacing(49, 0.99))
+  expect not is_anyone_stuck(pacing(50, 1.0))
+}
+
 test "each reading of a real tape is a plain model's, to the nearest millionth" {
   round = each(Level.all).deal(each(1, 2)) else panic("no fair round was found")
   for guest, profile in round.profiles() {

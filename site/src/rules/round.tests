@@ -2,26 +2,36 @@ import ./guests { Coat, Hair, Hairdo, Skin }
 import ./levels { Level, ShiftNumber }
 import ./onlooker { Notes, noticeable_gaps }
 
-// Judges a round afresh from its tape, with nothing rounded.
-fn expect_fair(round: Round) {
-  notes = Notes(round.guests, round.tape, round.stray())
-  on_cards = habits.differences_between(round.crowds)
-  for guest in 0..round.guests.size {
-    for lean in [notes.overall_lean(guest), notes.suspecting(guest).overall_lean(guest)] {
-      expect if guest == round.stray() { lean > 0.0 } else { lean < 0.0 }
-    }
+type Flaw = wrong_answer | second_answer | look_alike | stuck_guest | faint_habit | misleading_habit
 
-    expect guest == round.stray() or on_cards.any(aspect => notes.lean(guest, Int(aspect)) < 0.0)
-    expect onlooker.longest_holdup(round.tape, guest) < 5.0
+// Judges a tape afresh, with nothing rounded.
+fn flaws(invited: [Guest], stray: Int, crowds: BySide<Habits>, recorded: Tape) -> Set<Flaw> {
+  var found = Set<Flaw>()
+  notes = Notes(invited, recorded, stray)
+  on_cards = habits.differences_between(crowds)
+  if not (notes.overall_lean(stray) > 0.0) { found.add(:wrong_answer) }
+  for guest in 0..invited.size {
+    if onlooker.longest_holdup(recorded, guest) >= 5.0 { found.add(:stuck_guest) }
+    if guest == stray { continue }
+    if not (notes.overall_lean(guest) < 0.0) { found.add(:wrong_answer) }
+    if not (notes.suspecting(guest).overall_lean(guest) < 0.0) { found.add(:second_answer) }
+    if not on_cards.any(aspect => notes.lean(guest, Int(aspect)) < 0.0) { found.add(:look_alike) }
   }
 
   for i, aspect in habits.Aspect.all {
-    (gold_rank, blue_rank) = (round.crowds.gold.rank(aspect), round.crowds.blue.rank(aspect))
+    (gold_rank, blue_rank) = (crowds.gold.rank(aspect), crowds.blue.rank(aspect))
     if gold_rank == blue_rank { continue }
     gold_lead = notes.average(:gold, i) - notes.average(:blue, i)
-    expect (if gold_rank > blue_rank { gold_lead } else { -gold_lead }) >= noticeable_gaps[i]
-    expect notes.lean(round.stray(), i) > 0.0
+    lead = if gold_rank > blue_rank { gold_lead } else { -gold_lead }
+    if not (lead >= noticeable_gaps[i]) { found.add(:faint_habit) }
+    if not (notes.lean(stray, i) > 0.0) { found.add(:misleading_habit) }
   }
+
+  found
+}
+
+fn expect_fair(round: Round) {
+  expect flaws(round.guests, round.stray(), round.crowds, round.tape) == Set<Flaw>()
 }
 
 test "a round is always found, and the stray alone is closer to the other crowd" {
@@ -34,35 +44,24 @@ test "a round is always found, and the stray alone is closer to the other crowd"
   expect_fair(round)
 }
 
-// With readings in hundredths, this try was dealt with Noor closer to the other crowd too.
-test "rounding doesn't hide a second answer in shift 70000's cocktail hour" {
-  round = Level.cocktails.deal(70_000) else panic("no fair round was found")
-  expect_fair(round)
-
-  gold = Habits {
-    spacing: :distant,
-    pauses: :long,
-    company: :huddles,
-    route: :direct,
-    pace: :brisk,
+// This finds its own tapes, and fails if there are too few. So it still tries each check, whatever
+// a change to the simulation does to them.
+test "a try is refused for any one flaw, though it has no other" {
+  set_time_limit(3m)
+  flaw = each(Flaw.stuck_guest, Flaw.second_answer)
+  var refused = 0
+  for seed in 0..1000 {
+    (invited, stray, crowds) = (draw_guests(seed, 14), draw_stray(seed, 14), draw_crowds(seed, 2))
+    var behaviors = invited.map(guest => copy crowds.of(guest.badge))
+    behaviors[stray] = crowds.of(invited[stray].badge.other())
+    recorded = mingle(opening_poses(invited), behaviors, seed)
+    if flaws(invited, stray, crowds, recorded) != Set.of([flaw]) { continue }
+    expect rehearse(invited, stray, crowds, seed) is none
+    refused += 1
+    if refused == 3 { break }
   }
 
-  crowds = BySide { gold, blue: Habits { ..gold, pauses: :brief, company: :threes } }
-  expect rehearse(round.guests, round.stray(), crowds, 433_288_998) is none
-}
-
-test "shift 928's gala has no innocent guest who passes for the stray" {
-  round = Level.gala.deal(928) else panic("no fair round was found")
-  expect round.stray() != 0
-  expect Notes(round.guests, round.tape, 0).overall_lean(0) < 0.0
-
-  notes = Notes(round.guests, round.tape, round.stray())
-  expect habits.differences_between(round.crowds).any(aspect => notes.lean(0, Int(aspect)) < 0.0)
-}
-
-test "nobody in shift 86's gala spends the party walking on the spot" {
-  round = Level.gala.deal(86) else panic("no fair round was found")
-  for guest in 0..30 { expect onlooker.longest_holdup(round.tape, guest) < 30.0 }
+  expect refused == 3
 }
 
 // This notices a change that makes fair rounds scarce, well before any party has to be canceled.
