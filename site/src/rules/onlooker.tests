@@ -30,6 +30,33 @@ pub fn readings(tape: Tape, guest: Int) -> List<F64> {
   [mean(gaps), mean(pauses), mean(sizes), mean(lanes), mean(speeds)]
 }
 
+// The seconds that these guests talk in twos, in threes and in larger chats, all added up.
+pub fn talking_time(tape: Tape, guests: [Int]) -> List<F64> {
+  var frames = [0, 0, 0]
+  for guest in guests {
+    for frame in 1..tape.frames.size {
+      if tape.frames[frame][guest].walked != tape.frames[frame - 1][guest].walked { continue }
+      match distances_to_company(tape, guest, frame).size {
+        0 => {}
+        1 => frames[0] += 1
+        2 => frames[1] += 1
+        else => frames[2] += 1
+      }
+    }
+  }
+
+  frames.map(count => F64(count) / 10.0)
+}
+
+// The card that would be true of these guests, or none for a tie.
+pub fn company_kept(tape: Tape, guests: [Int]) -> Text? {
+  [twos, threes, larger] = talking_time(tape, guests)[..] else return none
+  if twos > threes and twos > larger { return "Talk in pairs" }
+  if threes > twos and threes > larger { return "Form rings of three" }
+  if larger > twos and larger > threes { return "Gather in big circles" }
+  none
+}
+
 // The most seconds for which a guest keeps walking without getting a meter from where they were.
 pub fn longest_holdup(tape: Tape, guest: Int) -> F64 {
   trail = tape.frames.map(poses => poses[guest])
@@ -80,9 +107,12 @@ pub fn Notes.new(guests: [Guest], tape: Tape, stray: Int) -> Notes {
 // The notes of an onlooker who takes this guest for the stray.
 pub fn Notes.suspecting(self, guest: Int) -> Notes { Notes { ..self, stray: guest } }
 
+pub fn Notes.crowd(self, side: Side) -> List<Int> {
+  List.filled_by(@badges.size, i => i).filter(i => i != @stray and @badges[i] == side)
+}
+
 pub fn Notes.average(self, side: Side, aspect: Int) -> F64 {
-  crowd = List.filled_by(@badges.size, i => i).filter(i => i != @stray and @badges[i] == side)
-  mean(crowd.map(i => @readings[i][aspect]))
+  mean(@crowd(side).map(i => @readings[i][aspect]))
 }
 
 // How many noticeable gaps closer a guest is to the other crowd than to their own, in one aspect.

@@ -1,6 +1,7 @@
 import ./guests { Coat, Hair, Hairdo, Skin }
 import ./levels { Level, ShiftNumber }
 import ./onlooker { Notes, noticeable_gaps }
+import ./sides { Side }
 
 type Flaw = wrong_answer | second_answer | look_alike | stuck_guest | faint_habit | misleading_habit
 
@@ -62,6 +63,17 @@ test "a try is refused for any one flaw, though it has no other" {
   }
 
   expect refused == 3
+}
+
+test "in shifts 1 to 40, each crowd talks longest in its card's size of chat" {
+  set_time_limit(3m)
+  round = each(Level.all).deal(each(1..=40)) else panic("the party was canceled")
+  if round.crowds.gold.company == round.crowds.blue.company { return }
+  notes = Notes(round.guests, round.tape, round.stray())
+  for side in Side.all {
+    expect onlooker.company_kept(round.tape, notes.crowd(side))
+      == round.crowds.of(side).company.words
+  }
 }
 
 // This notices a change that makes fair rounds scarce, well before any party has to be canceled.
