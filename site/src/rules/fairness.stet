@@ -1,8 +1,9 @@
 // What it means for a round to be fair. This is only for claims, and shares no code or number with
 // findings.stet, which it judges. Its averages are exact, since it multiplies and never divides.
 import ./findings { Findings, Sighting }
+import ./guests { Guest }
 import ./habits { Aspect }
-import ./measures { Profile }
+import ./measures { Profile, partners }
 import ./sides { Side }
 import ./tape { Pose, Tape }
 
@@ -104,6 +105,31 @@ pub spec fn bears_out(
   (gold, blue) = (promise(aspect, gold_words), promise(aspect, blue_words))
   (gold > blue > 0 and is_noticeably_higher(findings, :gold, aspect))
     or (blue > gold > 0 and is_noticeably_higher(findings, :blue, aspect))
+}
+
+// The frames that a guest spends in chats of this size, where 4 stands for four and more.
+pub spec fn guest_talk(tape: Tape, guest: Int, size: Int) -> Int {
+  range_list(0, tape.frames.size)
+    .count(frame => min(4, 1 + partners(tape, guest, frame).size) == size)
+}
+
+// The same, added up over those who rightly wear a badge.
+pub spec fn crowd_talk(tape: Tape, guests: [Guest], stray: Int, side: Side, size: Int) -> Int {
+  range_list(0, guests.size)
+    .sum(i => if i != stray and guests[i].badge == side { guest_talk(tape, i, size) } else { 0 })
+}
+
+// A crowd talks for longer in the size of chat that these words name than in either of the others.
+pub spec fn keeps_company(tape: Tape, guests: [Guest], stray: Int, side: Side, words: Str) -> Bool {
+  twos = crowd_talk(tape, guests, stray, side, 2)
+  threes = crowd_talk(tape, guests, stray, side, 3)
+  larger = crowd_talk(tape, guests, stray, side, 4)
+  match words {
+    "Talk in pairs" => twos > threes and twos > larger
+    "Form rings of three" => threes > twos and threes > larger
+    "Gather in big circles" => larger > twos and larger > threes
+    else => false
+  }
 }
 
 // A reading as the reveal prints it: to the hundredth for spacing and route, and else the tenth.

@@ -6,7 +6,7 @@ import ./guests { Guest, Headcount }
 import ./habits { Habits }
 import ./measures { Profile, is_anyone_stuck, measure_everyone }
 import ./mingling { mingle }
-import ./sides { BySide }
+import ./sides { BySide, Side }
 import ./tape { Pose, Tape }
 
 pub const usual_tries = 600
@@ -67,6 +67,12 @@ pub type Round {
   // Wherever the two crowds are described in different words, the tape bears those words out.
   claim every aspect in habits.differences_between(@crowds) {
     fairness.bears_out(@findings, aspect, @crowds.gold.words(aspect), @crowds.blue.words(aspect))
+  }
+  // A card's company is the company that its crowd most often talks in.
+  claim if habits.differences_between(@crowds).has(:company) {
+    every side: Side {
+      fairness.keeps_company(@tape, @guests, @stray, side, @crowds.of(side).words(:company))
+    }
   }
 
 // These three give the answer away, so package.stet limits who may call them.

@@ -1,9 +1,15 @@
 import ./guests { Coat, Hair, Hairdo, Skin }
 import ./levels { Level, ShiftNumber }
 import ./onlooker { Notes, noticeable_gaps }
-import ./sides { Side }
 
-type Flaw = wrong_answer | second_answer | look_alike | stuck_guest | faint_habit | misleading_habit
+type Flaw =
+  | wrong_answer
+  | second_answer
+  | look_alike
+  | stuck_guest
+  | faint_habit
+  | misleading_habit
+  | wrong_company
 
 // Judges a tape afresh, with nothing rounded.
 fn flaws(invited: [Guest], stray: Int, crowds: BySide<Habits>, recorded: Tape) -> Set<Flaw> {
@@ -26,6 +32,13 @@ fn flaws(invited: [Guest], stray: Int, crowds: BySide<Habits>, recorded: Tape) -
     lead = if gold_rank > blue_rank { gold_lead } else { -gold_lead }
     if not (lead >= noticeable_gaps[i]) { found.add(:faint_habit) }
     if not (notes.lean(stray, i) > 0.0) { found.add(:misleading_habit) }
+  }
+
+  for side in Side.all {
+    kept = onlooker.company_kept(recorded, notes.crowd(side))
+    if on_cards.has(:company) and kept != crowds.of(side).company.words {
+      found.add(:wrong_company)
+    }
   }
 
   found
