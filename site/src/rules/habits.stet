@@ -102,16 +102,19 @@ pub fn generate(edit rng: Rng, differences: [Aspect]) -> BySide<Habits> {
 }
 
 // Circles are often short of a guest, and most often if their guests soon leave or are slow to come
-// back. So these crowds' chats come out too near in size for a fair round to be found soon.
+// back. So these crowds' chats come out too near in size, or too seldom the size on their cards,
+// for a fair round to be found soon.
 fn blurs_company(smaller: Habits, larger: Habits) -> Bool {
-  is_slow_to_return = larger.route == :walls and larger.pace == :slow
   match (smaller.company, larger.company) {
     (:pairs, :threes) => true
-    (:pairs, :huddles) => is_slow_to_return
-    (:threes, :huddles) => is_slow_to_return or larger.pauses == :brief
+    (:pairs, :huddles) => is_slow_to_return(larger)
+    (:threes, :huddles) =>
+      is_slow_to_return(larger) or is_slow_to_return(smaller) or smaller.pauses == :brief
     else => false
   }
 }
+
+fn is_slow_to_return(crowd: Habits) -> Bool { crowd.route == :walls and crowd.pace == :slow }
 
 fn propose(edit rng: Rng, differences: [Aspect]) -> BySide<Habits> {
   spacing = pick_two(edit rng, Spacing.all, differences.has(:spacing))

@@ -1,7 +1,7 @@
 // The simulation. It's given only poses and habits, so no badge or coat can affect how anyone
 // moves.
 import random { Rng }
-import ./circles { Seat }
+import ./circles { Circle, Seat }
 import ./habits { Habits }
 import ./tape { Pose, Tape, last_frame, seconds_per_frame }
 import ./vector { Vector }
@@ -9,16 +9,23 @@ import ./walking
 
 // After a chat in their own style, this is how often a guest will take any seat that's free. It
 // mixes the crowds, so that one glance at who is with whom doesn't solve a round.
-const mixing_chance = 0.45
+const mixing_chance = 0.6
 
 // A guest will walk this many meters further to a circle for each person who is already in it.
 const detour_per_guest = 3.0
-const widest_circle = 1.3
+
+// A chat begins when its circle is full, so that most of it is spent in that company. But a guest
+// who has waited this many seconds makes do with whoever has come.
+const longest_wait = 10.0
 
 // A stroller heads for the next waypoint once they're within this many meters of the last.
 const waypoint_reach = 0.9
 
-type Activity = strolling(List<Vector>) | joining(Seat) | chatting(Seat, seconds_left: F64)
+type Activity =
+  | strolling(List<Vector>)
+  | joining(Seat)
+  | waiting(Seat, seconds_left: F64)
+  | chatting(Seat, seconds_left: F64)
 
 type Mingler {
   habits: Habits,
@@ -60,24 +67,46 @@ fn advance(edit rng: Rng, edit minglers: [Mingler], crowd: [Pose]) {
   for i in 0..minglers.size {
     if minglers[i].activity is :strolling([]) {
       taken = minglers.filter_map(other => other.seat())
-      minglers[i].choose_seat(edit rng, taken)
+      under_way = minglers.filter_map(other => other.chat_under_way())
+      minglers[i].choose_seat(edit rng, taken, under_way)
+    }
+
+    if minglers[i].activity is :waiting(seat, seconds_left)
+        and (seconds_left <= 0.0 or is_full(seat.circle, minglers)) {
+      minglers[i].begin_chat(edit rng, seat)
     }
 
     minglers[i].act(edit rng, crowd)
   }
 }
 
-fn Mingler.seat(self) -> Seat? {
+fn is_full(circle: Circle, minglers: [Mingler]) -> Bool {
+  minglers.count(other => other.stands_in(circle)) == circle.company.seats
+}
+
+fn Mingler.stands_in(self, circle: Circle) -> Bool {
   match @activity {
-    :strolling(_) => none
-    :joining(seat) | :chatting(seat, _) => seat
+    :strolling(_) | :joining(_) => false
+    :waiting(seat, _) | :chatting(seat, _) => seat.circle == circle
   }
 }
 
-fn Mingler.choose_seat(edit self, edit rng: Rng, taken: [Seat]) {
+fn Mingler.chat_under_way(self) -> Circle? {
+  if @activity is :chatting(seat, _) { seat.circle } else { none }
+}
+
+fn Mingler.seat(self) -> Seat? {
+  match @activity {
+    :strolling(_) => none
+    :joining(seat) | :waiting(seat, _) | :chatting(seat, _) => seat
+  }
+}
+
+// Nobody sets out for a chat that's under way, since they'd arrive as it broke up.
+fn Mingler.choose_seat(edit self, edit rng: Rng, taken: [Seat], under_way: [Circle]) {
   is_mixing = not @was_visiting and rng.chance(mixing_chance)
-  choices =
-    circles.vacancies(taken, @last_chat).filter(seat => is_mixing or seat.circle.suits(@habits))
+  choices = circles.vacancies(taken, @last_chat)
+    .filter(seat => not under_way.has(seat.circle) and (is_mixing or seat.circle.suits(@habits)))
   best = choices.min_by(
     seat => seat.circle.center.distance_to(@pose.place)
       - detour_per_guest * F64(taken.count(other => other.circle == seat.circle))
@@ -91,8 +120,9 @@ fn Mingler.choose_seat(edit self, edit rng: Rng, taken: [Seat]) {
 fn Mingler.act(edit self, edit rng: Rng, crowd: [Pose]) {
   match copy @activity {
     :strolling(waypoints) => @stroll(waypoints, crowd)
-    :joining(seat) => @join(edit rng, seat, crowd)
-    :chatting(seat, seconds_left) => @chat(edit rng, seat, seconds_left, crowd)
+    :joining(seat) => @join(seat, crowd)
+    :waiting(seat, seconds_left) => @wait(seat, seconds_left)
+    :chatting(seat, seconds_left) => @chat(edit rng, seat, seconds_left)
   }
 }
 
@@ -107,24 +137,31 @@ fn Mingler.stroll(edit self, waypoints: [Vector], crowd: [Pose]) {
   }
 }
 
-fn Mingler.join(edit self, edit rng: Rng, seat: Seat, crowd: [Pose]) {
+fn Mingler.join(edit self, seat: Seat, crowd: [Pose]) {
   place = seat.place_for(@habits.spacing)
   @walk_toward(place, crowd)
-  if @pose.place == place {
-    @activity = :chatting(seat, @habits.pauses.seconds * (0.8 + 0.4 * rng.float()))
-  }
+  if @pose.place == place { @activity = :waiting(seat, longest_wait) }
 }
 
-fn Mingler.chat(edit self, edit rng: Rng, seat: Seat, seconds_left: F64, crowd: [Pose]) {
+fn Mingler.wait(edit self, seat: Seat, seconds_left: F64) {
+  @activity = :waiting(seat, seconds_left - seconds_per_frame)
+  @face(seat.circle)
+}
+
+fn Mingler.begin_chat(edit self, edit rng: Rng, seat: Seat) {
+  @activity = :chatting(seat, @habits.pauses.seconds * (0.8 + 0.4 * rng.float()))
+}
+
+fn Mingler.chat(edit self, edit rng: Rng, seat: Seat, seconds_left: F64) {
   if seconds_left <= 0.0 {
     @activity = :strolling(walking.plan_stroll(edit rng, @habits.route, @pose.place))
     return
   }
 
-  // Guests linger while their circle is short, to give it time to fill.
-  center = seat.circle.center
-  is_full = crowd.count(other => other.place.distance_to(center) < widest_circle)
-    >= seat.circle.company.seats
-  @activity = :chatting(seat, seconds_left - seconds_per_frame * (if is_full { 1.0 } else { 0.6 }))
-  @pose.facing = walking.turn_toward(@pose.facing, (center - @pose.place).angle())
+  @activity = :chatting(seat, seconds_left - seconds_per_frame)
+  @face(seat.circle)
+}
+
+fn Mingler.face(edit self, circle: Circle) {
+  @pose.facing = walking.turn_toward(@pose.facing, (circle.center - @pose.place).angle())
 }

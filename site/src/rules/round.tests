@@ -89,6 +89,37 @@ test "in shifts 1 to 40, each crowd talks longest in its card's size of chat" {
   }
 }
 
+test "each level's cards have all three kinds of company, and rings of three in a tenth of rounds" {
+  level = each(Level.all)
+  var rounds_with = [0, 0, 0]
+  for seed in 0..1000 {
+    crowds = draw_crowds(seed, level.differences)
+    if crowds.gold.company == crowds.blue.company { continue }
+    for side in Side.all { rounds_with[Int(crowds.of(side).company)] += 1 }
+  }
+
+  expect rounds_with.all(count => count >= 100)
+}
+
+test "guests still visit the other crowd's chats" {
+  set_time_limit(2m)
+  level = each(Level.all)
+  var talking = 0, mixing = 0
+  for shift in 1..=8 {
+    round = level.deal(shift) else panic("no fair round was found")
+    for frame in 10..=900 by 10 {
+      for guest, behavior in round.behaviors {
+        company = measures.partners(round.tape, guest, frame)
+        if not company.is_empty() { talking += 1 }
+        if company.any(other => round.behaviors[other] != behavior) { mixing += 1 }
+      }
+    }
+  }
+
+  // It's about two fifths of the time that they spend talking.
+  expect 4 * mixing > talking
+}
+
 // This notices a change that makes fair rounds scarce, well before any party has to be canceled.
 test "any shift's five rounds are found with most of the search to spare" (shift: ShiftNumber) {
   set_time_limit(3m)
@@ -100,8 +131,8 @@ test "any shift's five rounds are found with most of the search to spare" (shift
 }
 
 test "a search that runs out gives no round, rather than an unfair one" {
-  unlucky_shift = 602
-  expect Level.coffee.deal(unlucky_shift, most_tries: 24) is none
+  shifts = List.filled_by(200, i => ShiftNumber(i + 1))
+  unlucky_shift = shifts.first_where(shift => Level.coffee.deal(shift, most_tries: 5) is none) else panic("no search ran out")
   expect_fair(Level.coffee.deal(unlucky_shift) else panic("no fair round was found"))
 }
 
