@@ -1,5 +1,6 @@
 // A round of the game. Only this file can make one, and the claims say what's true of them all.
 import random
+import ./company
 import ./fairness
 import ./findings { Findings, Sighting }
 import ./guests { Guest, Headcount }
@@ -141,6 +142,7 @@ fn rehearse(invited: [Guest], stray: Int, crowds: BySide<Habits>, tape_seed: Int
   profiles = try measure_everyone(recorded)
   found = gather(invited, profiles, stray)
   if not found.is_fair(crowds) or has_second_answer(invited, profiles, stray) { return none }
+  if not company.are_cards_true(recorded, invited, stray, crowds) { return none }
   Round {
     guests: invited,
     stray,

@@ -62,7 +62,7 @@ test "a round is always found, and the stray alone is closer to the other crowd"
 // a change to the simulation does to them.
 test "a try is refused for any one flaw, though it has no other" {
   set_time_limit(3m)
-  flaw = each(Flaw.stuck_guest, Flaw.second_answer)
+  flaw = each(Flaw.stuck_guest, Flaw.second_answer, Flaw.wrong_company)
   var refused = 0
   for seed in 0..1000 {
     (invited, stray, crowds) = (draw_guests(seed, 14), draw_stray(seed, 14), draw_crowds(seed, 2))
@@ -132,7 +132,8 @@ test "any shift's five rounds are found with most of the search to spare" (shift
 
 test "a search that runs out gives no round, rather than an unfair one" {
   shifts = List.filled_by(200, i => ShiftNumber(i + 1))
-  unlucky_shift = shifts.first_where(shift => Level.coffee.deal(shift, most_tries: 5) is none) else panic("no search ran out")
+  unlucky_shift = shifts.first_where(shift => Level.coffee.deal(shift, most_tries: 5) is none)
+    else panic("no search ran out")
   expect_fair(Level.coffee.deal(unlucky_shift) else panic("no fair round was found"))
 }
 
