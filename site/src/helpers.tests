@@ -2,17 +2,17 @@
 // answers.
 import test_tabs { BrowserTab, TestColor, css, open_blank_tab, wait }
 import ./paint/camera { Camera }
-import ./rules/levels { Level }
+import ./rules/levels { Level, ShiftNumber }
 import ./rules/round { Round }
 import ./rules/vector { Vector, polar }
 
 pub const gold = TestColor { r: 255, g: 176, b: 32, a: 255 }
 pub const blue = TestColor { r: 47, g: 155, b: 255, a: 255 }
 
-pub fn open_shift() -> BrowserTab {
+pub fn open_shift(shift: ShiftNumber = 1) -> BrowserTab {
   tab = open_blank_tab()
   tab.set_frame_rate(5)
-  tab.visit("/?shift=1")
+  tab.visit("/?shift={shift}")
   tab
 }
 

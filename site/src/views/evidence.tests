@@ -57,6 +57,37 @@ test "the reveal names each badge's crowd, and puts the lower figure on the left
   }
 }
 
+// Opens the reveal of the first Morning coffee that suits a test, whichever shift has it.
+fn open_reveal_where(suits: fn(Round) -> Bool) -> (BrowserTab, Round) {
+  for shift in 1..=500 {
+    round = Level.coffee.deal(shift) else panic("no fair round was found")
+    if not suits(round) { continue }
+    tab = open_shift(shift: shift)
+    accuse(tab, round, round.stray())
+    return (tab, round)
+  }
+
+  panic("no shift suits this test")
+}
+
+// The aspects in which the cards are alike, but the plain model finds the crowds noticeably apart.
+fn unlisted_differences(round: Round) -> List<Aspect> {
+  notes = onlooker.Notes(round.guests, round.tape, round.stray())
+  Aspect.all.filter(aspect => {
+    gap = (notes.average(:gold, Int(aspect)) - notes.average(:blue, Int(aspect))).abs()
+    round.crowds.gold.words(aspect) == round.crowds.blue.words(aspect)
+      and gap > onlooker.noticeable_gaps[Int(aspect)]
+  })
+}
+
+test "a plain difference that isn't on the cards isn't called a shared habit" {
+  set_time_limit(2m)
+  (tab, round) = open_reveal_where(round => not unlisted_differences(round).is_empty())
+  aspect = unlisted_differences(round)[0]
+  expect tab.texts(css(".{aspect.name} .finding")) == ["Not on the cards"]
+  expect tab.texts(css(".finding")).count(words => words == "Giveaway") == 4
+}
+
 // A figure such as "1.25 m" as 125, since those of one aspect all have as many decimals.
 fn digits(figure: Str) -> Int {
   figure.bytes.filter(byte => byte.is_digit()).utf8()?.to_int() else panic("it has no digits")
