@@ -76,6 +76,24 @@ pub fn Findings.is_fair(self, crowds: BySide<Habits>) -> Bool {
     and on_cards.all(aspect => @shows_habit(crowds, aspect) and @gives_stray_away(aspect))
 }
 
+// What the reveal says of one aspect.
+pub fn Findings.conclusion(self, crowds: BySide<Habits>, aspect: Aspect) -> Text {
+  spec apart =
+    (fairness.reading(@average(:gold), aspect) - fairness.reading(@average(:blue), aspect)).abs()
+  spec is_on_cards = crowds.gold.words(aspect) != crowds.blue.words(aspect)
+  claim (result == "Giveaway") == is_on_cards
+  claim (result == "Not on the cards") == (not is_on_cards and apart > fairness.noticeable(aspect))
+  claim (result == "Shared habit") == (not is_on_cards and apart <= fairness.noticeable(aspect))
+
+  // The player is never told that the crowds share a habit in which their guests plainly differ.
+  claim if result == "Shared habit" {
+    every side: Side { not fairness.is_noticeably_higher(self, side, aspect) }
+  }
+
+  if habits.differences_between(crowds).has(aspect) { return "Giveaway" }
+  "Shared habit"
+}
+
 // Whether the crowds noticeably differ in this aspect, the way round that their habits say.
 fn Findings.shows_habit(self, crowds: BySide<Habits>, aspect: Aspect) -> Bool {
   require crowds.gold.rank(aspect) != crowds.blue.rank(aspect)

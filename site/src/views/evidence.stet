@@ -63,9 +63,7 @@ view Comparison(round: Frozen<Round>, aspect: Aspect, verdict: Verdict) {
   <section class="comparison {aspect.name}" class.shared={not @is_telling}>
     <header>
       <h3>"{aspect.title} " <small>{meaning(aspect)}</small></h3>
-      <span class="finding">
-        if @is_telling { "Giveaway" } else { "Shared habit" }
-      </span>
+      <span class="finding">{round.findings().conclusion(round.crowds, aspect)}</span>
     </header>
     <DotPlot round={round} aspect={aspect} accused={verdict.accused}/>
     <dl>
