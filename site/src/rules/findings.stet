@@ -91,7 +91,11 @@ pub fn Findings.conclusion(self, crowds: BySide<Habits>, aspect: Aspect) -> Text
   }
 
   if habits.differences_between(crowds).has(aspect) { return "Giveaway" }
-  "Shared habit"
+  (gold, blue) = (@average(:gold), @average(:blue))
+  proof rounding.keeps_likeness(self, :gold, gold, blue, aspect)
+  proof rounding.keeps_likeness(self, :blue, blue, gold, aspect)
+  difference = Int(gold.of(aspect)) - Int(blue.of(aspect))
+  if difference.abs() > noticeable_gap(aspect) { "Not on the cards" } else { "Shared habit" }
 }
 
 // Whether the crowds noticeably differ in this aspect, the way round that their habits say.

@@ -106,3 +106,24 @@ test "a round isn't fair if the reveal would show the stray midway between the c
   expect with_stray(seen(:gold, 126, 1005)).is_fair(crowds)
   expect not with_stray(seen(:gold, 126, 1004)).is_fair(crowds)
 }
+
+test "a habit that isn't on the cards is shared only up to a noticeable gap" {
+  (route, words) = each(
+    (520_000, "Not on the cards"),
+    (470_001, "Not on the cards"),
+    (470_000, "Shared habit"),
+    (400_000, "Shared habit"),
+  )
+  (lower, profile) = (each(Side.all), seen(:gold, 90, 500).profile)
+  findings = Findings {
+    stray: seen(:gold, 160, 1500),
+    others: [
+      Sighting { badge: lower, profile: Profile { ..profile, route: 320_000 } },
+      Sighting { badge: lower.other(), profile: Profile { ..profile, route: Reading(route) } },
+    ],
+  }
+
+  expect findings.conclusion(crowds, :route) == words
+  expect findings.conclusion(BySide { ..crowds, gold: Habits { ..usual, route: :buffet } }, :route)
+    == "Giveaway"
+}

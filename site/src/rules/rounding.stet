@@ -133,3 +133,48 @@ proof fn compares_totals(
   require high - low > least + 1
   claim high_total * low_size - low_total * high_size > least * (high_size * low_size)
 }
+
+// The other way round: rounded averages that are alike can't hide a noticeable difference.
+pub proof fn keeps_likeness(
+  findings: Findings,
+  side: Side,
+  own: Profile,
+  other: Profile,
+  aspect: Aspect,
+) {
+  spec own_crowd = crowd(findings, side)
+  spec other_crowd = crowd(findings, side.other())
+
+  require is_nearest_to_average(own, own_crowd, aspect)
+  require is_nearest_to_average(other, other_crowd, aspect)
+
+  claim if gap(own, other, aspect) <= fairness.noticeable(aspect) {
+    not fairness.is_noticeably_higher(findings, side, aspect)
+  }
+
+  bounds_totals(
+    total(own_crowd, aspect),
+    own_crowd.size,
+    reading(own, aspect),
+    total(other_crowd, aspect),
+    other_crowd.size,
+    reading(other, aspect),
+    fairness.noticeable(aspect) + 1,
+  )
+}
+
+proof fn bounds_totals(
+  own_total: Int,
+  own_size: Int,
+  own: Int,
+  other_total: Int,
+  other_size: Int,
+  other: Int,
+  most: Int,
+) {
+  require own_size > 0 and 2 * (own_total - own * own_size) <= own_size
+  require other_size > 0 and 2 * (other * other_size - other_total) <= other_size
+  claim if own - other < most {
+    own_total * other_size - other_total * own_size <= most * (own_size * other_size)
+  }
+}

@@ -31,6 +31,7 @@ test "the reveal gives the stray's figures beside those of both crowds" {
 
   differing =
     Aspect.all.filter(aspect => round.crowds.gold.words(aspect) != round.crowds.blue.words(aspect))
+  expect unlisted_differences(round).is_empty()
   expect tab.texts(css(".finding")) == Aspect.all.map(
     aspect => Text(if differing.has(aspect) { "Giveaway" } else { "Shared habit" })
   )
