@@ -37,3 +37,40 @@ test "the keys do nothing behind the guide" {
   tab.press("escape")
   expect not tab.is_visible("Rule out, or back in") and tab.is_visible("Who has the wrong badge?")
 }
+
+test "holding X rules a guest out once, and pressing it again rules them back in" {
+  tab = open_shift()
+  tab.press("n")
+  tab.key_down("x")
+  expect tab.is_visible("Rule back in")
+  for _ in 0..3 {
+    tab.key_repeat("x")
+    expect tab.is_visible("Rule back in")
+  }
+
+  tab.key_up("x")
+  tab.press("x")
+  expect tab.is_visible("Rule out")
+}
+
+test "holding K pauses the tape, and leaves it paused" {
+  tab = open_shift()
+  tab.key_down("k")
+  for _ in 0..3 {
+    tab.key_repeat("k")
+    expect tab.is_visible("Play")
+  }
+
+  tab.key_up("k")
+  wait(2s)
+  expect tab.texts(css(".clock")) == ["0:00"]
+}
+
+test "holding N through three repeats moves on by four guests" {
+  tab = open_shift()
+  tab.press("n")
+  tab.key_down("n")
+  for _ in 0..3 { tab.key_repeat("n") }
+  tab.key_up("n")
+  expect tab.texts(css("#suspect strong")) == [dealt(:coffee).guests[4].name]
+}
