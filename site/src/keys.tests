@@ -1,5 +1,5 @@
 import test_tabs { css, wait }
-import ./helpers { dealt, open_shift }
+import ./helpers { dealt, open_shift, pause_at }
 
 with test_tabs
 
@@ -73,4 +73,31 @@ test "holding N through three repeats moves on by four guests" {
   for _ in 0..3 { tab.key_repeat("n") }
   tab.key_up("n")
   expect tab.texts(css("#suspect strong")) == [dealt(:coffee).guests[4].name]
+}
+
+// This goes by what each key does, so it covers one that's added later too.
+test "a held key repeats, unless a second press would undo the first" {
+  set_time_limit(2m)
+  key = each(commands).keys
+  tab = open_shift()
+  tab.press("n")
+  pause_at(tab, 40)
+  before = tab.screen()
+  var after_presses = List<Text>()
+  for _ in 0..4 {
+    tab.press(key)
+    after_presses.push(tab.screen())
+  }
+
+  is_switch = after_presses[1] == before
+  expect after_presses[0] != before
+
+  tab.reload()
+  tab.press("n")
+  pause_at(tab, 40)
+  tab.key_down(key)
+  for repeats in 1..=3 {
+    tab.key_repeat(key)
+    expect tab.screen() == after_presses[if is_switch { 0 } else { repeats }]
+  }
 }
