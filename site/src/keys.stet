@@ -20,6 +20,9 @@ var listener = shortcuts.Listener()
 pub fn press(event: KeyEvent) {
   if game.progress.is_over { return }
   shortcut = @listener.press(event, commands) else return
+
+  // A key that's held would flip these back and forth.
+  if event.repeat and shortcut is :play | :rule_out { return }
   match shortcut {
     :play => playback.toggle()
     :rewind => playback.skip(-5.0)
