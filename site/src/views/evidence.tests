@@ -1,4 +1,4 @@
-import test_tabs { BrowserTab, css }
+import test_tabs { BoundingBox, BrowserTab, css }
 import ../helpers { accuse, an_innocent, dealt, open_level, open_shift }
 import ../rules/levels { Level, ShiftNumber }
 import ../rules/onlooker
@@ -142,4 +142,41 @@ test "each plot has the guests in the order of their readings, and rings the one
 
   expect tab.count(css(".accused")) == 5
   expect tab.count(css(".mark-{an_innocent(round)} .accused")) == 5
+}
+
+fn is_within(inner: BoundingBox, outer: BoundingBox) -> Bool {
+  outer.x - 0.1 <= inner.x
+    and inner.x + inner.width <= outer.x + outer.width + 0.1
+    and outer.y <= inner.y
+    and inner.y + inner.height <= outer.y + outer.height
+}
+
+fn expect_figure_at_mark(tab: BrowserTab, round: Round, aspect: Aspect) {
+  section = tab.bounding_box(css(".comparison.{aspect.name}"))
+  mark = tab.bounding_box(css(".{aspect.name} .mark-{round.stray()}"))
+  shown = tab.bounding_box(css(".{aspect.name} .stray .figure"))
+
+  // It's centered on the mark, or else as nearly as it can be without leaving the section.
+  centered = mark.x + mark.width / 2.0 - shown.width / 2.0
+  expect shown.x.is_near(centered.clamp(section.x, section.x + section.width - shown.width), 1.0)
+  expect shown.y - 4.0 < mark.y + mark.height and mark.y < shown.y + shown.height + 4.0
+
+  expect is_within(shown, section) and not tab.overflows_horizontally(css("html"))
+  expect not tab.overflows_horizontally(css(".{aspect.name} .stray .figure"))
+  others = tab.bounding_boxes(css(".{aspect.name} :is(.gold dd, .blue dd, h3, .finding, g)"))
+  expect others.size > 4 and not others.any(other => other.overlaps(shown))
+}
+
+test "the stray's figure is at its mark when theirs is the lowest reading, or the highest" {
+  set_time_limit(2m)
+  sign = each(1, -1)
+  (tab, round) = open_reveal_where(round => {
+    scores = round.profiles().map(profile => sign * Int(profile.spacing))
+    scores.min() == scores[round.stray()]
+  })
+
+  for (width, height) in [(1366, 768), (320, 640)] {
+    tab.resize(width, height)
+    expect_figure_at_mark(tab, round, :spacing)
+  }
 }
