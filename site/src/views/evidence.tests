@@ -180,3 +180,14 @@ test "the stray's figure is at its mark when theirs is the lowest reading, or th
     expect_figure_at_mark(tab, round, :spacing)
   }
 }
+
+test "at any level and in any window, each of the stray's figures is at its mark" {
+  set_time_limit(3m)
+  level = each(Level.all)
+  (tab, round) = (open_level(level), dealt(level))
+  accuse(tab, round, an_innocent(round))
+  for (width, height) in [(320, 640), (600, 900), (844, 390), (1366, 768), (1920, 1080)] {
+    tab.resize(width, height)
+    for aspect in Aspect.all { expect_figure_at_mark(tab, round, aspect) }
+  }
+}
