@@ -17,10 +17,14 @@ expect positions([100, 300, 150], 90) == [10.0, 350.0, 95.0]
 expect positions([120, 130], 170) == [170.0, 190.0]
 expect positions([200, 200], 150) == [180.0, 180.0]
 
-pub view DotPlot(round: Frozen<Round>, aspect: Aspect, accused: Str) {
+pub view DotPlot(round: Frozen<Round>, aspect: Aspect, accused: Str, stray_figure: Str) {
   live xs =
     positions(round.profiles().map(profile => Int(profile.of(aspect))), 3 * noticeable_gap(aspect))
 
+  <dl class="stray" style.--mark="{100.0 * @xs[round.stray()] / width}cqw">
+    <dt class="sr-only">{round.guests[round.stray()].name}</dt>
+    <dd class="figure">{stray_figure}</dd>
+  </dl>
   <svg viewBox="0 0 {width} 38" role="img" aria-label="{aspect.title} of every guest">
     <line x1="0" x2={width} y1="21" y2="21" stroke="var(--brass-line)"/>
     for i, guest in round.guests key i {

@@ -1,22 +1,21 @@
-.sidebar { gap: 0.5rem; animation: arrive 0.5s ease-out; }
+.sidebar { gap: 0.3rem; animation: arrive 0.5s ease-out; }
 .sidebar h2 { font-size: 1.4rem; }
 .legend { display: flex; flex-wrap: wrap; gap: 0 0.8rem; margin-top: 0.2rem; font-size: 0.8rem; }
 
-.comparison { padding-top: 0.45rem; border-top: 1px solid var(--brass-line); }
+.comparison { padding-top: 0.25rem; border-top: 1px solid var(--brass-line); }
 .shared :global(svg) { opacity: 0.5; }
-header { display: flex; align-items: baseline; justify-content: space-between; margin-bottom: 0.15rem; }
+header { display: flex; align-items: baseline; justify-content: space-between; }
 h3 { font: 500 1.1rem var(--font-heading); }
 h3 small { margin-inline-start: 0.25rem; color: var(--muted-foreground); font: 0.78rem var(--font-sans); }
 .finding { color: var(--stray); font-size: 0.68rem; letter-spacing: 0.1em; text-transform: uppercase; }
 .shared .finding { color: var(--muted-foreground); }
 
-dl { display: grid; grid-template-columns: 1fr auto 1fr; gap: 0; margin: 0; line-height: 1.3; }
+dl { display: grid; grid-template-columns: 1fr 1fr; gap: 0; margin: 0; line-height: 1.2; }
 dl > div { display: flex; flex-direction: column; align-items: start; min-width: 0; }
 dl > div:last-child { align-items: end; }
 dd { margin: 0; white-space: nowrap; }
 .figure { font-size: 0.88rem; font-weight: 600; }
 .habit { color: var(--muted-foreground); font-size: 0.78rem; }
-.stray dd::before { content: "▼ "; font-size: 0.75em; }
-.stray, .stray dd { color: var(--stray); }
+.stray { color: var(--stray); }
 
 @keyframes arrive { from { opacity: 0; } }

@@ -65,13 +65,14 @@ view Comparison(round: Frozen<Round>, aspect: Aspect, verdict: Verdict) {
       <h3>"{aspect.title} " <small>{meaning(aspect)}</small></h3>
       <span class="finding">{round.findings().conclusion(round.crowds, aspect)}</span>
     </header>
-    <DotPlot round={round} aspect={aspect} accused={verdict.accused}/>
+    <DotPlot
+      round={round}
+      aspect={aspect}
+      accused={verdict.accused}
+      stray_figure={reading_text(aspect, round.findings().stray.profile.of(aspect))}
+    />
     <dl>
       <CrowdFigure round={round} aspect={aspect} side={@lower} shows_habit={@is_telling}/>
-      <div class="stray">
-        <dt class="sr-only">{verdict.stray}</dt>
-        <dd class="figure">{reading_text(aspect, round.findings().stray.profile.of(aspect))}</dd>
-      </div>
       <CrowdFigure round={round} aspect={aspect} side={@lower.other()} shows_habit={@is_telling}/>
     </dl>
   </section>
