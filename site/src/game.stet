@@ -1,18 +1,15 @@
 // The shift that's being played, and its current round. The shift is kept in the browser, and its
 // rounds are dealt again from its number.
-import json { Json }
 import router
 import storage
 import widgets/dialog
 import ./patience { Patience }
 import ./rules/levels { Level, ShiftNumber, last_shift_number }
+import ./rules/saved { Saved }
 import ./rules/shift { Shift, Verdict }
 
-data Saved { shift: Shift, best_stars: Int = 0 }
-Saved is Json
-
 var first_number = linked_number() else random_number()
-live saved = storage.slot("ballroom", Saved { shift: Shift(@first_number) })
+live saved = storage.slot("ballroom", Saved(Shift(@first_number)))
 
 pub live progress = @saved.value.shift
 pub live best_stars = @saved.value.best_stars
@@ -29,35 +26,30 @@ pub live conventions = @level.conventions(@shift_number)
 
 // A tab that was asleep may have missed another tab's moves. So a move counts only if the saved
 // shift is the one that's shown, and otherwise the tab just catches up.
-fn make_move(move: pure fn(edit Saved)) {
+fn make_move(move: pure fn(edit Shift)) {
   shown = copy @progress
-  @saved.change(it => if it.shift == shown { move(edit it) })
+  @saved.change(it => if it.shift == shown { it.play(move) })
 }
 
-pub fn take_tip() { make_move(it => it.shift.take_tip()) }
+pub fn take_tip() { make_move(it => it.take_tip()) }
 
 pub fn toggle_ruled_out(guest: Int) {
   dealt = @round else return
   name = copy dealt.guests[guest].name
-  make_move(it => it.shift.toggle_ruled_out(name))
+  make_move(it => it.toggle_ruled_out(name))
 }
 
 pub fn accuse(guest: Int) {
   dealt = @round else return
   given = Verdict { accused: dealt.guests[guest].name, stray: dealt.guests[dealt.stray()].name }
-  make_move(it => it.shift.accuse(given))
+  make_move(it => it.accuse(given))
 }
 
-pub fn move_on() {
-  make_move(it => {
-    it.shift.move_on()
-    if it.shift.is_over { it.best_stars = max(it.best_stars, it.shift.stars()) }
-  })
-}
+pub fn move_on() { make_move(it => it.move_on()) }
 
 pub fn start_new_shift() {
   number = random_number()
-  make_move(it => it.shift = Shift(number))
+  make_move(it => it = Shift(number))
 }
 
 fn random_number() -> ShiftNumber { 1 + Random.below(last_shift_number) }
@@ -72,7 +64,7 @@ task keep_first_shift { @saved.set(@saved.value) }
 task follow_link {
   number = linked_number() else return
   if number != @shift_number and await may_leave_shift(number) {
-    @saved.change(it => it.shift = Shift(number))
+    @saved.change(it => it.play(current => current = Shift(number)))
   }
 
   router.replace("/")

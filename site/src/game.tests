@@ -1,3 +1,4 @@
+import json
 import test_tabs { BrowserTab, css, open_blank_tab, open_tab }
 import ./helpers { an_innocent, dealt, open_level, open_shift, save_at }
 
@@ -85,7 +86,7 @@ fn played(number: ShiftNumber, moves: Int) -> Text {
     }
   }
 
-  json.encode(Saved { shift: begun })
+  json.encode(Saved(begun))
 }
 
 test "an old report's button doesn't wipe a shift that another tab has begun since" {
@@ -167,4 +168,76 @@ test "a tab that can't save isn't taken to be out of date" {
   }
 
   expect tab.is_visible("Luncheon")
+}
+
+fn saved_best(tab: BrowserTab) -> Int? {
+  json.try_decode<Saved>(try tab.stored(:local, "ballroom"))?.best_stars
+}
+
+test "a shift counts toward the best score from its fifth accusation, and not before" {
+  set_time_limit(3m)
+  (accusations, best) = each((5, 12), (4, 0))
+  tab = open_shift()
+  for i, name in ["Mabel", "Gus", "Olga", "Edie", "Basil"][..accusations] {
+    party = dealt(Level.all[i])
+    accused = party.guests.find_where(guest => guest.name == name) else panic("{name} isn't there")
+    helpers.accuse(tab, party, accused)
+    if i < 4 { tab.click("Next round") }
+  }
+
+  expect tab.is_visible("★ 12") and saved_best(tab) == best
+  tab.visit("/?shift=2")
+  tab.click("Start it")
+  expect tab.is_visible("Morning coffee") and saved_best(tab) == best
+}
+
+// This is as the program wrote it when a shift counted only once it had been finished.
+const uncounted_save = `{"shift":{"number":1,"earlier":[`
+  + `{"tips":0,"verdict":{"accused":"Mabel","stray":"Mabel"},"ruled_out":[]},`
+  + `{"tips":0,"verdict":{"accused":"Gus","stray":"Gus"},"ruled_out":[]},`
+  + `{"tips":0,"verdict":{"accused":"Olga","stray":"Olga"},"ruled_out":[]},`
+  + `{"tips":0,"verdict":{"accused":"Edie","stray":"Edie"},"ruled_out":[]}],`
+  + `"current":{"tips":0,"verdict":{"accused":"Basil","stray":"Dev"},"ruled_out":[]},`
+  + `"is_over":false},"best_stars":0}`
+
+test "an older save from the fifth reveal counts, whether it's finished or left by a link" {
+  set_time_limit(2m)
+  tab = open_blank_tab()
+  tab.set_frame_rate(2)
+  tab.store(:local, "ballroom", uncounted_save)
+  if each(true, false) {
+    tab.visit("/?shift=2")
+    tab.click("Start it")
+    expect tab.is_visible("Morning coffee")
+  } else {
+    tab.visit("/")
+    expect tab.texts(css("#verdict strong")) == ["Basil is most offended. It was Dev."]
+    tab.click("Finish the shift")
+    expect tab.is_visible("12 of 15 stars. Your best is 12.")
+  }
+
+  expect saved_best(tab) == 12
+}
+
+test "an older save opens with its tips, verdicts, ruled-out guests and best score" {
+  tab = open_blank_tab()
+  tab.set_frame_rate(2)
+  earlier = `[{"tips":0,"verdict":{"accused":"Mabel","stray":"Mabel"},"ruled_out":[]}]`
+  current = `{"tips":1,"ruled_out":["Ada"]}`
+  tab.store(
+    :local,
+    "ballroom",
+    `{"shift":{"number":1,"earlier":`
+      + earlier
+      + `,"current":`
+      + current
+      + `,"is_over":false},"best_stars":7}`,
+  )
+  tab.visit("/")
+  tab.press("n")
+  expect tab.is_visible("Luncheon") and tab.is_visible("★ 3")
+  expect tab.texts(css(".stakes .stars")) == ["★★☆"]
+  expect tab.texts(css("#suspect strong")) == ["Ada"]
+  tab.click("Rule back in")
+  expect saved_best(tab) == 7
 }
