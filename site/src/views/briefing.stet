@@ -7,6 +7,7 @@ import ../rules/shift { rounds_per_shift }
 import ../rules/sides { Side }
 import ../watching
 import ./badge { Badge }
+import ./look_alikes { LookAlikeWarning }
 import ./stars { Stars }
 
 pub view Briefing(round: Frozen<Round>) {
@@ -32,6 +33,7 @@ pub view Briefing(round: Frozen<Round>) {
         </button>
       }
     </div>
+    <LookAlikeWarning/>
     <p class="muted">
       "Anyone may drop in on the other crowd, so watch for a while. You get one accusation."
     </p>

@@ -61,3 +61,19 @@ test "highlighting goes by the badge, so it doesn't give the stray away" {
   wait(400ms)
   for i in 0..14 { expect badge_color(tab, round, i, 0).a == 255 }
 }
+
+test "the briefing and the guide warn of look-alikes, in the same words in every round" {
+  set_time_limit(2m)
+  warning = "Beware of look-alikes. Only the guest with the wrong badge fits the other crowd in "
+    + "every habit, told or not. Others may fit it in some."
+  level = each(Level.all)
+  tab = open_level(level)
+  expect tab.texts(css(".sidebar .look-alikes")) == [warning]
+  if level != :coffee {
+    tab.click("Buy a tip for a star")
+    expect tab.texts(css(".sidebar .look-alikes")) == [warning]
+  }
+
+  tab.click("How to play")
+  expect tab.texts(css("dialog .look-alikes")) == [warning]
+}

@@ -2,6 +2,7 @@ import icons { Icon }
 import widgets/dialog
 import widgets/shortcuts
 import ../keys
+import ./look_alikes { LookAlikeWarning }
 
 pub view Help() {
   var is_open = false
@@ -24,6 +25,7 @@ pub view Help() {
           <li><strong>"Route. "</strong>"Round the buffet, along the walls, or straight there?"</li>
           <li><strong>"Pace. "</strong>"An amble, or a bustle?"</li>
         </ul>
+        <LookAlikeWarning/>
         <p>
           "The tape loops, and you can take as long as you like. "
           "The right guest earns three stars, less one for each tip that you buy."
