@@ -2,7 +2,7 @@
 
 A people-watching game. A hotel has booked two conventions into one ballroom, and each crowd mingles by its own habits. One guest, the *stray*, wears one crowd's badge and behaves like the other.
 
-Watch the 90-second tape, which you can pause, scrub and speed up. Click a guest to follow them, rule out those who fit in, and accuse the one who doesn't. The reveal draws the stray's trail, and compares their spacing, pauses, company, route and pace with both crowds. "How to play" lists the keys.
+Watch the 90-second tape, which you can pause, scrub and speed up. Click a guest to follow them, rule out those who fit in, and accuse the one who doesn't. The reveal draws the stray's trail, and compares their spacing, pauses, company, route and pace with both crowds. "How to play" lists the keys. X and K act once for each press, and the others repeat while they're held.
 
 A shift has five rounds, which grow from 14 guests to 30 while the crowds grow more alike. The right guest earns three stars, less one for each tip that you buy. Your shift, the guests that you've ruled out and your best score are kept in the browser. At the end you can copy a link that gives a friend the same five rounds.
 
@@ -12,10 +12,6 @@ A shift has five rounds, which grow from 14 guests to 30 while the crowds grow m
     stet release        # writes site/dist, to be served at the top of a site
 
 It's written in Stet, whose pages are experimental. It has been tried only in Chromium.
-
-## Questions for the owner
-
-- **Should a crowd's company match its card more closely?** Guests come and go, and visit each other's circles. So those who "form rings of three" spend 23% of their standing time in threes, 42% in pairs and 24% alone. Those who "talk in pairs" are alone for 40% of it, and both crowds average 2.6 people in a chat. Having guests wait longer, and closing a circle once it fills, raises the threes to 36%. But it blurs "say hello and move on", since a tenth of those crowds would then stop for over 8.5 seconds.
 
 ## The rules that it keeps
 
@@ -27,14 +23,21 @@ It's written in Stet, whose pages are experimental. It has been tried only in Ch
 - The stray is strictly closer to the other crowd than to the one on their badge.
 - Everyone else is closer to their own crowd. That also holds if you take them for the stray, and compare them with the rest by their badges.
 - Everyone else is closer to their own crowd in at least one habit on the cards. In the others, which may be the only ones that you've been told, they can look like the other crowd.
-- Each habit in which the crowds differ, taken alone, also puts the stray closer to the other crowd.
-- The crowds noticeably differ in each habit that you can be told of, the way round that its words say. That only compares the two crowds, as the first question above explains.
+- Each habit in which the crowds differ, taken alone, also puts the stray closer to the other crowd. So do its figures, when they're rounded as the reveal rounds them. That the reveal prints those figures is only tested.
+- The crowds noticeably differ in each habit that you can be told of, the way round that its words say.
+- Nobody walks for five seconds without getting a meter away, as guests who block each other would.
 
 "Closer" adds up a guest's gaps from a crowd's averages in all five measures, whether or not they're on the cards, each scaled by a gap that we judged to be noticeable. The stray counts toward neither average. The proofs use exact averages and sums, and allow for every reading being half a millionth out, since it's rounded. They stop at the readings. Taking those from the tape is only tested, against answers worked out by hand and a plain model that rounds nothing.
 
-Two more things are checked on every deal, by code that's only tested. In each of those habits, the reveal's rounded figures put the stray nearer to the other crowd. And nobody walks for five seconds without getting a meter away, as guests who block each other would.
+That a fair round is found at all is only tested, at each of the five levels. After 600 failed tries the page would cancel the party and offer a new shift, which is tested by cutting the search short. In a sample of 40,000 rounds, 99% took at most 7 tries, and none more than 43.
 
-Crowds whose chats would come out too near in size aren't booked together, so pairs never meet rings of three. That a fair round is found at all is only tested, at each of the five levels. After 600 failed tries the page would cancel the party and offer a new shift, which is tested by cutting the search short. In a sample of 20,000 rounds, 99% took at most 17 tries, and none more than 79. A try at the gala takes about 20 ms.
+**A card's company is the company that its crowd most often talks in.** Where the crowds differ in company, told or not, the time that each crowd's guests spend talking is added up for twos, threes, and four or more. The stray and time spent alone are left out. The card's size has to come first, and a tie fails. This too is checked on every deal, and it's proved that no round gets past without it. Telling who is talking with whom is only tested.
+
+To keep their company, guests wait up to ten seconds for a circle to fill before their chat begins, and don't set out for one that's under way. So a brief pause averages 6 to 8 seconds, and a long one 14 to 17. Guests still visit the other crowd, and about two fifths of their talk is in mixed company.
+
+Crowds that would seldom show their company aren't booked together. Pairs never meet rings of three. Where company is on the cards, rings of three never have brief pauses, and only pairs may amble along the walls. It's tested that each level's cards have all three kinds of company in at least a tenth of its rounds. Rings of three are on them in about 23%.
+
+**The reveal's words.** It's proved that a habit is a "Giveaway" just when the cards differ in it. Otherwise it's "Not on the cards" if the crowds' averages are more than a noticeable gap apart, and a "Shared habit" if they aren't. That goes by the averages to the nearest millionth, and not by the rounded figures. It's only tested that the page shows those words, and that the stray's figure is over their mark, whole and clear of the others.
 
 **Clothing and starting position never betray the answer.** The guests are named, dressed, badged and placed by code that doesn't know the stray, and the stray and the crowds' habits are two more separate draws.
 
@@ -45,9 +48,9 @@ Crowds whose chats would come out too near in size aren't booked together, so pa
 
 **Tips.** It's proved that a crowd's card has its own habits and never the other's, and that a tip costs a star just when it adds one to the count of habits told. That a round has as many differing habits as its level says, and that the page shows each card under the right name, are only tested.
 
-**Look-alikes.** An innocent guest may resemble the other crowd in the habits that you've been told. The briefing and "How to play" warn of that, in the same words in every round.
+**Look-alikes.** An innocent guest may resemble the other crowd in the habits that you've been told. The briefing and "How to play" warn of that, in the same words in every round, which is only tested.
 
-**The best score.** A shift counts toward it from its fifth accusation, whether or not you press "Finish the shift". A shift that you replay by its link counts too.
+**The best score.** A shift counts toward it from its fifth accusation, whether or not you press "Finish the shift". A shift that you replay by its link counts too. It's proved that after any move, or a change of shift, the best score is the highest of what it was and the stars of a shift that has had its fifth accusation. That covers an older save from the fifth reveal.
 
 **Scoring.** It's proved that a round's first accusation stands, that a round can't be skipped, and that no tip can be bought after the accusation. It's also proved that ruling a guest out changes no score, that moving on keeps every result, and that the total is three stars, less the tips, for each round in which the accused has the stray's name. That no two guests share a name is only tested. A save that was edited by hand is trusted if it can be read, whatever best score it gives.
 
