@@ -2,9 +2,9 @@
 
 A people-watching game. A hotel has booked two conventions into one ballroom, and each crowd mingles by its own habits. One guest, the *stray*, wears one crowd's badge and behaves like the other.
 
-Watch the 90-second tape, which you can pause, scrub and speed up. Click a guest to follow them, rule out those who fit in, and accuse the one who doesn't. The reveal draws the stray's trail, and compares their spacing, pauses, company, route and pace with both crowds. "How to play" lists the keys. X and K act once for each press, and the others repeat while they're held.
+Watch the 90-second tape, which you can pause, scrub and speed up. Click a guest to follow them, rule out those who fit in, and accuse the one who doesn't. The reveal draws the stray's trail, and compares their spacing, pauses, company, route and pace with both crowds. "How to play" lists the keys. T, X and K act once for each press, and the others repeat while they're held.
 
-A shift has five rounds, which grow from 14 guests to 30 while the crowds grow more alike. The right guest earns three stars, less one for each tip that you buy. Your shift, the guests that you've ruled out and your best score are kept in the browser. At the end you can copy a link that gives a friend the same five rounds.
+A shift has five rounds, which grow from 14 guests to 30 while the crowds grow more alike. The right guest earns three stars, less one for each tip that you buy. Your shift, with its tails, hunches and ruled-out guests, and your best score are kept in the browser. At the end you can copy a link that gives a friend the same five rounds.
 
     stet run --watch    # serves the page
     stet test           # needs Node 22.15 or later, and Chromium
@@ -12,6 +12,24 @@ A shift has five rounds, which grow from 14 guests to 30 while the crowds grow m
     stet release        # writes site/dist, to be served at the top of a site
 
 It's written in Stet, whose pages are experimental. It has been tried only in Chromium.
+
+## The notebook
+
+**Tails.** Each round has three, which cost no stars and can't be taken back. Tailing a guest again uses none, and a ruled-out guest can be tailed. Tailed guests keep their name tags, and no tag covers another or the guest that it names.
+
+The notebook lists them in the order tailed, with their badges, five figures and stops, and gives no average or opinion. A stop has its length and its commonest size of chat. Time alone is left out, a tie goes to the larger, and a stop with no talk is "alone". Choosing a stop follows that guest and moves the tape to its start, still playing or paused, with the room in view.
+
+**Hunches.** You may write one for each habit that's left to spot, on a measure that hasn't been told, with a different habit for each crowd. There's one to a measure, and it can be changed or erased until the accusation. A tip erases any hunch on the measure that it tells. If that leaves too many, the one last written or changed goes. A hunch that matches both cards earns a rosette, whoever was accused. A shift has seven to win, and they never affect stars, rank or the best score.
+
+**After the accusation** you can choose any guest, to see their figures, stops and trail beside the stray's. A wrong pick starts out chosen.
+
+**On a phone,** upright or sideways, the room, the tape's controls and "Accuse" share the first screen, and the cards and the notebook are one tap away.
+
+These must always hold:
+
+- Until the accusation, a round gives up the figures and stops of three guests at most, whatever you press, reload or do in a second tab.
+- Until then, the notebook tells only what the tape shows. It treats the stray like any guest, and nothing hints whether a hunch is right.
+- An older save opens with all that it held, and no tails or hunches. A new shift or a friend's link starts with none.
 
 ## The rules that it keeps
 
