@@ -72,9 +72,15 @@ task follow_link {
 
 fn may_leave_shift(number: ShiftNumber) -> Bool {
   if @progress.is_over or @progress == Shift(@shift_number) { return true }
+  detail = if @level == :gala and @verdict is not none {
+    "This shift’s stars have been counted toward your best score. You’ll only miss its report."
+  } else {
+    "You’ll lose the shift that you’re in the middle of."
+  }
+
   await dialog.confirm(
     "Start shift {number}?",
-    detail: "You’ll lose the shift that you’re in the middle of.",
+    detail: detail,
     accept: "Start it",
     decline: "Keep mine",
   )

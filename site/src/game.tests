@@ -187,6 +187,8 @@ test "a shift counts toward the best score from its fifth accusation, and not be
 
   expect tab.is_visible("★ 12") and saved_best(tab) == best
   tab.visit("/?shift=2")
+  expect tab.has_text(css("dialog"), "stars have been counted") == (accusations == 5)
+  expect tab.has_text(css("dialog"), "You’ll lose the shift") == (accusations == 4)
   tab.click("Start it")
   expect tab.is_visible("Morning coffee") and saved_best(tab) == best
 }
