@@ -115,7 +115,7 @@ pub fn measure_everyone(tape: Tape) -> List<Profile>? {
   profiles
 }
 
-fn measure(tape: Tape, guest: Int) -> Profile? {
+pub fn measure(tape: Tape, guest: Int) -> Profile? {
   (spacing, company) = try measure_talking(tape, guest)
   (route, pace) = try measure_walking(tape, guest)
   Profile { spacing, pauses: try measure_pauses(tape, guest), company, route, pace }

@@ -126,3 +126,23 @@ pub fn Notes.lean(self, guest: Int, aspect: Int) -> F64 {
 pub fn Notes.overall_lean(self, guest: Int) -> F64 {
   List.filled_by(5, aspect => @lean(guest, aspect)).sum()
 }
+
+// Each of a guest's stops: the frames that it starts and ends in, and its commonest size of chat,
+// which is 0 if it has no talk.
+pub fn stops_seen(tape: Tape, guest: Int) -> List<(Int, Int, Int)> {
+  walked = tape.frames.map(poses => poses[guest].walked)
+  var found = List<(Int, Int, Int)>(), from = 0
+  while from < walked.size {
+    to = walked.find_last_where(meters => meters == walked[from]) else from
+    var tally = [0; 31], commonest = 0
+    for frame in from + 1..=to { tally[1 + distances_to_company(tape, guest, frame).size] += 1 }
+    for people in 2..=30 {
+      if tally[people] > 0 and tally[people] >= tally[commonest] { commonest = people }
+    }
+
+    if to > from { found.push((from, to, commonest)) }
+    from = to + 1
+  }
+
+  found
+}
