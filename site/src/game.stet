@@ -3,13 +3,16 @@
 import router
 import storage
 import widgets/dialog
+import widgets/toasts
 import ./patience { Patience }
 import ./rules/levels { Level, ShiftNumber, last_shift_number }
 import ./rules/saved { Saved }
 import ./rules/shift { Shift, Verdict }
 
+const save_key = "ballroom"
+
 var first_number = linked_number() else random_number()
-live saved = storage.slot("ballroom", Saved(Shift(@first_number)))
+live saved = storage.slot(save_key, Saved(Shift(@first_number)))
 
 pub live progress = @saved.value.shift
 pub live best_stars = @saved.value.best_stars
@@ -26,9 +29,14 @@ pub live conventions = @level.conventions(@shift_number)
 
 // A tab that was asleep may have missed another tab's moves. So a move counts only if the saved
 // shift is the one that's shown, and otherwise the tab just catches up.
-fn make_move(move: pure fn(edit Shift)) {
+// Returns true if it changed the shift.
+fn make_move(move: pure fn(edit Shift)) -> ignorable Bool {
   shown = copy @progress
-  @saved.change(it => if it.shift == shown { it.play(move) })
+  @saved.change(it => {
+    if it.shift != shown { return false }
+    it.play(move)
+    it.shift != shown
+  })
 }
 
 pub fn take_tip() { make_move(it => it.take_tip()) }
@@ -37,6 +45,18 @@ pub fn toggle_ruled_out(guest: Int) {
   dealt = @round else return
   name = copy dealt.guests[guest].name
   make_move(it => it.toggle_ruled_out(name))
+}
+
+pub fn tail(guest: Int) {
+  dealt = @round else return
+  (name, before) = (copy dealt.guests[guest].name, copy @progress)
+  is_taken = make_move(it => it.tail(name))
+
+  // A reload would go back to the last save, and so hand out this tail again.
+  if is_taken and @saved.has_failed and Storage.get(:local, save_key) is not none {
+    make_move(it => it = before)
+    toasts.show("{name} can’t be tailed until this browser has room to save.", kind: :warning)
+  }
 }
 
 pub fn accuse(guest: Int) {
@@ -64,7 +84,10 @@ task keep_first_shift { @saved.set(@saved.value) }
 task follow_link {
   number = linked_number() else return
   if number != @shift_number and await may_leave_shift(number) {
-    @saved.change(it => it.play(current => current = Shift(number)))
+    // Another tab may have begun this shift meanwhile, and starting over would return its tails.
+    @saved.change(it => if it.shift.number != number {
+      it.play(current => current = Shift(number))
+    })
   }
 
   router.replace("/")

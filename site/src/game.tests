@@ -1,6 +1,6 @@
 import json
 import test_tabs { BrowserTab, css, open_blank_tab, open_tab }
-import ./helpers { an_innocent, dealt, open_level, open_shift, save_at }
+import ./helpers { an_innocent, dealt, open_attempt, open_level, open_shift, save_at }
 
 with test_tabs
 
@@ -242,4 +242,79 @@ test "an older save opens with its tips, verdicts, ruled-out guests and best sco
   expect tab.texts(css("#suspect strong")) == ["Ada"]
   tab.click("Rule back in")
   expect saved_best(tab) == 7
+}
+
+fn saved_tails(tab: BrowserTab) -> List<Text>? {
+  kept = try json.try_decode<Saved>(try tab.stored(:local, "ballroom"))
+  kept.shift.current.tails
+}
+
+fn tails_left(tab: BrowserTab) -> Text { tab.texts(css("#tails-left")).join("") }
+
+test "a round has three tails, which cost nothing and are never returned" {
+  set_time_limit(2m)
+  tab = open_shift()
+  expect tails_left(tab) == "3 left" and tab.is_disabled("Tail")
+  for name in ["Felix", "Mabel", "Felix"] { helpers.tail(tab, name) }
+  expect tails_left(tab) == "1 left"
+
+  helpers.follow(tab, "Lupe")
+  for key in ["x", "t"] { tab.press(key) }
+  helpers.follow(tab, "Felix")
+  tab.press("x")
+  for _ in 0..2 {
+    helpers.follow(tab, "Rosa")
+    tab.press("t")
+    expect tails_left(tab) == "0 left" and tab.is_disabled("Tail")
+    expect saved_tails(tab) == ["Felix", "Mabel", "Lupe"]
+    tab.reload()
+  }
+
+  helpers.follow(tab, "Mabel")
+  tab.click("Accuse")
+  expect tab.is_visible("★ 3")
+  tab.click("Next round")
+  expect tab.is_visible("Luncheon") and tails_left(tab) == "3 left"
+}
+
+test "a link to the shift under way keeps its tails, and one to another starts with none" {
+  set_time_limit(2m)
+  tab = open_attempt(:coffee, `{"tails":["Felix"]}`)
+  tab.visit("/?shift=1")
+  expect tails_left(tab) == "2 left"
+  tab.visit("/?shift=2")
+  tab.click("Start it")
+  expect tails_left(tab) == "3 left"
+}
+
+test "following a link in a second tab doesn't return the tails that the first has used" {
+  set_time_limit(2m)
+  tab = open_level(:luncheon)
+  tab.visit("/?shift=2")
+  other = open_tab("/?shift=2")
+  other.set_frame_rate(2)
+  tab.click("Start it")
+  for key in ["n", "t"] { tab.press(key) }
+  other.click("Start it")
+  expect tails_left(tab) == "2 left" and tails_left(other) == "2 left"
+}
+
+test "a tail that can't be saved isn't given, since a reload would return it" {
+  tab = open_attempt(:coffee, `{"tails":["Mabel"]}`)
+  tab.set_storage_full(true)
+  helpers.tail(tab, "Felix")
+  expect tails_left(tab) == "2 left"
+  expect tab.has_text(css(".toasts"), "Felix can’t be tailed")
+  tab.set_storage_full(false)
+  tab.click("Tail")
+  expect tails_left(tab) == "1 left" and saved_tails(tab) == ["Mabel", "Felix"]
+}
+
+test "a browser that saves nothing still has tails, since a reload loses the whole shift" {
+  tab = open_blank_tab()
+  tab.set_frame_rate(2)
+  tab.set_storage_full(true)
+  tab.visit("/?shift=1")
+  helpers.tail(tab, "Felix")
+  expect tails_left(tab) == "2 left"
 }

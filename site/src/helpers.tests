@@ -72,3 +72,27 @@ pub fn accuse(tab: BrowserTab, round: Round, guest: Int) {
 }
 
 pub fn an_innocent(round: Round) -> Int { (round.stray() + 1) % round.guests.size }
+
+// Steps round the guests until this one is followed.
+pub fn follow(tab: BrowserTab, name: Str) {
+  for _ in 0..30 {
+    tab.press("n")
+    if tab.texts(css("#suspect strong")) == [name] { return }
+  }
+
+  panic("{name} isn't there")
+}
+
+pub fn tail(tab: BrowserTab, name: Str) {
+  follow(tab, name)
+  tab.click("Tail")
+}
+
+// Opens a level at which this JSON has the player's work so far.
+pub fn open_attempt(level: Level, attempt: Str) -> BrowserTab {
+  tab = open_blank_tab()
+  tab.set_frame_rate(5)
+  tab.store(:local, "ballroom", save_at(level).replace("]}}", `],"current":` + attempt + "}}"))
+  tab.visit("/")
+  tab
+}

@@ -4,7 +4,7 @@ import ./game
 import ./playback
 import ./watching
 
-pub type Shortcut = play | rewind | skip_ahead | next_guest | previous_guest | rule_out
+pub type Shortcut = play | rewind | skip_ahead | next_guest | previous_guest | tail | rule_out
 
 pub const commands: List<Command<Shortcut>> = [
   Command { id: :play, label: "Play or pause", keys: "k" },
@@ -12,6 +12,7 @@ pub const commands: List<Command<Shortcut>> = [
   Command { id: :skip_ahead, label: "On five seconds", keys: "l" },
   Command { id: :next_guest, label: "Next guest", keys: "n" },
   Command { id: :previous_guest, label: "Previous guest", keys: "p" },
+  Command { id: :tail, label: "Tail", keys: "t" },
   Command { id: :rule_out, label: "Rule out, or back in", keys: "x" },
 ]
 
@@ -21,14 +22,15 @@ pub fn press(event: KeyEvent) {
   if game.progress.is_over { return }
   shortcut = @listener.press(event, commands) else return
 
-  // A key that's held would flip these back and forth.
-  if event.repeat and shortcut is :play | :rule_out { return }
+  // A key that's held would flip two of these back and forth, and tail whoever is followed next.
+  if event.repeat and shortcut is :play | :rule_out | :tail { return }
   match shortcut {
     :play => playback.toggle()
     :rewind => playback.skip(-5.0)
     :skip_ahead => playback.skip(5.0)
     :next_guest => watching.follow_next(1)
     :previous_guest => watching.follow_next(-1)
+    :tail => watching.tail()
     :rule_out => watching.toggle_ruled_out()
   }
 }

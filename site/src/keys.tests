@@ -53,6 +53,18 @@ test "holding X rules a guest out once, and pressing it again rules them back in
   expect tab.is_visible("Rule out")
 }
 
+test "holding T doesn't tail the next guest who is followed" {
+  tab = open_shift()
+  tab.press("n")
+  tab.key_down("t")
+  tab.click("Next guest")
+  tab.key_repeat("t")
+  tab.key_up("t")
+  expect tab.texts(css("#tails-left")) == ["2 left"]
+  tab.press("t")
+  expect tab.texts(css("#tails-left")) == ["1 left"]
+}
+
 test "holding K pauses the tape, and leaves it paused" {
   tab = open_shift()
   tab.key_down("k")

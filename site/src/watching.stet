@@ -5,11 +5,16 @@ import ./rules/sides { Side }
 pub var suspect: Int? = none
 pub var highlighted: Side? = none
 
-pub live ruled_out = if game.round is some(round) {
-  names = game.progress.current.ruled_out
-  Set.of(names.filter_map(name => round.guests.find_where(guest => guest.name == name)))
-} else {
-  Set<Int>()
+pub live ruled_out = Set.of(guests_named(game.progress.current.ruled_out))
+pub live tailed = guests_named(game.progress.current.tails)
+
+pub live can_tail = @suspect is some(guest)
+  and game.verdict is none
+  and (game.progress.current.tails_left() > 0 or @tailed.has(guest))
+
+fn guests_named(names: [Text]) -> List<Int> {
+  round = game.round else return []
+  names.filter_map(name => round.guests.find_where(guest => guest.name == name))
 }
 
 task start_each_round {
@@ -32,3 +37,5 @@ pub fn toggle_highlight(side: Side) {
 }
 
 pub fn toggle_ruled_out() { game.toggle_ruled_out(@suspect else return) }
+
+pub fn tail() { game.tail(@suspect else return) }

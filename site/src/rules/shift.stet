@@ -5,6 +5,7 @@ import ./levels { Level, ShiftNumber }
 pub const rounds_per_shift = 5
 pub const stars_per_round = 3
 pub const stars_per_shift = rounds_per_shift * stars_per_round
+pub const tails_per_round = 3
 
 // These are guests' names, which are never shared within a round.
 pub data Verdict { accused: Text, stray: Text }
@@ -13,8 +14,20 @@ pub Verdict is Json
 pub fn Verdict.is_right(self) -> Bool { @accused == @stray }
 
 pub type TipCount = Int where 0 <= it < stars_per_round
-pub data Attempt { tips: TipCount = 0, verdict: Verdict? = none, ruled_out: List<Text> = [] }
+
+// The names of the guests in the notebook, in the order that they were tailed.
+pub type Tails = List<Text> where it.size <= tails_per_round
+
+pub data Attempt {
+  tips: TipCount = 0,
+  verdict: Verdict? = none,
+  ruled_out: List<Text> = [],
+  tails: Tails = [],
+}
+
 pub Attempt is Json
+
+pub fn Attempt.tails_left(self) -> Int { tails_per_round - @tails.size }
 
 pub fn Attempt.stars_at_stake(self) -> Int { stars_per_round - @tips }
 
@@ -93,6 +106,26 @@ pub fn Shift.toggle_ruled_out(edit self, name: Text) {
   }
 }
 
+pub fn Shift.tail(edit self, name: Text) {
+  // A guest takes a tail only once, and only while one is left and nobody has been accused.
+  spec before = old @current.tails
+  spec is_taken = old @current.verdict is none and before.size < 3 and not before.has(name)
+  claim if is_taken { @current.tails == before + [name] } else { @current.tails == before }
+
+  // No fourth guest is given up, and none of the three makes way for another.
+  claim @current.tails.size <= 3 and every tailed in before { @current.tails.has(tailed) }
+
+  // It costs nothing.
+  claim identical(self, Shift {
+    ..old self,
+    current: Attempt { ..old @current, tails: @current.tails },
+  })
+
+  if @current.verdict is none and @current.tails_left() > 0 and not @current.tails.has(name) {
+    @current.tails.push(name)
+  }
+}
+
 pub fn Shift.accuse(edit self, verdict: Verdict) {
   // There's one accusation to a round.
   claim @current.verdict == some((old @current.verdict) else verdict)
@@ -111,7 +144,7 @@ pub fn Shift.move_on(edit self) {
   // Each round's result is kept, the next starts afresh, and the shift ends after the fifth.
   claim if old @current.verdict is not none and old @earlier.size < 4 {
     @earlier == old @earlier + [old @current]
-      and @current == Attempt { tips: 0, verdict: none, ruled_out: [] }
+      and @current == Attempt { tips: 0, verdict: none, ruled_out: [], tails: [] }
       and @number == old @number
       and @is_over == old @is_over
   }

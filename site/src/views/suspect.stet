@@ -26,6 +26,14 @@ pub view SuspectBar(round: Frozen<Round>) {
       }
     </p>
     <div class="buttons">
+      <button
+        aria-label="Tail"
+        aria-describedby="tails-left"
+        disabled={not watching.can_tail}
+        on.click={watching.tail()}
+      >
+        "Tail " <small id="tails-left">"{game.progress.current.tails_left()} left"</small>
+      </button>
       <button disabled={@guest is none} on.click={watching.toggle_ruled_out()}>
         if @is_ruled_out { "Rule back in" } else { "Rule out" }
       </button>
