@@ -2,6 +2,7 @@
 // answers.
 import test_tabs { BrowserTab, TestColor, css, open_blank_tab, wait }
 import ./paint/camera { Camera }
+import ./paint/tags { Tag }
 import ./rules/levels { Level, ShiftNumber }
 import ./rules/round { Round }
 import ./rules/vector { Vector, polar }
@@ -95,4 +96,29 @@ pub fn open_attempt(level: Level, attempt: Str) -> BrowserTab {
   tab.store(:local, "ballroom", save_at(level).replace("]}}", `],"current":` + attempt + "}}"))
   tab.visit("/")
   tab
+}
+
+// Each tag is on the canvas and clear of the others, and a name is clear of everyone who is named.
+pub fn expect_tags_clear(camera: Camera, wanted: [Tag]) {
+  plates = tags.arrange(camera, wanted, text => 7.0 * F64(text.size))
+  expect plates.size == wanted.size
+  for i, plate in plates {
+    expect 0.0 <= plate.left <= camera.width - plate.width
+    expect 0.0 <= plate.top <= camera.height - 20.0
+    for other in plates[..i] {
+      expect (plate.top - other.top).abs() >= 20.0
+        or plate.left >= other.left + other.width
+        or other.left >= plate.left + plate.width
+    }
+
+    if wanted[i].bearer is none { continue }
+    for guest in wanted.filter_map(tag => tag.bearer) {
+      nearest = Vector {
+        x: guest.x.clamp(plate.left, plate.left + plate.width),
+        y: guest.y.clamp(plate.top, plate.top + 20.0),
+      }
+
+      expect nearest.distance_to(guest) >= 0.6 * camera.pixels_per_meter()
+    }
+  }
 }

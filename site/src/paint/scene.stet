@@ -18,8 +18,19 @@ pub data Shot {
   seconds: F64,
   suspect: Int?,
   hovered: Int?,
+  tailed: List<Int>,
   ruled_out: Set<Int>,
   highlighted: Side?,
+}
+
+// The guests who have name tags. The tailed come first, so that theirs don't make way for the rest.
+pub fn Shot.named(self) -> List<Int> {
+  var named = copy @tailed
+  for passing in [@suspect, @hovered] {
+    if passing is some(guest) and not named.has(guest) { named.push(guest) }
+  }
+
+  named
 }
 
 pub fn paint_room(pen: Pen, camera: Camera) { in_meters(pen, camera, () => ballroom.paint(pen)) }
@@ -41,14 +52,11 @@ pub fn paint_party(pen: Pen, camera: Camera, round: Round, shot: Shot) {
     }
   })
 
-  var names = List<Tag>()
-  for i, pose in poses {
-    if i == shot.suspect or i == shot.hovered {
-      names.push(name_tag(camera, pose.place, round.guests[i].name, ink))
-    }
-  }
+  tags.paint(pen, camera, name_tags(camera, round, poses, shot))
+}
 
-  tags.paint(pen, camera, names)
+fn name_tags(camera: Camera, round: Round, poses: [Pose], shot: Shot) -> List<Tag> {
+  shot.named().map(guest => name_tag(camera, poses[guest].place, round.guests[guest].name, ink))
 }
 
 pub fn paint_guest(

@@ -1,6 +1,6 @@
 import math { pi, tau }
 import test_tabs { BrowserTab, TestColor, css }
-import ../helpers { dealt, open_level, pause_at }
+import ../helpers { dealt, expect_tags_clear, open_attempt, open_level, pause_at }
 import ../rules/levels { Level }
 import ../rules/vector { Vector, polar }
 
@@ -70,4 +70,43 @@ test "everyone keeps their own coat on while they walk and talk" {
   }
 
   expect stray_was_standing.has(true) and stray_was_standing.has(false)
+}
+
+test "tailed guests keep their name tags while nobody is followed, and others have none" {
+  (tab, round) = (open_attempt(:coffee, `{"tails":["Mabel","Felix"]}`), dealt(:coffee))
+  pause_at(tab, 0)
+  box = tab.bounding_box(css("#party"))
+  camera = Camera { width: box.width, height: box.height }
+  for guest in round.guests {
+    // This pixel is inside the tag, and clear of its lettering.
+    middle = name_tag(camera, guest.start, guest.name, ink).middle
+    has_tag = tab.color_at(css("#party"), middle.x, middle.y - 8.0) == color_from(ink)
+    expect has_tag == (guest.name == "Mabel" or guest.name == "Felix")
+  }
+}
+
+test "in the tightest huddle, no name tag covers another or a guest who is named" {
+  set_time_limit(2m)
+  round = Level.gala.deal(each(1, 2, 3)) else panic("no fair round was found")
+  (width, height) = each((240.0, 368.0), (276.0, 180.0), (848.0, 553.0))
+  camera = Camera { width, height }
+  for frame in 0..=900 by 15 {
+    poses = round.tape.frames[frame]
+    for pose in poses {
+      near = List.filled_by(30, i => i).sorted_by(i => poses[i].place.distance_to(pose.place))
+      shot = Shot {
+        seconds: 0.0,
+        suspect: near[3],
+        hovered: near[4],
+        tailed: near[..3],
+        ruled_out: Set(),
+        highlighted: none,
+      }
+
+      wanted = name_tags(camera, round, poses, shot)
+      expect wanted.map(tag => tag.bearer)
+        == near[..5].map(i => some(camera.to_screen(poses[i].place)))
+      expect_tags_clear(camera, wanted)
+    }
+  }
 }

@@ -1,5 +1,5 @@
 import test_tabs { TestColor, css, wait }
-import ../helpers { accuse, an_innocent, dealt, open_shift, pause_at }
+import ../helpers { accuse, an_innocent, dealt, expect_tags_clear, open_shift, pause_at }
 import ../rules/levels { Level, ShiftNumber }
 
 test "nobody covers a stop's label as the tape plays" with test_tabs {
@@ -34,16 +34,7 @@ test "in any reveal, each label is on the canvas and clear of the others" (
     camera = Camera { width, height }
     for frame in 0..=900 by 50 {
       wanted = labels(camera, round, stops, an_innocent(round), round.tape.frames[frame])
-      plates = tags.arrange(camera, wanted, text => 7.0 * F64(text.size))
-      expect plates.size == wanted.size
-      for i, plate in plates {
-        expect 0.0 <= plate.left <= width - plate.width and 0.0 <= plate.top <= height - 20.0
-        for other in plates[..i] {
-          expect (plate.top - other.top).abs() >= 20.0
-            or plate.left >= other.left + other.width
-            or other.left >= plate.left + plate.width
-        }
-      }
+      expect_tags_clear(camera, wanted)
     }
   }
 }

@@ -81,6 +81,7 @@ fn paint(pen: Pen, camera: Camera) {
     seconds: playback.seconds,
     suspect: watching.suspect,
     hovered: @hovered,
+    tailed: watching.tailed,
     ruled_out: watching.ruled_out,
     highlighted: watching.highlighted,
   }
