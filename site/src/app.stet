@@ -9,6 +9,7 @@ import ./views/briefing { Briefing }
 import ./views/controls { Controls }
 import ./views/evidence { Evidence }
 import ./views/masthead { Masthead }
+import ./views/papers { Papers }
 import ./views/report { Canceled, Report }
 import ./views/stage { Stage }
 import ./views/suspect { SuspectBar }
@@ -42,10 +43,12 @@ view Party(dealt: Frozen<Round>) {
         <SuspectBar round={dealt}/>
       }
     </div>
-    if game.verdict is some(verdict) {
-      <Evidence round={dealt} verdict={verdict}/>
-    } else {
-      <Briefing round={dealt}/>
-    }
+    <Papers title={if game.verdict is none { "Cards" } else { "Evidence" }}>
+      if game.verdict is some(verdict) {
+        <Evidence round={dealt} verdict={verdict}/>
+      } else {
+        <Briefing round={dealt}/>
+      }
+    </Papers>
   </main>
 }

@@ -122,3 +122,12 @@ pub fn expect_tags_clear(camera: Camera, wanted: [Tag]) {
     }
   }
 }
+
+pub fn stops_of(tab: BrowserTab, name: Str) -> List<Text> {
+  tab.texts(css("[aria-label='{name}’s stops'] button"))
+}
+
+// The button for one of a guest's stops, counting from 1.
+pub fn stop_of(name: Str, number: Int) -> Text {
+  css("[aria-label='{name}’s stops'] button:nth-child({number})")
+}

@@ -37,10 +37,11 @@ pub fn advance(elapsed: F64) {
 
 pub fn toggle() { @is_playing = not @is_playing }
 pub fn set_speed(chosen: Int) { @speed = chosen }
-pub fn skip(by: F64) { @seconds = (@seconds + by).clamp(0.0, tape_seconds) }
+pub fn jump_to(moment: F64) { @seconds = moment.clamp(0.0, tape_seconds) }
+pub fn skip(by: F64) { jump_to(@seconds + by) }
 
 // Scrubbing pauses, or the tape would run on from under the player's finger.
 pub fn scrub_to(moment: F64) {
-  @seconds = moment.clamp(0.0, tape_seconds)
+  jump_to(moment)
   @is_playing = false
 }

@@ -1,12 +1,25 @@
 // Who the player has their eye on. Guests are known here by their place in the round's list.
 import ./game
+import ./playback
+import ./rules/notebook { Entry }
 import ./rules/sides { Side }
+
+// The round's own page is its briefing, and after the accusation its evidence.
+pub type Paper = round | notebook
 
 pub var suspect: Int? = none
 pub var highlighted: Side? = none
+pub var paper = Paper.round
 
 pub live ruled_out = Set.of(guests_named(game.progress.current.ruled_out))
 pub live tailed = guests_named(game.progress.current.tails)
+
+// These are the only figures and stops that the page has before the accusation.
+pub live entries = if game.round is some(round) {
+  @tailed.map(guest => notebook.entry(round.guests, round.tape, guest))
+} else {
+  List<Entry>()
+}
 
 pub live can_tail = @suspect is some(guest)
   and game.verdict is none
@@ -24,7 +37,20 @@ task start_each_round {
   @highlighted = none
 }
 
+task open_round_page {
+  restart on game.shift_number, game.level, game.verdict
+
+  @paper = :round
+}
+
+pub fn turn_to(chosen: Paper) { @paper = chosen }
+
 pub fn follow(guest: Int?) { @suspect = guest }
+
+pub fn watch_from(guest: Int, seconds: F64) {
+  @suspect = guest
+  playback.jump_to(seconds)
+}
 
 // Steps through the guests in the order of their names, forward for 1 and back for -1.
 pub fn follow_next(step: Int) {
@@ -38,4 +64,8 @@ pub fn toggle_highlight(side: Side) {
 
 pub fn toggle_ruled_out() { game.toggle_ruled_out(@suspect else return) }
 
-pub fn tail() { game.tail(@suspect else return) }
+pub fn tail() {
+  if not @can_tail { return }
+  game.tail(@suspect else return)
+  @paper = :notebook
+}

@@ -51,14 +51,18 @@ fn guest_radius(camera: Camera) -> F64 { marks.halo_radius * camera.pixels_per_m
 // Each tag makes way for those before it, and a name also keeps off every guest who is named.
 pub fn arrange(camera: Camera, tags: [Tag], text_width: fn(Str) -> F64) -> List<Plate> {
   radius = guest_radius(camera)
-  bearers = tags.filter_map(tag => tag.bearer).map(
-    at => Plate { left: at.x - radius, top: at.y - radius, width: 2.0 * radius, height: 2.0 * radius }
-  )
+  bearers = tags.filter_map(tag => tag.bearer).map(at => Plate {
+    left: at.x - radius,
+    top: at.y - radius,
+    width: 2.0 * radius,
+    height: 2.0 * radius,
+  })
+
   var plates = List<Plate>()
   for tag in tags {
     width = text_width(tag.text) + 2.0 * padding
     wanted = Plate { left: tag.middle.x - width / 2.0, top: tag.middle.y - tag_height / 2.0, width }
-    taken = if tag.bearer is none { copy plates } else { plates + bearers }
+    taken = if tag.bearer is none { copy plates } else { (copy plates) + (copy bearers) }
     plates.push(nearest_clear(camera, wanted.on_canvas(camera), taken))
   }
 
@@ -72,8 +76,8 @@ fn nearest_clear(camera: Camera, wanted: Plate, taken: [Plate]) -> Plate {
 
   lefts = [wanted.left]
     + taken.flat_map(other => [other.left - wanted.width - gap, other.left + other.width + gap])
-  tops =
-    [wanted.top] + taken.flat_map(other => [other.top - wanted.height - gap, other.top + other.height + gap])
+  tops = [wanted.top]
+    + taken.flat_map(other => [other.top - wanted.height - gap, other.top + other.height + gap])
   var best = wanted, lowest_cost = (wanted.count_covered(taken), 0.0)
   for left in lefts {
     for top in tops {

@@ -135,7 +135,10 @@ pub fn stops_seen(tape: Tape, guest: Int) -> List<(Int, Int, Int)> {
   while from < walked.size {
     to = walked.find_last_where(meters => meters == walked[from]) else from
     var tally = [0; 31], commonest = 0
-    for frame in from + 1..=to { tally[1 + distances_to_company(tape, guest, frame).size] += 1 }
+    for frame in from + 1..=to {
+      tally[1 + distances_to_company(tape, guest, frame).size] += 1
+    }
+
     for people in 2..=30 {
       if tally[people] > 0 and tally[people] >= tally[commonest] { commonest = people }
     }

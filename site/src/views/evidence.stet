@@ -1,31 +1,12 @@
 // The reveal's comparison of the stray with both crowds.
 import ../game
 import ../rules/habits { Aspect, differences_between }
-import ../rules/measures { Reading, figure, millionths }
 import ../rules/round { Round }
 import ../rules/shift { Verdict }
 import ../rules/sides { Side }
 import ./badge { Badge }
 import ./dot_plot { DotPlot }
-
-table meaning(aspect: Aspect) -> Str {
-  :spacing => "gap when talking"
-  :pauses  => "length of a stop"
-  :company => "people in a chat"
-  :route   => "buffet to walls"
-  :pace    => "walking speed"
-}
-
-fn reading_text(aspect: Aspect, reading: Reading) -> Text {
-  amount = F64(figure(aspect, reading)) / F64(millionths)
-  match aspect {
-    :spacing => "{amount.to_fixed(2)} m"
-    :pauses => "{amount.to_fixed(1)} s"
-    :company => amount.to_fixed(1)
-    :route => "{(100.0 * amount).to_fixed(0)}%"
-    :pace => "{amount.to_fixed(1)} m/s"
-  }
-}
+import ./figures { meaning, reading_text }
 
 pub view Evidence(round: Frozen<Round>, verdict: Verdict) {
   live stray = round.guests[round.stray()]

@@ -1,0 +1,23 @@
+// The guests that the player has tailed.
+import ../game
+import ../watching
+import ./side_by_side { SideBySide }
+
+pub view Notebook() {
+  <aside class="sidebar notebook">
+    if watching.entries.is_empty() {
+      <p class="muted">
+        if game.verdict is none {
+          "Your notebook is empty. Follow a guest and press “Tail” to note their figures and stops."
+        } else {
+          "You tailed nobody in this round."
+        }
+      </p>
+    } else {
+      <SideBySide entries={watching.entries} on.choose={watching.watch_from(value.0, value.1)}/>
+    }
+    if game.verdict is none {
+      <p class="muted">"{game.progress.current.tails_left().with_noun("tail", "tails")} left."</p>
+    }
+  </aside>
+}

@@ -1,0 +1,122 @@
+import test_tabs { BrowserTab, css, open_tab, wait }
+import ../helpers { dealt, follow, open_attempt, open_shift, stop_of, stops_of, tail }
+
+with test_tabs
+
+const three_tailed = `{"tails":["Felix","Mabel","Lupe"]}`
+
+fn open_notebook(attempt: Str) -> BrowserTab {
+  tab = open_attempt(:coffee, attempt)
+  tab.click("Notebook")
+  tab
+}
+
+test "the notebook has the tailed guests' figures and stops, in the order tailed" {
+  set_time_limit(2m)
+  tab = open_shift()
+  tab.click("Notebook")
+  expect tab.has_text(css(".notebook"), "Your notebook is empty")
+  tab.click("Cards")
+  for name in ["Felix", "Mabel"] { tail(tab, name) }
+  expect tab.is_visible("1 tail left.")
+  expect tab.texts(css("th")) == ["Guest", "Spacing", "Pauses", "Company", "Route", "Pace"]
+  expect tab.texts(css("tbody tr"))
+    == ["Felix 0.94 m 16.7 s 3.2 74% 2.1 m/s", "Mabel 0.94 m 17.0 s 3.8 65% 2.1 m/s"]
+  expect tab.is_visible("Route is 0% at the buffet, 100% at the walls.")
+  expect stops_of(tab, "Mabel") == [
+    "12.8 s chat of 2 at 4.9 s",
+    "18.8 s chat of 5 at 25.5 s",
+    "19.5 s chat of 4 at 53.5 s",
+    "7.5 s chat of 2 at 82.5 s unfinished",
+  ]
+
+  follow(tab, "Lupe")
+  for key in ["x", "t"] { tab.press(key) }
+  expect tab.texts(css(".strip h3"))
+    == ["Felix Mimes badge", "Mabel Retired Spies badge", "Lupe Retired Spies badge"]
+  expect stops_of(tab, "Lupe") == [
+    "6.3 s chat of 2 at 2.2 s",
+    "14.2 s alone at 25.4 s",
+    "3.2 s chat of 2 at 54.5 s",
+    "7.8 s chat of 2 at 70.5 s",
+    "0.1 s alone at 89.9 s unfinished",
+  ]
+
+  tab.click("Cards")
+  expect tab.is_visible("Worth ★★★")
+  helpers.accuse(tab, dealt(:coffee), 0)
+  tab.click("Notebook")
+  expect tab.count(css(".strip")) == 3
+  tab.click("Next round")
+  tab.click("Notebook")
+  expect tab.has_text(css(".notebook"), "Your notebook is empty")
+    and tab.is_visible("3 tails left.")
+}
+
+test "a strip is on the tape's time scale" {
+  tab = open_notebook(`{"tails":["Mabel"]}`)
+  (track, bars) = (tab.bounding_box(css(".track")), tab.bounding_boxes(css(".bar")))
+  expect bars.size == 4
+  for i, (start, length) in [(4.9, 12.8), (25.5, 18.8), (53.5, 19.5), (82.5, 7.5)] {
+    expect (90.0 * (bars[i].x - track.x) / track.width).is_near(start, 0.05)
+    expect (90.0 * bars[i].width / track.width).is_near(length, 0.05)
+  }
+}
+
+test "choosing a stop follows its guest from its start, still paused or playing" {
+  set_time_limit(2m)
+  tab = open_notebook(three_tailed)
+  tab.click("Pause")
+  follow(tab, "Felix")
+  tab.click(stop_of("Lupe", 2))
+  wait(1s)
+  expect tab.texts(css("#suspect strong")) == ["Lupe"]
+  expect tab.value("Time") == "25.4" and tab.is_visible("Play")
+
+  tab.click(css("[aria-label='Felix’s stops'] .bar:first-child"))
+  expect tab.texts(css("#suspect strong")) == ["Felix"] and tab.value("Time") == "11.3"
+
+  tab.click("Play")
+  tab.press_in(stop_of("Mabel", 3), "enter")
+  wait(1s)
+  expect tab.texts(css("#suspect strong")) == ["Mabel"] and tab.texts(css(".clock")) == ["0:54"]
+}
+
+// The notebook's words, without the guest's name or any number.
+fn wording(name: Str) -> Text {
+  tab = open_notebook(`{"tails":["` + name + `"]}`)
+  shown = tab.texts(css(".notebook")).join("").replace(name, "")
+  tab.close()
+  shown.bytes.filter(byte => not byte.is_digit()).utf8_lossy()
+}
+
+test "the stray's entry says nothing that an innocent guest's doesn't" {
+  // Like Mabel, Ravi has a blue badge and is never alone, but he makes one more stop.
+  expect wording("Mabel") == wording("Ravi").replace("badge . s chat of  at . s", "badge")
+}
+
+test "a tab that has missed the third tail can't give up a fourth guest" {
+  set_time_limit(2m)
+  tab = open_notebook(`{"tails":["Felix","Mabel"]}`)
+  before = tab.stored(:local, "ballroom")
+  tail(tab, "Lupe")
+  after = tab.stored(:local, "ballroom")
+
+  // The other tab opens on the older save, and doesn't hear that it has been replaced.
+  tab.store(:local, "ballroom", before, is_heard: false)
+  other = open_tab("/")
+  other.set_frame_rate(2)
+  follow(other, "Rosa")
+  other.store(:local, "ballroom", after, is_heard: false)
+  expect other.texts(css("#tails-left")) == ["1 left"]
+  always(
+    () => not [tab, other].any(either => either.has_text(css(".papers"), "Rosa")),
+    () => {
+      if each(true, false) { other.click("Tail") } else { other.press("t") }
+      other.press("t")
+    },
+  )
+  for either in [tab, other] {
+    expect either.texts(css("tbody td:first-child")) == ["Felix", "Mabel", "Lupe"]
+  }
+}

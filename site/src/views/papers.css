@@ -1,0 +1,4 @@
+.papers { display: grid; grid-template-columns: minmax(0, 1fr); gap: 0.5rem; }
+.papers :global([role=tablist]) { margin: 0; }
+.papers :global([role=tab]) { flex: 1; justify-content: center; }
+.papers :global([role=tabpanel]) { margin: 0; padding: 0; }
