@@ -35,8 +35,10 @@ view Page() {
 view Party(dealt: Frozen<Round>) {
   <main class="floor-plan">
     <div class="screening">
-      <Stage/>
-      <Controls/>
+      <div class="projector">
+        <Stage/>
+        <Controls/>
+      </div>
       if game.verdict is some(verdict) {
         <VerdictBar verdict={verdict}/>
       } else {

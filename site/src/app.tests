@@ -1,5 +1,5 @@
-import test_tabs { TestColor, css, open_tab, wait }
-import ./helpers { dealt, open_shift, pause_at, pixel_of }
+import test_tabs { BrowserTab, TestColor, css, open_tab, role, wait }
+import ./helpers { dealt, open_attempt, open_shift, pause_at, pixel_of, stop_of }
 
 test "the cherry on the cake is in the middle of the room, at any size" with test_tabs {
   tab = open_tab("/")
@@ -50,6 +50,54 @@ test "in any window the page fits across, and the room can be seen all at once" 
       expect tab.bounding_box(css("#party")).height + bar <= F64(height)
     }
   }
+}
+
+// Whether all of each target is in the window, with none of them over another.
+fn are_in_view(tab: BrowserTab, targets: [Text], width: Int, height: Int) -> Bool {
+  boxes = targets.map(target => tab.bounding_box(target))
+  boxes.all(
+    box => 0.0 <= box.x <= F64(width) - box.width
+      and -0.5 <= box.y <= F64(height) - box.height + 0.5
+      and boxes.count(other => other.overlaps(box)) == 1
+  )
+}
+
+test "the room and its controls share the first screen, a tap away from the cards and the notebook"
+    with test_tabs {
+  set_time_limit(2m)
+  (width, height) = each((390, 800), (844, 390), (1366, 768), (390, 664), (667, 375), (768, 1024))
+  tab = open_attempt(:gala, `{"tails":["Hugo","Dot","Ximena"]}`, by_touch: each(true, false))
+  tab.resize(width, height)
+  first_screen: List<Text> = [
+    css("#party"), css(".controls"), "Accuse", role(:tab, "Cards"), role(:tab, "Notebook"),
+  ]
+  expect are_in_view(tab, first_screen, width, height)
+  tab.press("p")
+  expect are_in_view(tab, first_screen, width, height)
+
+  tab.tap("Cards")
+  expect are_in_view(tab, [css(".crowd.gold"), css(".crowd.blue")], width, height)
+  tab.tap("Notebook")
+  expect tab.texts(css("#suspect strong")) == ["Zev"]
+  expect are_in_view(tab, [css("table"), stop_of("Hugo", 1)], width, height)
+  expect not tab.overflows_horizontally(css("html"))
+  expect tab.bounding_box(css("table")).width <= tab.bounding_box(css(".notebook")).width + 0.5
+
+  tab.tap(stop_of("Ximena", 5))
+  expect are_in_view(tab, [css("#party"), css(".controls")], width, height)
+  tab.press_in(stop_of("Dot", 8), "enter")
+  expect are_in_view(tab, [css("#party"), css(".controls")], width, height)
+}
+
+test "the shortest stop is large enough to touch on a phone" with test_tabs {
+  tab = open_attempt(:coffee, `{"tails":["Felix","Mabel","Lupe"]}`)
+  tab.resize(390, 800)
+  tab.tap("Pause")
+  tab.tap("Notebook")
+  button = tab.bounding_box(stop_of("Lupe", 5))
+  expect button.width >= 44.0 and button.height >= 44.0
+  tab.tap(stop_of("Lupe", 5))
+  expect tab.texts(css("#suspect strong")) == ["Lupe"] and tab.value("Time") == "89.9"
 }
 
 test "random use doesn't break the page" with test_tabs {

@@ -90,8 +90,9 @@ pub fn tail(tab: BrowserTab, name: Str) {
 }
 
 // Opens a level at which this JSON has the player's work so far.
-pub fn open_attempt(level: Level, attempt: Str) -> BrowserTab {
+pub fn open_attempt(level: Level, attempt: Str, by_touch: Bool = false) -> BrowserTab {
   tab = open_blank_tab()
+  if by_touch { tab.add_touch_screen() }
   tab.set_frame_rate(5)
   tab.store(:local, "ballroom", save_at(level).replace("]}}", `],"current":` + attempt + "}}"))
   tab.visit("/")

@@ -50,6 +50,7 @@ pub fn follow(guest: Int?) { @suspect = guest }
 pub fn watch_from(guest: Int, seconds: F64) {
   @suspect = guest
   playback.jump_to(seconds)
+  Window.scroll_into_view("room")
 }
 
 // Steps through the guests in the order of their names, forward for 1 and back for -1.

@@ -9,12 +9,18 @@ em { color: var(--brass); }
 .missed { color: var(--stray); }
 #score { font-size: 1.05rem; }
 
-@media (max-width: 900px) {
+@media (max-width: 900px), (max-height: 500px) {
   .masthead { padding-block: 0.6rem; }
   h1 { font-size: 1.4rem; }
 }
 
-@media (max-width: 600px) {
+@media (max-width: 600px), (max-height: 500px) {
   h1 { width: 100%; }
   #score { margin-inline-end: auto; }
+}
+
+@media (min-width: 601px) and (max-height: 500px) {
+  .masthead { column-gap: 0.5rem; }
+  .masthead > :global(button) { padding-inline: 0.25rem; font-size: 0.85rem; }
+  h1 { font-size: 1.2rem; }
 }

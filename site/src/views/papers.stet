@@ -3,17 +3,26 @@ import widgets/tabs
 import ../watching { Paper }
 import ./notebook { Notebook }
 
+// On a phone only the tabs are on the first screen, so the page has to be brought up too.
+fn open(paper: Paper) {
+  watching.turn_to(paper)
+  Window.scroll_into_view("desk")
+}
+
 pub view Papers(title: Str, children: view()) {
-  <div class="papers">
+  <div id="desk" class="papers">
     <tabs.Tabs
       id="papers"
       aria-label="Your papers"
       items={Paper.all}
       selected={watching.paper}
-      on.select={watching.turn_to(value)}
+      on.select={open(value)}
     >
       view label(paper) {
-        if paper == :notebook { "Notebook" } else { {title} }
+        // The widget doesn't report a tap on the tab that's already selected.
+        <span class="label" role="presentation" on.click={open(paper)}>
+          if paper == :notebook { "Notebook" } else { {title} }
+        </span>
       }
     </tabs.Tabs>
     <tabs.Panel id="papers">

@@ -7,13 +7,14 @@ canvas { position: absolute; inset: 0; width: 100%; height: 100%; touch-action: 
 #party { transition: opacity 0.35s; }
 .looping { opacity: 0; }
 
-/* The room is never taller than the window, less the controls or the bar that stays in view. */
-@media (max-width: 900px) {
-  .stage { --room-height: calc(100svh - 4rem); justify-self: center; width: min(100%, var(--room-height) * 23 / 15); }
+/* In one column, the room leaves the first screen space for the controls, the bar and the tabs. */
+@media (max-width: 600px), (max-width: 900px) and (min-height: 501px) {
+  .stage { --room-height: calc(100svh - 14.5rem - 4 * var(--touch-extra)); justify-self: center; width: min(100%, var(--room-height) * 23 / 15); scroll-margin-top: 6rem; }
 }
 
+/* Where that would make the room too small to watch, it leaves space only for the bar. */
 @media (max-width: 600px) {
-  .stage { --room-height: calc(100svh - 9rem); }
+  .stage { --room-height: max(100svh - 17.5rem - 4 * var(--touch-extra), min(100svh - 9rem, 21rem)); }
 }
 
 @media (max-width: 600px) and (orientation: portrait) {

@@ -17,6 +17,7 @@ live hovered = if @pointer is some(place) { guest_at(place) } else { none }
 // Someone with no pointer picks a guest by the buttons in the suspect's bar, or by the keys.
 pub view Stage() {
   <div
+    id="room"
     class="stage"
     role="presentation"
     on.click={watching.follow(guest_at(place_of(event)))}
