@@ -18,4 +18,7 @@ limits site
   only site/src/rules/notebook, site/src/rules/round may use site/src/rules/measures.measure, site/src/rules/measures.measure_everyone
   only site/src/rules/notebook, site/src/paint/unmasking may use site/src/rules/measures.stops
 
+  // Nor can it ask which hunches are right, which only the verdict records.
+  only site/src/game may use site/src/rules/hunches.answers
+
 ui site/

@@ -5,6 +5,8 @@ import storage
 import widgets/dialog
 import widgets/toasts
 import ./patience { Patience }
+import ./rules/habits { differences_between }
+import ./rules/hunches
 import ./rules/levels { Level, ShiftNumber, last_shift_number }
 import ./rules/saved { Saved }
 import ./rules/shift { Shift, Verdict }
@@ -39,7 +41,11 @@ fn make_move(move: pure fn(edit Shift)) -> ignorable Bool {
   })
 }
 
-pub fn take_tip() { make_move(it => it.take_tip()) }
+pub fn take_tip() {
+  dealt = @round else return
+  next = differences_between(dealt.crowds).get(@progress.known_differences()) else return
+  make_move(it => it.take_tip(next))
+}
 
 pub fn toggle_ruled_out(guest: Int) {
   dealt = @round else return
@@ -61,7 +67,12 @@ pub fn tail(guest: Int) {
 
 pub fn accuse(guest: Int) {
   dealt = @round else return
-  given = Verdict { accused: dealt.guests[guest].name, stray: dealt.guests[dealt.stray()].name }
+  given = Verdict {
+    accused: dealt.guests[guest].name,
+    stray: dealt.guests[dealt.stray()].name,
+    answers: hunches.answers(dealt.crowds),
+  }
+
   make_move(it => it.accuse(given))
 }
 

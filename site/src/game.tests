@@ -80,7 +80,7 @@ fn played(number: ShiftNumber, moves: Int) -> Text {
   var begun = Shift(number)
   for move in 0..moves {
     match move % 3 {
-      0 => begun.take_tip()
+      0 => begun.take_tip(:pace)
       1 => begun.accuse(Verdict { accused: "Ada", stray: "Zev" })
       else => begun.move_on()
     }

@@ -1,4 +1,5 @@
 // The social habits that a crowd can have, and how two crowds' habits are generated.
+import json { Json }
 import random { Rng }
 import ./fairness
 import ./sides { BySide, Side }
@@ -42,6 +43,12 @@ pub table Pace | speed: F64 | words: Str {
   slow         | 1.25       | "Amble"
   brisk        | 2.1        | "Bustle"
 }
+
+pub Spacing is Json
+pub Pauses is Json
+pub Company is Json
+pub Route is Json
+pub Pace is Json
 
 pub data Habits { spacing: Spacing, pauses: Pauses, company: Company, route: Route, pace: Pace }
 

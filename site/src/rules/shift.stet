@@ -1,14 +1,18 @@
 // A player's way through the five rounds of a shift, and their score.
 import json { Json }
+import ./habits { Aspect }
+import ./hunches { Hunch }
 import ./levels { Level, ShiftNumber }
 
 pub const rounds_per_shift = 5
 pub const stars_per_round = 3
 pub const stars_per_shift = rounds_per_shift * stars_per_round
 pub const tails_per_round = 3
+pub const rosettes_per_shift = Level.all.sum(level => level.differences - level.told)
 
-// These are guests' names, which are never shared within a round.
-pub data Verdict { accused: Text, stray: Text }
+// The first two are guests' names, which are never shared within a round. `answers` has the hunches
+// that were right to write, so nothing can be marked until there's a verdict.
+pub data Verdict { accused: Text, stray: Text, answers: List<Hunch> = [] }
 pub Verdict is Json
 
 pub fn Verdict.is_right(self) -> Bool { @accused == @stray }
@@ -23,6 +27,7 @@ pub data Attempt {
   verdict: Verdict? = none,
   ruled_out: List<Text> = [],
   tails: Tails = [],
+  hunches: List<Hunch> = [],  // The one last written or changed is last.
 }
 
 pub Attempt is Json
@@ -39,12 +44,29 @@ pub fn Attempt.stars(self) -> Int {
   if @verdict is some(verdict) and verdict.is_right() { @stars_at_stake() } else { 0 }
 }
 
+pub fn Attempt.rosettes(self) -> Int {
+  // Whoever was accused, each right hunch earns one, and none does before the accusation.
+  claim if @verdict is some(verdict) {
+    result == @hunches.count(hunch => any answer in verdict.answers { answer == hunch })
+  } else {
+    result == 0
+  }
+
+  verdict = @verdict else return 0
+  @hunches.count(hunch => verdict.answers.has(hunch))
+}
+
 pub type Shift {
   pub readonly number: ShiftNumber,
   pub readonly earlier: List<Attempt> = [],
   pub readonly current: Attempt = Attempt {},
   pub readonly is_over: Bool = false,
 } where earlier.size < rounds_per_shift
+  // Nobody can hedge, by two hunches on one measure or more than there are habits left to spot.
+  claim every aspect: Aspect {
+    @current.hunches.count(hunch => hunch.aspect() == aspect) <= 1
+  }
+  claim @current.hunches.size <= max(0, @level().differences - @level().told - @current.tips)
 
 pub Shift is Json
 
@@ -60,6 +82,8 @@ pub fn Shift.stars(self) -> Int {
   @attempts().sum(attempt => attempt.stars())
 }
 
+pub fn Shift.rosettes(self) -> Int { @attempts().sum(attempt => attempt.rosettes()) }
+
 spec fn earned(attempt: Attempt) -> Int {
   verdict = attempt.verdict else return 0
   if verdict.accused == verdict.stray { 3 - attempt.tips } else { 0 }
@@ -70,9 +94,11 @@ pub fn Shift.known_differences(self) -> Int {
   if @current.verdict is none { @level().told + @current.tips } else { @level().differences }
 }
 
-pub fn Shift.can_take_tip(self) -> Bool { @known_differences() < @level().differences }
+pub fn Shift.left_to_spot(self) -> Int { @level().differences - @known_differences() }
+pub fn Shift.can_take_tip(self) -> Bool { @left_to_spot() > 0 }
 
-pub fn Shift.take_tip(edit self) {
+// `told` is the measure that the tip tells.
+pub fn Shift.take_tip(edit self, told: Aspect) {
   // Stars that have been won can't be spent.
   claim if old @current.verdict is not none { identical(self, old self) }
 
@@ -82,13 +108,73 @@ pub fn Shift.take_tip(edit self) {
   claim @current.tips == old @current.tips + bought
   claim identical(self, Shift {
     ..old self,
-    current: Attempt { ..old @current, tips: @current.tips },
+    current: Attempt { ..old @current, tips: @current.tips, hunches: @current.hunches },
   })
+
+  // It erases any hunch on that measure, and then the latest if there are too many.
+  spec others = (old @current.hunches).filter(hunch => hunch.aspect() != told)
+  claim if bought == 0 {
+    @current.hunches == old @current.hunches
+  } else if others.size > @left_to_spot() {
+    @current.hunches == others[..others.size - 1]
+  } else {
+    @current.hunches == others
+  }
+
+  // A hunch can't win a rosette for what a tip has told.
+  claim if bought == 1 {
+    every hunch in @current.hunches { hunch.aspect() != told }
+  }
 
   // No level has so many tips that the last star could be spent.
   claim never panics
 
-  if @can_take_tip() { @current.tips += 1 }
+  if not @can_take_tip() { return }
+  var kept = @current.hunches.filter(hunch => hunch.aspect() != told)
+  kept.truncate(@left_to_spot() - 1)
+  @current.tips += 1
+  @current.hunches = kept
+}
+
+// This takes the place of any hunch on the same measure. `told` has the measures on the cards so
+// far, and nothing here knows the rest.
+pub fn Shift.write_hunch(edit self, hunch: Hunch, told: [Aspect]) {
+  spec before = old @current.hunches
+  spec others = before.filter(other => other.aspect() != hunch.aspect())
+  spec is_allowed = old @current.verdict is none
+    and not told.has(hunch.aspect())
+    and others.size < old (@level().differences - @level().told - @current.tips)
+
+  // Writing the same hunch again changes nothing, so it doesn't become the latest.
+  claim if is_allowed and not before.has(hunch) {
+    @current.hunches == others + [hunch]
+  } else {
+    @current.hunches == before
+  }
+
+  claim identical(self, Shift {
+    ..old self,
+    current: Attempt { ..old @current, hunches: @current.hunches },
+  })
+
+  if told.has(hunch.aspect()) or @current.hunches.has(hunch) { return }
+  kept = @current.hunches.filter(other => other.aspect() != hunch.aspect())
+  if kept.size < @left_to_spot() { @current.hunches = kept + [hunch] }
+}
+
+pub fn Shift.erase_hunch(edit self, aspect: Aspect) {
+  claim if old @current.verdict is none {
+    @current.hunches == (old @current.hunches).filter(hunch => hunch.aspect() != aspect)
+  } else {
+    @current.hunches == old @current.hunches
+  }
+
+  claim identical(self, Shift {
+    ..old self,
+    current: Attempt { ..old @current, hunches: @current.hunches },
+  })
+
+  if @current.verdict is none { @current.hunches.retain(hunch => hunch.aspect() != aspect) }
 }
 
 pub fn Shift.toggle_ruled_out(edit self, name: Text) {
@@ -144,7 +230,7 @@ pub fn Shift.move_on(edit self) {
   // Each round's result is kept, the next starts afresh, and the shift ends after the fifth.
   claim if old @current.verdict is not none and old @earlier.size < 4 {
     @earlier == old @earlier + [old @current]
-      and @current == Attempt { tips: 0, verdict: none, ruled_out: [], tails: [] }
+      and @current == Attempt { tips: 0, verdict: none, ruled_out: [], tails: [], hunches: [] }
       and @number == old @number
       and @is_over == old @is_over
   }
