@@ -5,8 +5,9 @@ import storage
 import widgets/dialog
 import widgets/toasts
 import ./patience { Patience }
-import ./rules/habits { differences_between }
-import ./rules/hunches
+import ./rules/cards
+import ./rules/habits { Aspect, differences_between }
+import ./rules/hunches { Hunch }
 import ./rules/levels { Level, ShiftNumber, last_shift_number }
 import ./rules/saved { Saved }
 import ./rules/shift { Shift, Verdict }
@@ -29,6 +30,12 @@ pub live round = @level.deal(@shift_number, most_tries: Patience.most_tries(@shi
 
 pub live conventions = @level.conventions(@shift_number)
 
+pub live told = if @round is some(dealt) {
+  cards.told_aspects(dealt.crowds, @progress.known_differences())
+} else {
+  List<Aspect>()
+}
+
 // A tab that was asleep may have missed another tab's moves. So a move counts only if the saved
 // shift is the one that's shown, and otherwise the tab just catches up.
 // Returns true if it changed the shift.
@@ -46,6 +53,17 @@ pub fn take_tip() {
   next = differences_between(dealt.crowds).get(@progress.known_differences()) else return
   make_move(it => it.take_tip(next))
 }
+
+// `replaced` is the measure of the hunch that's being changed, which may be another measure.
+pub fn write_hunch(hunch: Hunch, replaced: Aspect?) {
+  known = copy @told
+  make_move(it => {
+    if replaced is some(aspect) and aspect != hunch.aspect() { it.erase_hunch(aspect) }
+    it.write_hunch(hunch, known)
+  })
+}
+
+pub fn erase_hunch(aspect: Aspect) { make_move(it => it.erase_hunch(aspect)) }
 
 pub fn toggle_ruled_out(guest: Int) {
   dealt = @round else return

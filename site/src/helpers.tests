@@ -132,3 +132,17 @@ pub fn stops_of(tab: BrowserTab, name: Str) -> List<Text> {
 pub fn stop_of(name: Str, number: Int) -> Text {
   css("[aria-label='{name}’s stops'] button:nth-child({number})")
 }
+
+// Fills in the hunch form, which has to be open, and sends it.
+pub fn fill_hunch(tab: BrowserTab, measure: Str, gold_habit: Str, blue_habit: Str) {
+  tab.type(css("#measure"), measure)
+  tab.type(css("#habit-gold"), gold_habit)
+  tab.type(css("#habit-blue"), blue_habit)
+  tab.click("Pencil it in")
+  wait(600ms)
+}
+
+pub fn write_hunch(tab: BrowserTab, measure: Str, gold_habit: Str, blue_habit: Str) {
+  tab.click("Pencil in a hunch")
+  fill_hunch(tab, measure, gold_habit, blue_habit)
+}

@@ -1,5 +1,5 @@
 // What the briefing tells the player about each crowd.
-import ./habits { Habits, differences_between }
+import ./habits { Aspect, Habits, differences_between }
 import ./sides { BySide, Side }
 
 // A crowd's card has a line for each habit that sets it apart. The first `known` of them are told,
@@ -20,4 +20,10 @@ pub fn card(crowds: BySide<Habits>, side: Side, known: Int) -> List<Text?> {
   } else {
     none
   })
+}
+
+// The measures of the lines that have been told.
+pub fn told_aspects(crowds: BySide<Habits>, known: Int) -> List<Aspect> {
+  aspects = differences_between(crowds)
+  aspects[..min(known, aspects.size)]
 }

@@ -7,6 +7,7 @@ import ../rules/shift { rounds_per_shift }
 import ../rules/sides { Side }
 import ../watching
 import ./badge { Badge }
+import ./hunch_pad { HunchPad }
 import ./look_alikes { LookAlikeWarning }
 import ./stars { Stars }
 
@@ -24,6 +25,7 @@ pub view Briefing(round: Frozen<Round>) {
       "and mingles like the other crowd. Find them."
     </p>
     for side in Side.all { <CrowdCard round={round} side={side}/> }
+    if game.progress.left_to_spot() > 0 { <HunchPad/> }
     <div class="stakes">
       <span>"Worth " <Stars count={game.progress.current.stars_at_stake()}/></span>
       if game.progress.can_take_tip() {

@@ -1,0 +1,101 @@
+import test_tabs { BrowserTab, css, wait }
+import ../helpers { fill_hunch, open_level, open_shift, write_hunch }
+
+with test_tabs
+
+fn written(tab: BrowserTab) -> List<Text> { tab.texts(css(".hunch p")) }
+
+fn options(tab: BrowserTab, id: Str) -> List<Text> {
+  List.filled_by(
+    tab.count(css("#{id} option")),
+    i => tab.attribute(css("#{id} option:nth-child({i + 1})"), "value") else "",
+  )
+}
+
+test "a round that tells every habit has no hunches to write" {
+  expect not open_shift().is_visible("Pencil in a hunch")
+}
+
+test "at luncheon two hunches can be written on what's untold, and a tip erases the one it tells" {
+  set_time_limit(2m)
+  tab = open_level(:luncheon)
+  cards = tab.texts(css(".crowd"))
+  expect tab.is_visible("Room for 2 hunches")
+  tab.click("Pencil in a hunch")
+  expect options(tab, "measure") == ["company", "route", "pace"]
+  fill_hunch(tab, "Company", "Talk in pairs", "Gather in big circles")
+  tab.click("Pencil in a hunch")
+  expect options(tab, "measure") == ["route", "pace"]
+  fill_hunch(tab, "Pace", "Bustle", "Amble")
+  for _ in 0..2 {
+    expect written(tab) == ["Talk in pairs? Gather in big circles?", "Bustle? Amble?"]
+    expect not tab.is_visible("Pencil in a hunch") and tab.texts(css(".crowd")) == cards
+    tab.reload()
+  }
+
+  tab.click("Buy a tip for a star")
+  expect tab.is_visible("Talk in pairs") and written(tab) == ["Bustle? Amble?"]
+}
+
+test "at the gala every measure is offered, and a tip that leaves too many hunches takes the last" {
+  set_time_limit(2m)
+  tab = open_level(:gala)
+  tab.click("Pencil in a hunch")
+  expect options(tab, "measure") == ["spacing", "pauses", "company", "route", "pace"]
+  tab.type(css("#measure"), "Pauses")
+  expect options(tab, "habit-gold") == ["", "Say hello and move on", "Settle in for long chats"]
+  fill_hunch(tab, "Pace", "Amble", "Bustle")
+  write_hunch(tab, "Spacing", "Stand nose to nose", "Keep their distance")
+  tab.click("Buy a tip for a star")
+  expect tab.is_visible("Settle in for long chats") and written(tab) == ["Amble? Bustle?"]
+}
+
+test "a hunch can be changed, moved to another measure or erased" {
+  set_time_limit(2m)
+  tab = open_level(:luncheon)
+  write_hunch(tab, "Company", "Talk in pairs", "Gather in big circles")
+  write_hunch(tab, "Pace", "Bustle", "Amble")
+  tab.click("Change your hunch on company")
+  expect tab.value(css("#habit-gold")) == "Talk in pairs"
+  tab.type(css("#habit-gold"), "Gather in big circles")
+  expect tab.is_disabled("Pencil it in") and tab.is_visible("Give each crowd a different habit.")
+  fill_hunch(tab, "Company", "Form rings of three", "Gather in big circles")
+  expect written(tab) == ["Bustle? Amble?", "Form rings of three? Gather in big circles?"]
+
+  tab.click("Change your hunch on pace")
+  fill_hunch(tab, "Route", "Circle the buffet", "Prowl along the walls")
+  tab.click("Erase your hunch on company")
+  expect written(tab) == ["Circle the buffet? Prowl along the walls?"]
+  expect tab.is_visible("Room for 1 hunch")
+}
+
+test "a tip closes a half-written hunch on the measure that it tells" {
+  tab = open_level(:luncheon)
+  tab.click("Pencil in a hunch")
+  tab.click("Buy a tip for a star")
+  expect tab.count(css("form")) == 0
+  tab.click("Pencil in a hunch")
+  expect options(tab, "measure") == ["route", "pace"]
+}
+
+test "typing T to pick \"Talk in pairs\" doesn't spend a tail" {
+  tab = open_level(:luncheon)
+  tab.press("n")
+  tab.click("Pencil in a hunch")
+  tab.press_in(css("#habit-gold"), "t")
+  expect tab.texts(css("#tails-left")) == ["3 left"]
+}
+
+// The page's words once this hunch is written, with the hunch itself left out.
+fn page_around(gold: Str, blue: Str) -> Text {
+  tab = open_level(:luncheon)
+  write_hunch(tab, "Pace", gold, blue)
+  shown = tab.texts(css(".masthead, .action-bar, .papers")).join(" ")
+  tab.close()
+  shown.replace("{gold}? {blue}?", "")
+}
+
+test "a right hunch reads just as a wrong one does, until the accusation" {
+  set_time_limit(2m)
+  expect page_around("Amble", "Bustle") == page_around("Bustle", "Amble")
+}
