@@ -318,3 +318,34 @@ test "a browser that saves nothing still has tails, since a reload loses the who
   helpers.tail(tab, "Felix")
   expect tails_left(tab) == "2 left"
 }
+
+// This is as the program wrote it before it had tails or hunches.
+const save_before_notebook = `{"shift":{"number":1,"earlier":[`
+  + `{"tips":0,"verdict":{"accused":"Mabel","stray":"Mabel"},"ruled_out":[]},`
+  + `{"tips":0,"verdict":{"accused":"Gus","stray":"Gus"},"ruled_out":[]}],`
+  + `"current":{"tips":1,"ruled_out":["Ada","Basil"]},"is_over":false},"best_stars":12}`
+
+test "a save from before the notebook keeps all that it held, with no tails, hunches or rosettes" {
+  set_time_limit(2m)
+  tab = open_blank_tab()
+  tab.set_frame_rate(2)
+  tab.store(:local, "ballroom", save_before_notebook)
+  tab.visit("/")
+  expect tab.is_visible("Afternoon tea") and tab.is_visible("★ 6") and tab.is_visible("Worth ★★☆")
+  expect tails_left(tab) == "3 left" and tab.is_visible("Room for 1 hunch")
+  for is_ruled_out in [true, true, false] {
+    tab.press("n")
+    expect tab.is_visible("Rule back in") == is_ruled_out
+  }
+
+  for button in ["Next round", "Next round", "Finish the shift"] {
+    tab.press("n")
+    tab.click("Accuse")
+    test_tabs.wait(1s)
+    tab.click(button)
+    test_tabs.wait(1s)
+  }
+
+  expect tab.is_visible("6 of 15 stars. Your best is 12.")
+  expect tab.is_visible("0 of 7 rosettes for your hunches.")
+}

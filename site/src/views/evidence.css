@@ -2,6 +2,9 @@
 .sidebar h2 { font-size: 1.4rem; }
 .legend { display: flex; flex-wrap: wrap; gap: 0 0.8rem; margin-top: 0.2rem; font-size: 0.8rem; }
 
+.marking { display: flex; align-items: center; gap: 0.2rem; color: var(--stray); font-size: 0.8rem; }
+.marking.right { color: var(--brass); }
+
 .comparison { padding-top: 0.25rem; border-top: 1px solid var(--brass-line); }
 .shared :global(svg) { opacity: 0.5; }
 header { display: flex; align-items: baseline; justify-content: space-between; }

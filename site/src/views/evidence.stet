@@ -1,4 +1,5 @@
 // The reveal's comparison of the stray with both crowds.
+import icons { Icon }
 import ../game
 import ../rules/habits { Aspect, differences_between }
 import ../rules/round { Round }
@@ -7,6 +8,7 @@ import ../rules/sides { Side }
 import ./badge { Badge }
 import ./dot_plot { DotPlot }
 import ./figures { meaning, reading_text }
+import ./hunch_pad { Penciled }
 
 pub view Evidence(round: Frozen<Round>, verdict: Verdict) {
   live stray = round.guests[round.stray()]
@@ -23,6 +25,15 @@ pub view Evidence(round: Frozen<Round>, verdict: Verdict) {
         if not verdict.is_right() { <span>"◯ {verdict.accused}"</span> }
       </p>
     </hgroup>
+    for hunch in game.progress.current.hunches key hunch.aspect() {
+      <Penciled hunch={hunch}>
+        if verdict.answers.has(hunch) {
+          <strong class="marking right"><Icon name={icons.award}/>"Right, for a rosette"</strong>
+        } else {
+          <strong class="marking">"Wrong"</strong>
+        }
+      </Penciled>
+    }
     for aspect in Aspect.all {
       <Comparison round={round} aspect={aspect} verdict={verdict}/>
     }

@@ -1,5 +1,5 @@
 import test_tabs { BrowserTab, css, wait }
-import ../helpers { fill_hunch, open_level, open_shift, write_hunch }
+import ../helpers { fill_hunch, follow, open_level, open_shift, write_hunch }
 
 with test_tabs
 
@@ -98,4 +98,27 @@ fn page_around(gold: Str, blue: Str) -> Text {
 test "a right hunch reads just as a wrong one does, until the accusation" {
   set_time_limit(2m)
   expect page_around("Amble", "Bustle") == page_around("Bustle", "Amble")
+}
+
+test "the reveal marks a hunch right only if both of its habits match the cards" {
+  set_time_limit(2m)
+  (gold, buys_tip, marks, score) = each<(Str, Bool, List<Text>, Str)>(
+    ("Talk in pairs", false, ["Right, for a rosette", "Wrong"], "★ 3"),
+    ("Form rings of three", false, ["Wrong", "Wrong"], "★ 3"),
+    ("Talk in pairs", true, ["Wrong"], "★ 2"),
+  )
+  tab = open_level(:luncheon)
+  write_hunch(tab, "Company", gold, "Gather in big circles")
+  write_hunch(tab, "Pace", "Bustle", "Amble")
+  if buys_tip { tab.click("Buy a tip for a star") }
+  follow(tab, "Gus")
+  tab.click("Accuse")
+  for _ in 0..2 {
+    expect tab.texts(css(".marking")) == marks and tab.is_visible(score)
+    expect written(tab).last() == "Bustle? Amble?" and tab.count(css(".hunch button")) == 0
+    tab.reload()
+  }
+
+  tab.click("Next round")
+  expect written(tab).is_empty() and tab.is_visible("Room for 2 hunches")
 }

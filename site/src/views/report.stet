@@ -6,10 +6,10 @@ import extra/data_table
 import widgets/toasts
 import ../game
 import ../rules/levels { Level }
-import ../rules/shift { Shift, rank, stars_per_shift }
+import ../rules/shift { Shift, rank, rosettes_per_shift, stars_per_shift }
 import ./stars { Stars }
 
-data Line { round: Text, stray: Text, accused: Text, tips: Int, stars: Int }
+data Line { round: Text, stray: Text, accused: Text, tips: Int, stars: Int, rosettes: Int }
 Line is fields.Fields
 
 fn lines(shift: Shift) -> List<Line> {
@@ -22,6 +22,7 @@ fn lines(shift: Shift) -> List<Line> {
       accused: verdict.accused,
       tips: attempt.tips,
       stars: attempt.stars(),
+      rosettes: attempt.rosettes(),
     })
   }
 
@@ -48,6 +49,7 @@ pub view Report() {
     data_table.column("accused", "Your pick", sortable: false),
     data_table.column("tips", "Tips", sortable: false, numeric: true),
     data_table.column("stars", "Stars", sortable: false, numeric: true),
+    data_table.column("rosettes", "Rosettes", sortable: false, numeric: true),
   ]
   live table = data_table.table(lines(game.progress), line => line.round, @columns, is_paged: false)
 
@@ -57,6 +59,9 @@ pub view Report() {
     <h2 tabindex="-1" autofocus>{rank(game.progress.stars())}</h2>
     <p id="total">
       "{game.progress.stars()} of {stars_per_shift} stars. Your best is {game.best_stars}."
+    </p>
+    <p id="rosettes">
+      "{game.progress.rosettes()} of {rosettes_per_shift} rosettes for your hunches."
     </p>
     <data_table.Table table={@table} label="Your rounds" cards={false}>
       view cell(line, field) {

@@ -1,5 +1,5 @@
 import test_tabs { css, open_blank_tab, wait }
-import ../helpers { accuse, an_innocent, dealt, open_shift }
+import ../helpers { accuse, an_innocent, dealt, follow, open_level, open_shift, write_hunch }
 
 with test_tabs
 
@@ -15,7 +15,7 @@ test "a whole shift ends in a report that adds up, and that can be shared" {
     accused = if is_right { round.stray() } else { an_innocent(round) }
     accuse(tab, round, accused)
     names = "{round.guests[round.stray()].name} {round.guests[accused].name}"
-    rows.push("{Level.all[i].title} {names} {tips} {stars}")
+    rows.push("{Level.all[i].title} {names} {tips} {stars} 0")
     tab.click(if i < 4 { "Next round" } else { "Finish the shift" })
   }
 
@@ -42,10 +42,26 @@ test "a poor shift doesn't lower the best score, and its report fits the screen"
   tab.click("Finish the shift")
   expect tab.is_visible("Potted Palm") and tab.is_visible("0 of 15 stars. Your best is 12.")
 
-  // The stars are in the last column, which mustn't be cut off.
+  // The rosettes are in the last column, which mustn't be cut off.
   for width in [1280, 360] {
     tab.resize(width, 800)
     (card, table) = (tab.bounding_box(css(".report")), tab.bounding_box(css("table")))
     expect table.x + table.width < card.x + card.width - 16.0
   }
+}
+
+test "a right hunch earns a rosette after a wrong accusation, and no star or rank" {
+  set_time_limit(2m)
+  tab = open_level(:gala)
+  write_hunch(tab, "Pace", "Amble", "Bustle")
+  write_hunch(tab, "Spacing", "Stand nose to nose", "Keep their distance")
+  tab.click("Buy a tip for a star")
+  follow(tab, "Basil")
+  tab.click("Accuse")
+  expect tab.texts(css(".marking")) == ["Right, for a rosette"]
+  wait(1s)
+  tab.click("Finish the shift")
+  expect tab.texts(css("tbody td:last-child")) == ["0", "0", "0", "0", "1"]
+  expect tab.is_visible("1 of 7 rosettes for your hunches.")
+  expect tab.is_visible("Potted Palm") and tab.is_visible("0 of 15 stars. Your best is 0.")
 }
