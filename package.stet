@@ -14,7 +14,7 @@ limits site
   only site/src/views/stage may use site/src/paint/unmasking.paint
 
   // Nor can it measure a guest, except for the notebook's entries of those who have been tailed.
-  only site/src/watching may use site/src/rules/notebook.entry
+  only site/src/watching, site/src/views/evidence may use site/src/rules/notebook.entry
   only site/src/rules/notebook, site/src/rules/round may use site/src/rules/measures.measure, site/src/rules/measures.measure_everyone
   only site/src/rules/notebook, site/src/paint/unmasking may use site/src/rules/measures.stops
 

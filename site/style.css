@@ -7,6 +7,7 @@
   --gold: #ffb020;
   --blue: #2f9bff;
   --stray: #ff5c8a;
+  --chosen: #7dffc4;
   --brass: #d9bd88;
   --brass-line: #d9bd8838;
   --panel: #281a23;

@@ -21,6 +21,15 @@ pub live entries = if game.round is some(round) {
   List<Entry>()
 }
 
+pub live suspect_name: Text? = if @suspect is some(i) {
+  game.round?.guests.get(i)?.name
+} else {
+  none
+}
+
+// After the accusation, the guest who is followed is compared with the stray.
+pub live compared: Text? = if @suspect_name == game.verdict?.stray { none } else { @suspect_name }
+
 pub live can_tail = @suspect is some(guest)
   and game.verdict is none
   and (game.progress.current.tails_left() > 0 or @tailed.has(guest))
@@ -30,17 +39,19 @@ fn guests_named(names: [Text]) -> List<Int> {
   names.filter_map(name => round.guests.find_where(guest => guest.name == name))
 }
 
-task start_each_round {
-  restart on game.shift_number, game.level
-
-  @suspect = none
-  @highlighted = none
-}
-
-task open_round_page {
+// Each round starts afresh, and so does its reveal, where a wrong pick starts out chosen.
+task start_afresh {
   restart on game.shift_number, game.level, game.verdict
 
+  @suspect = if game.verdict is some(verdict) and not verdict.is_right() {
+    guests_named([verdict.accused]).first()
+  } else {
+    none
+  }
+
+  @highlighted = none
   @paper = :round
+  Window.scroll("html", 0, 0)
 }
 
 pub fn turn_to(chosen: Paper) { @paper = chosen }

@@ -6,38 +6,44 @@ import ../rules/tape { Pose, last_frame, seconds_per_frame }
 import ../rules/vector { Vector }
 import ./camera { Camera }
 import ./marks
-import ./scene { in_meters, paint_guest }
-import ./shapes { Pen, disc, ink, line, outline, placed }
+import ./scene { Shot, in_meters, paint_guest }
+import ./shapes { Pen, disc, ink, line, outline, placed, ring }
 import ./tags { Tag, name_tag }
 
-// style.css has the trail's color too.
+// style.css has the trails' colors too.
 const trail_color = "#ff5c8a"
 const tag_color = "#b81e52"
+const chosen_color = "#7dffc4"
+const chosen_tag_color = "#0b6b47"
 const frames_per_arrow = 18
 const same_spot = 1.0
 
-// `progress` runs from 0 to 1 as the trail is drawn.
-pub fn paint(pen: Pen, camera: Camera, round: Round, accused: Str, seconds: F64, progress: F64) {
-  poses = round.tape.poses_at(seconds)
+// `progress` runs from 0 to 1 as the trails are drawn.
+pub fn paint(pen: Pen, camera: Camera, round: Round, accused: Str, shot: Shot, progress: F64) {
+  (poses, seconds) = (round.tape.poses_at(shot.seconds), shot.seconds)
   reached = (progress * F64(last_frame)).to_int_clamped(0, last_frame)
-  stops = measures.stops(round.tape, round.stray()).filter(stop => stop.arrived <= reached)
-  picked = round.guests.find_where(guest => guest.name == accused)
-  wronged = if picked == round.stray() { none } else { picked }
+  stops = stops_reached(round, round.stray(), reached)
+  chosen = if shot.suspect == round.stray() { none } else { shot.suspect }
   in_meters(pen, camera, () => {
     for i, pose in poses { paint_guest(pen, round, i, pose, seconds) }
     dim_lights(pen, poses[round.stray()].place, min(1.0, 5.0 * progress))
+    if chosen is some(guest) { paint_chosen_trail(pen, round, guest, reached) }
     for stop in stops { paint_stop(pen, stop) }
     paint_trail(pen, round.tape.frames[..reached + 1].map(frame => frame[round.stray()]))
-    if wronged is some(guest) { single_out(pen, round, guest, seconds, ink) }
+    if chosen is some(guest) { single_out(pen, round, guest, seconds, chosen_tag_color) }
     single_out(pen, round, round.stray(), seconds, tag_color)
   })
 
-  tags.paint(pen, camera, labels(camera, round, stops, wronged, poses))
+  tags.paint(pen, camera, labels(camera, round, stops, accused, shot))
+}
+
+fn stops_reached(round: Round, guest: Int, frame: Int) -> List<Stop> {
+  measures.stops(round.tape, guest).filter(stop => stop.arrived <= frame)
 }
 
 // The stops come first, so that their labels stay put as the names go by.
-fn labels(camera: Camera, round: Round, stops: [Stop], wronged: Int?, poses: [Pose]) -> List<Tag> {
-  stray = round.guests[round.stray()]
+fn labels(camera: Camera, round: Round, stops: [Stop], accused: Str, shot: Shot) -> List<Tag> {
+  (stray, poses) = (round.guests[round.stray()], round.tape.poses_at(shot.seconds))
   var found = group_by_spot(stops).map(visits => Tag {
     text: spot_text(visits),
     color: ink,
@@ -50,8 +56,12 @@ fn labels(camera: Camera, round: Round, stops: [Stop], wronged: Int?, poses: [Po
   }
 
   found.push(name_tag(camera, poses[round.stray()].place, stray.name, tag_color))
-  if wronged is some(guest) {
-    found.push(name_tag(camera, poses[guest].place, "{round.guests[guest].name}, your pick", ink))
+  for guest in shot.named() {
+    if guest == round.stray() { continue }
+    name = round.guests[guest].name
+    text = if name == accused { "{name}, your pick" } else { copy name }
+    color = if guest == shot.suspect { chosen_tag_color } else { ink }
+    found.push(name_tag(camera, poses[guest].place, text, color))
   }
 
   found
@@ -73,6 +83,17 @@ fn paint_trail(pen: Pen, trail: [Pose]) {
     arrow = [Vector { x: -0.2, y: -0.18 }, Vector {}, Vector { x: -0.2, y: 0.18 }]
     placed(pen, trail[frame].place, step.angle(), () => line(pen, arrow, 0.07, trail_color))
   }
+}
+
+// This one is dashed and its stops are hollow, so the two differ in more than color.
+fn paint_chosen_trail(pen: Pen, round: Round, guest: Int, reached: Int) {
+  for stop in stops_reached(round, guest, reached) {
+    ring(pen, stop.place, stop_radius(stop), 0.05, chosen_color)
+  }
+
+  pen.set_line_dash([0.25, 0.25])
+  line(pen, round.tape.frames[..reached + 1].map(frame => frame[guest].place), 0.09, chosen_color)
+  pen.set_line_dash([])
 }
 
 // A stop's area is in proportion to how long it lasted.

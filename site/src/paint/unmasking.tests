@@ -1,5 +1,5 @@
-import test_tabs { TestColor, css, wait }
-import ../helpers { accuse, an_innocent, dealt, expect_tags_clear, open_shift, pause_at }
+import test_tabs { BrowserTab, TestColor, css, wait }
+import ../helpers { accuse, an_innocent, color_of, dealt, expect_tags_clear, open_shift, pause_at }
 import ../rules/levels { Level, ShiftNumber }
 
 test "nobody covers a stop's label as the tape plays" with test_tabs {
@@ -33,8 +33,42 @@ test "in any reveal, each label is on the canvas and clear of the others" (
   for (width, height) in [(276.0, 424.0), (331.0, 216.0), (848.0, 553.0)] {
     camera = Camera { width, height }
     for frame in 0..=900 by 50 {
-      wanted = labels(camera, round, stops, an_innocent(round), round.tape.frames[frame])
+      shot = Shot {
+        seconds: F64(frame) / 10.0,
+        suspect: an_innocent(round),
+        hovered: 3,
+        tailed: [0, 1, 2],
+        ruled_out: Set(),
+        highlighted: none,
+      }
+
+      wanted = labels(camera, round, stops, round.guests[an_innocent(round)].name, shot)
       expect_tags_clear(camera, wanted)
     }
   }
+}
+
+// The share of the places on a guest's walk that are painted in the chosen guest's green.
+fn green_share(tab: BrowserTab, round: Round, guest: Int) -> F64 {
+  frames =
+    List.filled_by(128, i => 7 * i + 1).filter(frame => not round.tape.is_standing(guest, frame))
+  green = frames.count(frame => {
+    color = color_of(tab, round.tape.frames[frame][guest].place)
+    color.g > 220 and color.r < 150
+  })
+
+  F64(green) / F64(frames.size)
+}
+
+test "the chosen guest's trail is green and dashed, and gives way to the next one's"
+    with test_tabs {
+  set_time_limit(2m)
+  (tab, round) = (open_shift(), dealt(:coffee))
+  accuse(tab, round, 0)
+  wait(3s)
+  expect 0.35 < green_share(tab, round, 0) < 0.85
+  tab.type(css("#chosen"), "Lupe")
+  wait(400ms)
+  expect 0.35 < green_share(tab, round, 3) < 0.85
+  expect green_share(tab, round, 0) < 0.15 and green_share(tab, round, round.stray()) == 0.0
 }

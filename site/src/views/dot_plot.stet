@@ -17,7 +17,7 @@ expect positions([100, 300, 150], 90) == [10.0, 350.0, 95.0]
 expect positions([120, 130], 170) == [170.0, 190.0]
 expect positions([200, 200], 150) == [180.0, 180.0]
 
-pub view DotPlot(round: Frozen<Round>, aspect: Aspect, accused: Str, stray_figure: Str) {
+pub view DotPlot(round: Frozen<Round>, aspect: Aspect, chosen: Text?, stray_figure: Str) {
   live xs =
     positions(round.profiles().map(profile => Int(profile.of(aspect))), 3 * noticeable_gap(aspect))
 
@@ -38,8 +38,8 @@ pub view DotPlot(round: Frozen<Round>, aspect: Aspect, accused: Str, stray_figur
         } else {
           <path d="M0 -4.5 4.5 0 0 4.5 -4.5 0Z" fill="var(--blue)" opacity="0.8"/>
         }
-        if guest.name == accused {
-          <circle class="accused" r="6.5" fill="none" stroke="white" stroke-width="1.5"/>
+        if guest.name == chosen {
+          <circle class="chosen" r="6.5" fill="none" stroke="var(--chosen)" stroke-width="1.5"/>
         }
       </g>
     }

@@ -5,6 +5,10 @@
 .marking { display: flex; align-items: center; gap: 0.2rem; color: var(--stray); font-size: 0.8rem; }
 .marking.right { color: var(--brass); }
 
+.beside { display: grid; grid-template-columns: minmax(0, 1fr); gap: 0.25rem; --strip: var(--chosen); }
+.beside label { display: grid; grid-template-columns: auto minmax(0, 1fr); align-items: center; gap: 0.5rem; }
+.beside :global(.strip:first-of-type) { --strip: var(--stray); }
+
 .comparison { padding-top: 0.25rem; border-top: 1px solid var(--brass-line); }
 .shared :global(svg) { opacity: 0.5; }
 header { display: flex; align-items: baseline; justify-content: space-between; }
@@ -20,5 +24,6 @@ dd { margin: 0; white-space: nowrap; }
 .figure { font-size: 0.88rem; font-weight: 600; }
 .habit { color: var(--muted-foreground); font-size: 0.78rem; }
 .stray { color: var(--stray); }
+.chosen { color: var(--chosen); }
 
 @keyframes arrive { from { opacity: 0; } }

@@ -2,13 +2,16 @@
 import icons { Icon }
 import ../game
 import ../rules/habits { Aspect, differences_between }
+import ../rules/notebook
 import ../rules/round { Round }
 import ../rules/shift { Verdict }
 import ../rules/sides { Side }
+import ../watching
 import ./badge { Badge }
 import ./dot_plot { DotPlot }
 import ./figures { meaning, reading_text }
 import ./hunch_pad { Penciled }
+import ./side_by_side { SideBySide }
 
 pub view Evidence(round: Frozen<Round>, verdict: Verdict) {
   live stray = round.guests[round.stray()]
@@ -22,7 +25,7 @@ pub view Evidence(round: Frozen<Round>, verdict: Verdict) {
           <span><Badge side={side}/>" {game.conventions.of(side)}"</span>
         }
         <span class="stray">"▼ {@stray.name}"</span>
-        if not verdict.is_right() { <span>"◯ {verdict.accused}"</span> }
+        if watching.compared is some(name) { <span class="chosen">"◯ {name}"</span> }
       </p>
     </hgroup>
     for hunch in game.progress.current.hunches key hunch.aspect() {
@@ -34,14 +37,42 @@ pub view Evidence(round: Frozen<Round>, verdict: Verdict) {
         }
       </Penciled>
     }
+    <BesideStray round={round}/>
     for aspect in Aspect.all {
-      <Comparison round={round} aspect={aspect} verdict={verdict}/>
+      <Comparison round={round} aspect={aspect}/>
     }
     <small class="muted">"Each mark is a guest. A crowd’s figure is its average."</small>
   </aside>
 }
 
-view Comparison(round: Frozen<Round>, aspect: Aspect, verdict: Verdict) {
+view BesideStray(round: Frozen<Round>) {
+  <section class="beside">
+    <label>
+      <span>"Beside {round.guests[round.stray()].name}"</span>
+      <select
+        id="chosen"
+        value={watching.suspect_name else ""}
+        on.change={watching.follow(round.guests.find_where(guest => guest.name == value))}
+      >
+        <option value="">"Choose any guest"</option>
+        for guest in round.guests key guest.name {
+          <option value={guest.name}>{guest.name}</option>
+        }
+      </select>
+    </label>
+    if watching.suspect is some(chosen) {
+      shown: List<Int> = if chosen == round.stray() { [chosen] } else { [round.stray(), chosen] }
+
+      // The stray is always in the spotlight, so their stops leave the chosen guest beside them.
+      <SideBySide
+        entries={shown.map(guest => notebook.entry(round.guests, round.tape, guest))}
+        on.choose={watching.watch_from(chosen, value.1)}
+      />
+    }
+  </section>
+}
+
+view Comparison(round: Frozen<Round>, aspect: Aspect) {
   live is_telling = differences_between(round.crowds).has(aspect)
 
   // The crowd with the lower reading is on the left, as it is in the plot.
@@ -60,7 +91,7 @@ view Comparison(round: Frozen<Round>, aspect: Aspect, verdict: Verdict) {
     <DotPlot
       round={round}
       aspect={aspect}
-      accused={verdict.accused}
+      chosen={watching.compared}
       stray_figure={reading_text(aspect, round.findings().stray.profile.of(aspect))}
     />
     <dl>

@@ -1,5 +1,5 @@
 import test_tabs { BoundingBox, BrowserTab, css }
-import ../helpers { accuse, an_innocent, dealt, open_level, open_shift }
+import ../helpers { accuse, an_innocent, dealt, open_level, open_shift, pick, stop_of, stops_of }
 import ../rules/levels { Level, ShiftNumber }
 import ../rules/onlooker
 
@@ -140,8 +140,8 @@ test "each plot has the guests in the order of their readings, and rings the one
     expect tab.count(css(".mark-{i} [fill='var(--{guest.badge.name})']")) == 5
   }
 
-  expect tab.count(css(".accused")) == 5
-  expect tab.count(css(".mark-{an_innocent(round)} .accused")) == 5
+  expect tab.count(css("svg .chosen")) == 5
+  expect tab.count(css(".mark-{an_innocent(round)} .chosen")) == 5
 }
 
 fn is_within(inner: BoundingBox, outer: BoundingBox) -> Bool {
@@ -190,4 +190,47 @@ test "at any level and in any window, each of the stray's figures is at its mark
     tab.resize(width, height)
     for aspect in Aspect.all { expect_figure_at_mark(tab, round, aspect) }
   }
+}
+
+fn rows(tab: BrowserTab) -> List<Text> { tab.texts(css(".beside tbody tr")) }
+
+test "a wrong pick starts out beside the stray, and any guest can take their place" {
+  set_time_limit(2m)
+  (tab, round) = (open_shift(), dealt(:coffee))
+  accuse(tab, round, 0)
+  mabel = "Mabel 0.94 m 17.0 s 3.8 65% 2.1 m/s"
+  expect rows(tab) == [mabel, "Felix 0.94 m 16.7 s 3.2 74% 2.1 m/s"]
+  expect stops_of(tab, "Felix").map(stop => Text(stop.cut(' ').0)) == ["20.3", "20.5", "9.4"]
+  expect tab.texts(css(".route h3")) == ["Route 0% at the buffet, 100% at the walls"]
+
+  // They're chosen in the room, from the list, by the next guest's key and in the room again.
+  for (guest, name) in [(3, "Lupe"), (9, "Rosa"), (10, "Theo"), (12, "Walt")] {
+    match name {
+      "Rosa" => tab.type(css("#chosen"), name)
+      "Theo" => tab.press_in("Next round", "n")
+      else => pick(tab, round, guest)
+    }
+
+    expect rows(tab) == [mabel, "{name} {figures(round, i => i == guest).join(" ")}"]
+    expect stops_of(tab, name).size == onlooker.stops_seen(round.tape, guest).size
+    expect tab.count(css(".mark-{guest} .chosen")) == 5 and tab.value(css("#chosen")) == name
+  }
+
+  tab.click(stop_of("Mabel", 2))
+  expect tab.value("Time") == "25.5" and tab.value(css("#chosen")) == "Walt"
+  expect tab.texts(css("#verdict strong")) == ["Felix is most offended. It was Mabel."]
+  expect tab.is_visible("★ 0")
+
+  tab.reload()
+  expect tab.value(css("#chosen")) == "Felix"
+  tab.click("Next round")
+  expect tab.count(css(".strip")) == 0 and tab.texts(css("#tails-left")) == ["3 left"]
+}
+
+test "after a right pick nobody is chosen, and the stray isn't put beside themselves" {
+  (tab, round) = (open_shift(), dealt(:coffee))
+  accuse(tab, round, round.stray())
+  expect rows(tab).is_empty()
+  tab.type(css("#chosen"), "Mabel")
+  expect rows(tab).size == 1 and stops_of(tab, "Mabel").size == 4
 }

@@ -41,7 +41,6 @@ fn place_of(event: PointerEvent) -> Vector {
 }
 
 fn guest_at(place: Vector) -> Int? {
-  if game.verdict is not none { return none }
   round = try game.round
   guest_near(round.tape.poses_at(playback.seconds), place)
 }
@@ -71,13 +70,6 @@ fn show_party(canvas: HTMLCanvasElement) {
 fn paint(pen: Pen, camera: Camera) {
   round = game.round else return
   pen.clear_rect(0, 0, camera.width, camera.height)
-  if game.verdict is some(verdict) {
-    unmasking.paint(
-      pen, camera, round.value, verdict.accused, playback.seconds, playback.trail_progress,
-    )
-    return
-  }
-
   shot = scene.Shot {
     seconds: playback.seconds,
     suspect: watching.suspect,
@@ -87,7 +79,11 @@ fn paint(pen: Pen, camera: Camera) {
     highlighted: watching.highlighted,
   }
 
-  scene.paint_party(pen, camera, round.value, shot)
+  if game.verdict is some(verdict) {
+    unmasking.paint(pen, camera, round.value, verdict.accused, shot, playback.trail_progress)
+  } else {
+    scene.paint_party(pen, camera, round.value, shot)
+  }
 }
 
 fn camera_for(canvas: HTMLCanvasElement) -> Camera {

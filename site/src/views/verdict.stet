@@ -1,6 +1,7 @@
 // The bar that says whether the player was right.
 import ../game
 import ../rules/shift { Verdict }
+import ../watching
 import ./stars { Stars }
 
 pub view VerdictBar(verdict: Verdict) {
@@ -13,7 +14,10 @@ pub view VerdictBar(verdict: Verdict) {
       } else {
         <strong>"{verdict.accused} is most offended. It was {verdict.stray}."</strong>
       }
-      <small>"The pink line is {verdict.stray}’s trail, and each circle is a pause."</small>
+      <small>
+        "The pink line is {verdict.stray}’s trail, and each circle is a pause."
+        if watching.compared is some(name) { " The dashed green one is {name}’s." }
+      </small>
     </p>
     <div class="buttons">
       <button class="primary" on.click={game.move_on()}>
