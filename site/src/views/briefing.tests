@@ -77,3 +77,11 @@ test "the briefing and the guide warn of look-alikes, in the same words in every
   tab.click("How to play")
   expect tab.texts(css("dialog .look-alikes")) == [warning]
 }
+
+test "the guide explains tails and hunches" {
+  tab = open_shift()
+  tab.click("How to play")
+  expect tab.has_text(css("#about-tails"), "three tails")
+  expect tab.has_text(css("#about-hunches"), "earns a rosette")
+  expect tab.has_text(css("dl.shortcuts"), "Tail")
+}

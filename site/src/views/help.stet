@@ -26,9 +26,23 @@ pub view Help() {
           <li><strong>"Pace. "</strong>"An amble, or a bustle?"</li>
         </ul>
         <LookAlikeWarning/>
+        <p id="about-tails">
+          <strong>"Tails. "</strong>
+          "Follow a guest and press “Tail” to put their figures and stops in your notebook. "
+          "Choose a stop there to watch it. Each round has three tails, which cost no stars and "
+          "can’t be taken back."
+        </p>
+        <p id="about-hunches">
+          <strong>"Hunches. "</strong>
+          "For each habit left to spot, you can pencil in a hunch under the cards: a measure, and "
+          "a habit for each crowd. If both habits are right it earns a rosette, whoever you accuse. "
+          "Rosettes don’t affect your stars. A tip erases a hunch on the measure that it tells, or "
+          "your latest if you’re left with too many."
+        </p>
         <p>
           "The tape loops, and you can take as long as you like. "
-          "The right guest earns three stars, less one for each tip that you buy."
+          "The right guest earns three stars, less one for each tip that you buy. "
+          "After the accusation, choose any guest to see them beside the one with the wrong badge."
         </p>
         <div class="wide-only"><shortcuts.Sheet commands={keys.commands}/></div>
         <button class="primary" on.click={@is_open = false}>"Back to the ballroom"</button>
