@@ -52,7 +52,7 @@ dialog { border-color: var(--brass-line); background: var(--panel); }
   .action-bar p { padding-inline: 0.2rem; }
   .action-bar small { font-size: 0.78rem; }
   .action-bar .buttons { width: 100%; }
-  .action-bar .buttons button { flex: 1; }
+  .action-bar .buttons button { flex: 1; padding-inline: 0.3rem; font-size: 0.9rem; }
 }
 
 @media (max-width: 900px) {

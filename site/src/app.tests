@@ -89,6 +89,16 @@ test "the room and its controls share the first screen, a tap away from the card
   expect are_in_view(tab, [css("#party"), css(".controls")], width, height)
 }
 
+test "the bar's three buttons fit a narrow touch screen, even with their longest words"
+    with test_tabs {
+  tab = open_attempt(:coffee, `{"ruled_out":["Felix"]}`, by_touch: true)
+  tab.press("n")
+  for (width, height) in [(320, 568), (844, 390)] {
+    tab.resize(width, height)
+    expect tab.is_visible("Rule back in") and not tab.overflows_horizontally(css(".action-bar"))
+  }
+}
+
 test "the shortest stop is large enough to touch on a phone" with test_tabs {
   tab = open_attempt(:coffee, `{"tails":["Felix","Mabel","Lupe"]}`)
   tab.resize(390, 800)

@@ -6,7 +6,8 @@
 .marking.right { color: var(--brass); }
 
 .beside { display: grid; grid-template-columns: minmax(0, 1fr); gap: 0.25rem; --strip: var(--chosen); }
-.beside label { display: grid; grid-template-columns: auto minmax(0, 1fr); align-items: center; gap: 0.5rem; }
+.beside label > * { grid-column: auto; margin: 0; }
+.beside label { grid-template-columns: auto minmax(0, 1fr); align-items: center; gap: 0.5rem; }
 .beside :global(.strip:first-of-type) { --strip: var(--stray); }
 
 .comparison { padding-top: 0.25rem; border-top: 1px solid var(--brass-line); }

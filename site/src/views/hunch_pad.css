@@ -8,5 +8,6 @@
 p { display: flex; flex-wrap: wrap; gap: 0 0.8rem; font: italic 0.95rem var(--font-heading); }
 
 form { display: grid; gap: 0.4rem; }
+label > * { grid-column: auto; margin: 0; }
 label { grid-template-columns: 7.75rem minmax(0, 1fr); align-items: center; font-size: 0.85rem; }
-footer { justify-content: end; margin: 0; }
+footer { justify-content: end; margin: 0; padding: 0; border: 0; }

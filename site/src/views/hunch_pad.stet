@@ -97,7 +97,12 @@ view HunchForm(changed: Hunch?, on.close) {
     on.close()
   }
 
-  <form class="hunch" on.submit={write()}>
+  <form
+    id="hunch-form"
+    class="hunch"
+    on.mount={Window.scroll_into_view("hunch-form")}
+    on.submit={write()}
+  >
     <label>
       <span>"Measure"</span>
       <select id="measure" autofocus value={@aspect} on.change={choose_aspect(value)}>
