@@ -8,7 +8,7 @@ pub const rounds_per_shift = 5
 pub const stars_per_round = 3
 pub const stars_per_shift = rounds_per_shift * stars_per_round
 pub const tails_per_round = 3
-pub const rosettes_per_shift = Level.all.sum(level => level.differences - level.told)
+pub const rosettes_per_shift = Level.all.sum(untold)
 
 // The first two are guests' names, which are never shared within a round. `answers` has the hunches
 // that were right to write, so nothing can be marked until there's a verdict.
@@ -63,12 +63,14 @@ pub type Shift {
   pub readonly is_over: Bool = false,
 } where earlier.size < rounds_per_shift
   // Nobody can hedge, by two hunches on one measure or more than there are habits left to spot.
-  claim every aspect: Aspect {
+  claim every aspect in Aspect.all {
     @current.hunches.count(hunch => hunch.aspect() == aspect) <= 1
   }
-  claim @current.hunches.size <= max(0, @level().differences - @level().told - @current.tips)
+  claim @current.hunches.size <= max(0, untold(Level.all[@earlier.size]) - @current.tips)
 
 pub Shift is Json
+
+fn untold(level: Level) -> Int { level.differences - level.told }
 
 pub fn Shift.new(number: ShiftNumber) -> Shift { Shift { number } }
 
