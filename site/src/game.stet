@@ -79,7 +79,7 @@ pub fn tail(guest: Int) {
   // A reload would go back to the last save, and so hand out this tail again.
   if is_taken and @saved.has_failed and Storage.get(:local, save_key) is not none {
     make_move(it => it = before)
-    toasts.show("{name} can’t be tailed until this browser has room to save.", kind: :warning)
+    toasts.show("{name} can’t be tailed while your shift can’t be saved.", kind: :warning)
   }
 }
 

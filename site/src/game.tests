@@ -310,6 +310,20 @@ test "a tail that can't be saved isn't given, since a reload would return it" {
   expect tails_left(tab) == "1 left" and saved_tails(tab) == ["Mabel", "Felix"]
 }
 
+test "a tab whose last save failed doesn't write over the tails that another has used since" {
+  tab = open_attempt(:coffee, `{"tails":["Mabel"]}`)
+  tab.set_storage_full(true)
+  helpers.tail(tab, "Felix")
+  tab.set_storage_full(false)
+  newer = `{"shift":{"number":1,"current":{"tails":["Mabel","Lupe","Rosa"]}}}`
+  tab.store(:local, "ballroom", newer, is_heard: false)
+  tab.click("Tail")
+  expect saved_tails(tab) == ["Mabel", "Lupe", "Rosa"]
+
+  // The slot holds on to what it couldn't save, so this tab doesn't catch up as others do.
+  expect tab.texts(css("tbody td:first-child")) == ["Mabel"]
+}
+
 test "a browser that saves nothing still has tails, since a reload loses the whole shift" {
   tab = open_blank_tab()
   tab.set_frame_rate(2)
