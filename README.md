@@ -21,15 +21,21 @@ The notebook lists them in the order tailed, with their badges, five figures and
 
 **Hunches.** You may write one for each habit that's left to spot, on a measure that hasn't been told, with a different habit for each crowd. There's one to a measure, and it can be changed or erased until the accusation. A tip erases any hunch on the measure that it tells. If that leaves too many, the one last written or changed goes. A hunch that matches both cards earns a rosette, whoever was accused. A shift has seven to win, and they never affect stars, rank or the best score.
 
-**After the accusation** you can choose any guest, to see their figures, stops and trail beside the stray's. A wrong pick starts out chosen.
+**After the accusation** you can choose any guest, to see their figures, stops and trail beside the stray's. Click them, use N and P, or pick them from the list. A wrong pick starts out chosen. Their trail is green and dashed, and the plots ring them. Choosing one of the stray's stops there moves the tape, and leaves that guest chosen.
 
-**On a phone,** upright or sideways, the room, the tape's controls and "Accuse" share the first screen, and the cards and the notebook are one tap away.
+**On a phone,** upright or sideways, the room, the tape's controls and "Accuse" share the first screen, and the cards and the notebook are one tap away. In an upright window under about 660 pixels high, the room keeps a size that can be watched, and you scroll for the rest.
 
 These must always hold:
 
 - Until the accusation, a round gives up the figures and stops of three guests at most, whatever you press, reload or do in a second tab.
 - Until then, the notebook tells only what the tape shows. It treats the stray like any guest, and nothing hints whether a hunch is right.
 - An older save opens with all that it held, and no tails or hunches. A new shift or a friend's link starts with none.
+
+Three cases that the ticket left open:
+
+- If the browser has a save but can't write a new one, a tail is refused with a message, because a reload would return it.
+- Leaving a shift by a link and coming back by its own is a replay. It starts from the first round with new tails, as it does with new accusations.
+- Sending a hunch again unchanged doesn't make it the latest.
 
 ## The rules that it keeps
 
@@ -66,20 +72,26 @@ Crowds that would seldom show their company aren't booked together. Pairs never 
 
 **Tips.** It's proved that a crowd's card has its own habits and never the other's, and that a tip costs a star just when it adds one to the count of habits told. That a round has as many differing habits as its level says, and that the page shows each card under the right name, are only tested.
 
+**Tails.** It's proved that a round never holds more than three, that tailing adds a guest just when they're new, a tail is left and nobody has been accused, and that it changes nothing else. No other move in a round changes them, and the next round starts with none. The compiler lets only watching.stet and the reveal make a notebook entry, from code that can't ask who the stray is. It's only tested that the page makes entries for the tailed guests alone, and that reloads, links and second tabs return no tail. A browser has no lock on its storage, so two tabs that save within a few milliseconds could get past that.
+
+**Stops.** Given the size of a guest's chat in each frame of a stop, it's proved that the commonest is chosen, with time alone left out and a tie going to the larger. Finding the stops and those sizes is only tested, against the plain model.
+
+**Hunches.** It's proved that a round under way never has two on one measure, or more than it has habits left to spot, and that none changes after the accusation. Given the measures that have been told, it's proved which hunch is written, and which ones a tip erases. It's proved that the list of right answers has just the hunches whose two habits match the cards, that a round's rosettes count its hunches on the verdict's list, and that stars depend on neither. It's only tested that the page passes those rules the right measures and list, offers the habits that a card can show, adds up the rosettes, and hints at nothing beforehand.
+
 **Look-alikes.** An innocent guest may resemble the other crowd in the habits that you've been told. The briefing and "How to play" warn of that, in the same words in every round, which is only tested.
 
 **The best score.** A shift counts toward it from its fifth accusation, whether or not you press "Finish the shift". A shift that you replay by its link counts too. It's proved that after any move, or a change of shift, the best score is the highest of what it was and the stars of a shift that has had its fifth accusation. That covers an older save from the fifth reveal.
 
 **Scoring.** It's proved that a round's first accusation stands, that a round can't be skipped, and that no tip can be bought after the accusation. It's also proved that ruling a guest out changes no score, that moving on keeps every result, and that the total is three stars, less the tips, for each round in which the accused has the stray's name. That no two guests share a name is only tested. A save that was edited by hand is trusted if it can be read, whatever best score it gives.
 
-All that the page draws, saves and does with a click or a key is only tested. That includes ignoring a move from a tab that has missed another tab's. Page tests read back its figures, its plots and pixels of the canvas, and check that the room fits windows from 320 pixels wide or 360 high. It's tested that the canvas's labels don't cover each other, but their lettering was checked by eye.
+All that the page draws, saves and does with a click or a key is only tested. That includes ignoring a move from a tab that has missed another tab's. Page tests read back its figures, its plots and pixels of the canvas, and check that the room fits windows from 320 pixels wide or 360 high. It's tested that the canvas's labels don't cover each other, and that a name covers no guest who is named, but their lettering was checked by eye.
 
 ## The code
 
-- site/src/rules has the game, with no page in it. Begin at round.stet. fairness.stet defines a fair round for the claims, and rounding.stet has their lemmas. onlooker.tests is the plain model. Keep that definition and that model apart from the code that they check.
+- site/src/rules has the game, with no page in it. Begin at round.stet, and for the player's moves at shift.stet. fairness.stet defines a fair round for the claims, and rounding.stet has their lemmas. onlooker.tests is the plain model. Keep that definition and that model apart from the code that they check.
 - site/src/paint draws on the canvas.
 - site/src/views has the markup, and game.stet, playback.stet and watching.stet have the state.
 
 A saved shift or a link holds only the shift's number, and not its rounds. So a change to the simulation changes the rounds that they give, and levels.tests then fails to say so.
 
-The page uses Stet's look, icons, dialog, toasts, shortcuts and data_table. It leaves out zoomable, because the game is to watch the whole room at once, so on a phone the room is turned upright instead. It leaves out tooltips, because the name tags follow figures on a canvas, which aren't elements.
+The page uses Stet's look, icons, dialog, toasts, tabs, shortcuts and data_table. It leaves out zoomable, because the game is to watch the whole room at once, so on a phone the room is turned upright instead. It leaves out tooltips, because the name tags follow figures on a canvas, which aren't elements. Short lists of guests and habits are the browser's own selects, which suit a phone.
