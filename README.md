@@ -15,13 +15,21 @@ It's written in Stet, whose pages are experimental. It has been tried only in Ch
 
 ## The notebook
 
-**Tails.** Each round has three, which cost no stars and can't be taken back. Tailing a guest again uses none, and a ruled-out guest can be tailed. Tailed guests keep their name tags, and no tag covers another or the guest that it names.
+**Tails.** Each round has three, which cost no stars and can't be taken back. Tailing a guest again uses none, and a ruled-out guest can be tailed. Guests in the notebook keep their name tags, and no tag covers another or the guest that it names.
 
 The notebook lists them in the order tailed, with their badges, five figures and stops, and gives no average or opinion. A stop has its length and its commonest size of chat. Time alone is left out, a tie goes to the larger, and a stop with no talk is "alone". Choosing a stop follows that guest and moves the tape to its start, still playing or paused, with the room in view.
 
 **Hunches.** You may write one for each habit that's left to spot, on a measure that hasn't been told, with a different habit for each crowd. There's one to a measure, and it can be changed or erased until the accusation. A tip erases any hunch on the measure that it tells. If that leaves too many, the one last written or changed goes. A hunch that matches both cards earns a rosette, whoever was accused. A shift has seven to win, and they never affect stars, rank or the best score.
 
+**A clean sheet.** Until the accusation, "Clean sheet" under the cards asks whether to wipe your notes for the round. That rules everyone back in, erases the hunches, even a half-written one, and empties the notebook. Nobody is followed or highlighted, and the tape returns to 0:00 at the same speed, still playing or paused, with the room in view. It costs no stars, can be had any number of times and is saved. Tips stay told and paid for. The button is disabled while there's no ruled-out guest, hunch or notebook entry.
+
+*It returns no tail,* since a round gives up three guests at most. A guest who was wiped from the notebook can be tailed again without using one, even if none is left. The notebook lists only those tailed since, in that order.
+
+If another tab accuses or leaves the round, the question is withdrawn. After that tab's other moves it stays open, and wipes the notes as they then are. Each tab has its own tape, followed guest and highlight, and only those of the tab that asked are reset.
+
 **After the accusation** you can choose any guest, to see their figures, stops and trail beside the stray's. Click them, use N and P, or pick them from the list. A wrong pick starts out chosen. Their trail is green and dashed, and the plots ring them. Choosing one of the stray's stops there moves the tape, and leaves that guest chosen.
+
+The two guests' figures come first, then the comparisons with the crowds, and then the stops. The giveaways lead the comparisons, and otherwise their order is spacing, pauses, company, route and pace. In any window, a trail's labels step aside for the stray and the chosen guest.
 
 **On a phone,** upright or sideways, the room, the tape's controls and "Accuse" share the first screen, and the cards and the notebook are one tap away. In an upright window under about 660 pixels high, the room keeps a size that can be watched, and you scroll for the rest.
 
@@ -29,9 +37,11 @@ These must always hold:
 
 - Until the accusation, a round gives up the figures and stops of three guests at most, whatever you press, reload or do in a second tab.
 - Until then, the notebook tells only what the tape shows. It treats the stray like any guest, and nothing hints whether a hunch is right.
-- An older save opens with all that it held, and no tails or hunches. A new shift or a friend's link starts with none.
+- A clean sheet never changes the round's tape, stray, cards or stars at stake, an earlier round's result, or the best score.
+- A wiped hunch earns no rosette.
+- An older save opens with all that it held, and no other tails or hunches. A new shift or a friend's link starts with none.
 
-Three cases that the ticket left open:
+Three cases that the notebook's ticket left open:
 
 - If the browser has a save but can't write a new one, a tail is refused with a message, because a reload would return it.
 - Leaving a shift by a link and coming back by its own is a replay. It starts from the first round with new tails, as it does with new accusations.
