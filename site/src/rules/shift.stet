@@ -19,7 +19,8 @@ pub fn Verdict.is_right(self) -> Bool { @accused == @stray }
 
 pub type TipCount = Int where 0 <= it < stars_per_round
 
-// The names of the guests in the notebook, in the order that they were tailed.
+// The names of the guests that a round has given up, in the order that they last entered the
+// notebook.
 pub type Tails = List<Text> where it.size <= tails_per_round
 
 pub data Attempt {
@@ -27,12 +28,26 @@ pub data Attempt {
   verdict: Verdict? = none,
   ruled_out: List<Text> = [],
   tails: Tails = [],
-  hunches: List<Hunch> = [],  // The one last written or changed is last.
+  wiped_tails: List<Text> = [],  // These are out of the notebook, but their tails are still spent.
+  hunches: List<Hunch> = [],     // The one last written or changed is last.
 }
 
 pub Attempt is Json
 
 pub fn Attempt.tails_left(self) -> Int { tails_per_round - @tails.size }
+
+pub fn Attempt.notebook(self) -> List<Text> {
+  // The notebook shows nobody that a tail wasn't spent on, and leaves out only the wiped.
+  claim every name: Text {
+    result.has(name) == (@tails.has(name) and not @wiped_tails.has(name))
+  }
+
+  @tails.filter(name => not @wiped_tails.has(name))
+}
+
+pub fn Attempt.has_notes(self) -> Bool {
+  not (@ruled_out.is_empty() and @hunches.is_empty() and @notebook().is_empty())
+}
 
 pub fn Attempt.stars_at_stake(self) -> Int { stars_per_round - @tips }
 
@@ -195,10 +210,26 @@ pub fn Shift.toggle_ruled_out(edit self, name: Text) {
 }
 
 pub fn Shift.tail(edit self, name: Text) {
-  // A guest takes a tail only once, and only while one is left and nobody has been accused.
+  // A guest takes a tail only once, and only while one is left and nobody has been accused. One who
+  // was wiped from the notebook comes back on the tail that they had.
   spec before = old @current.tails
   spec is_taken = old @current.verdict is none and before.size < 3 and not before.has(name)
-  claim if is_taken { @current.tails == before + [name] } else { @current.tails == before }
+  spec is_back =
+    old @current.verdict is none and before.has(name) and (old @current.wiped_tails).has(name)
+  claim if is_taken {
+    @current.tails == before + [name]
+  } else if is_back {
+    @current.tails == before.filter(other => other != name) + [name]
+  } else {
+    @current.tails == before
+  }
+
+  // Either way they're the notebook's last entry, and nobody else comes back with them.
+  claim if is_taken or is_back {
+    @current.notebook() == old @current.notebook() + [name]
+  } else {
+    identical(self, old self)
+  }
 
   // No fourth guest is given up, and none of the three makes way for another.
   claim @current.tails.size <= 3 and every tailed in before { @current.tails.has(tailed) }
@@ -206,12 +237,69 @@ pub fn Shift.tail(edit self, name: Text) {
   // It costs nothing.
   claim identical(self, Shift {
     ..old self,
-    current: Attempt { ..old @current, tails: @current.tails },
+    current: Attempt { ..old @current, tails: @current.tails, wiped_tails: @current.wiped_tails },
   })
 
-  if @current.verdict is none and @current.tails_left() > 0 and not @current.tails.has(name) {
-    @current.tails.push(name)
+  if @current.verdict is not none or @current.notebook().has(name) { return }
+  others = @current.tails.filter(other => other != name)
+  if others.size < tails_per_round {
+    @current.tails = others + [name]
+    @current.wiped_tails.retain(other => other != name)
+    proof keeps_entries(before, old @current.wiped_tails, @current.wiped_tails, name)
   }
+}
+
+// Taking back one guest, who wasn't in the notebook, leaves its other entries as they were.
+proof fn keeps_entries(tails: [Text], wiped: [Text], still_wiped: [Text], name: Text) {
+  require not tails.has(name) or wiped.has(name)
+  require every other in tails { other == name or wiped.has(other) == still_wiped.has(other) }
+  claim tails.filter(other => other != name).filter(other => not still_wiped.has(other))
+    == tails.filter(other => not wiped.has(other))
+
+  if not tails.is_empty() {
+    keeps_entries(tails[..tails.size - 1], wiped, still_wiped, name)
+  }
+}
+
+pub fn Shift.wipe_notes(edit self) {
+  claim if old @current.verdict is none {
+    @current.ruled_out.is_empty() and @current.hunches.is_empty() and @current.notebook().is_empty()
+  } else {
+    identical(self, old self)
+  }
+
+  // Nothing else changes, so the round, its tips and the earlier results all stay.
+  claim identical(self, Shift {
+    ..old self,
+    current: Attempt {
+      ..old @current,
+      ruled_out: @current.ruled_out,
+      wiped_tails: @current.wiped_tails,
+      hunches: @current.hunches,
+    },
+  })
+
+  // It can't be used to look up a fourth guest, and it neither wins nor loses anything.
+  claim @current.tails == old @current.tails
+  claim @stars() == old @stars() and @current.stars_at_stake() == old @current.stars_at_stake()
+
+  if @current.verdict is not none { return }
+  @current.ruled_out = []
+  @current.hunches = []
+  @current.wiped_tails = copy @current.tails
+}
+
+// A wiped hunch earns no rosette, whatever the verdict.
+pub proof fn wiped_hunches_earn_nothing(shift: Shift, verdict: Verdict) {
+  claim shift.current.verdict is not none
+    or wiped_and_judged(shift, verdict).current.rosettes() == 0
+}
+
+spec fn wiped_and_judged(shift: Shift, verdict: Verdict) -> Shift {
+  var played = copy shift
+  played.wipe_notes()
+  played.accuse(verdict)
+  played
 }
 
 pub fn Shift.accuse(edit self, verdict: Verdict) {
@@ -232,7 +320,14 @@ pub fn Shift.move_on(edit self) {
   // Each round's result is kept, the next starts afresh, and the shift ends after the fifth.
   claim if old @current.verdict is not none and old @earlier.size < 4 {
     @earlier == old @earlier + [old @current]
-      and @current == Attempt { tips: 0, verdict: none, ruled_out: [], tails: [], hunches: [] }
+      and @current == Attempt {
+        tips: 0,
+        verdict: none,
+        ruled_out: [],
+        tails: [],
+        wiped_tails: [],
+        hunches: [],
+      }
       and @number == old @number
       and @is_over == old @is_over
   }

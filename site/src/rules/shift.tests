@@ -59,7 +59,43 @@ test "hunches are marked at the accusation, and can't be changed after it" {
   expect shift.rosettes() == 1 and shift.stars() == 0
 }
 
-type Move = tip(Aspect) | guess(Bool) | move_on | tail(u8) | write(u8) | erase(Aspect)
+test "a clean sheet empties the notebook, and its three guests are still the only ones to be had" {
+  var shift = Shift(1)
+  for name in ["Ada", "Bea", "Cleo"] { shift.tail(name) }
+  shift.wipe_notes()
+  expect not shift.current.has_notes() and shift.current.tails_left() == 0
+  for name in ["Dot", "Cleo", "Ada", "Cleo", "Dot"] { shift.tail(name) }
+  expect shift.current.notebook() == ["Cleo", "Ada"]
+}
+
+test "a wiped hunch earns no rosette, and a clean sheet after the accusation takes none away" {
+  var shift = luncheon_with([pairs])
+  shift.wipe_notes()
+  shift.write_hunch(ambling, [])
+  shift.accuse(right)
+  shift.wipe_notes()
+  expect shift.current.hunches == [ambling] and shift.rosettes() == 1
+}
+
+// The model keeps the guests who have ever been seen apart from those who are listed now.
+test "tails and clean sheets match a plain model, in any order" (moves: List<u8?>) {
+  var shift = Shift(1), seen = Set<Text>(), listed = List<Text>()
+  for move in moves {
+    if move is some(guest) {
+      name = "Guest {guest % 5}"
+      shift.tail(name)
+      if seen.size < 3 { seen.add(name) }
+      if seen.has(name) and not listed.has(name) { listed.push(name) }
+    } else {
+      shift.wipe_notes()
+      listed.clear()
+    }
+
+    expect shift.current.notebook() == listed and shift.current.tails_left() == 3 - seen.size
+  }
+}
+
+type Move = tip(Aspect) | guess(Bool) | move_on | tail(u8) | write(u8) | erase(Aspect) | wipe
 
 test "in any order of moves, stars are won only by a right guess, and never lost" (
   moves: List<Move>,
@@ -72,6 +108,7 @@ test "in any order of moves, stars are won only by a right guess, and never lost
       :tail(guest) => shift.tail("Guest {guest % 5}")
       :write(i) => shift.write_hunch([pairs, threes, ambling, prowling][i % 4], [])
       :erase(aspect) => shift.erase_hunch(aspect)
+      :wipe => shift.wipe_notes()
       :guess(is_right) => shift.accuse(if is_right { right } else { wrong })
       :move_on => shift.move_on()
     }
