@@ -17,6 +17,9 @@ import ./views/verdict { VerdictBar }
 
 with Patience = UsualPatience {}
 
+// Notes can't be got back, so they're never wiped without a yes.
+claim before game.wipe_notes() { dialog.confirm returned true }
+
 view Page() {
   <div class="hotel dark" on.keydown={keys.press(event)}>
     <Masthead/>

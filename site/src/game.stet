@@ -74,13 +74,21 @@ pub fn toggle_ruled_out(guest: Int) {
 pub fn tail(guest: Int) {
   dealt = @round else return
   (name, before) = (copy dealt.guests[guest].name, copy @progress)
-  is_taken = make_move(it => it.tail(name))
+  is_taken = make_move(it => it.tail(name)) and not before.current.tails.has(name)
 
   // A reload would go back to the last save, and so hand out this tail again.
   if is_taken and @saved.has_failed and Storage.get(:local, save_key) is not none {
     make_move(it => it = before)
     toasts.show("{name} can’t be tailed while your shift can’t be saved.", kind: :warning)
   }
+}
+
+// Returns false if this tab had missed another's move, and so has only caught up.
+pub fn wipe_notes() -> Bool {
+  var wiped = copy @progress
+  wiped.wipe_notes()
+  make_move(it => it.wipe_notes())
+  @progress == wiped
 }
 
 pub fn accuse(guest: Int) {

@@ -1,10 +1,12 @@
 // What the page tests share. They all play the same shift, and deal it for themselves to learn the
 // answers.
+import json
 import test_tabs { BrowserTab, TestColor, css, open_blank_tab, wait }
 import ./paint/camera { Camera }
 import ./paint/tags { Tag }
 import ./rules/levels { Level, ShiftNumber }
 import ./rules/round { Round }
+import ./rules/saved { Saved }
 import ./rules/vector { Vector, polar }
 
 pub const gold = TestColor { r: 255, g: 176, b: 32, a: 255 }
@@ -29,6 +31,11 @@ pub fn open_level(level: Level) -> BrowserTab {
   tab.store(:local, "ballroom", save_at(level))
   tab.visit("/")
   tab
+}
+
+pub fn saved_in(tab: BrowserTab) -> Saved {
+  text = tab.stored(:local, "ballroom") else panic("nothing was saved")
+  json.try_decode<Saved>(text) else panic("the save can't be read")
 }
 
 pub fn dealt(level: Level) -> Round { level.deal(1) else panic("no fair round was found") }
@@ -139,6 +146,13 @@ pub fn fill_hunch(tab: BrowserTab, measure: Str, gold_habit: Str, blue_habit: St
   tab.type(css("#habit-gold"), gold_habit)
   tab.type(css("#habit-blue"), blue_habit)
   tab.click("Pencil it in")
+  wait(600ms)
+}
+
+pub fn take_clean_sheet(tab: BrowserTab) {
+  tab.click("Cards")
+  tab.click("Clean sheet")
+  tab.click("Wipe them")
   wait(600ms)
 }
 

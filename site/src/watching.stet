@@ -1,4 +1,5 @@
 // Who the player has their eye on. Guests are known here by their place in the round's list.
+import widgets/dialog
 import ./game
 import ./playback
 import ./rules/notebook { Entry }
@@ -11,8 +12,11 @@ pub var suspect: Int? = none
 pub var highlighted: Side? = none
 pub var paper = Paper.round
 
+// How many this tab has taken, so that a view can drop a half-written note at each.
+pub var clean_sheets = 0
+
 pub live ruled_out = Set.of(guests_named(game.progress.current.ruled_out))
-pub live tailed = guests_named(game.progress.current.tails)
+pub live tailed = guests_named(game.progress.current.notebook())
 
 // These are the only figures and stops that the page has before the accusation.
 pub live entries = if game.round is some(round) {
@@ -30,9 +34,9 @@ pub live suspect_name: Text? = if @suspect is some(i) {
 // After the accusation, the guest who is followed is compared with the stray.
 pub live compared: Text? = if @suspect_name == game.verdict?.stray { none } else { @suspect_name }
 
-pub live can_tail = @suspect is some(guest)
+pub live can_tail = @suspect_name is some(name)
   and game.verdict is none
-  and (game.progress.current.tails_left() > 0 or @tailed.has(guest))
+  and (game.progress.current.tails_left() > 0 or game.progress.current.tails.has(name))
 
 fn guests_named(names: [Text]) -> List<Int> {
   round = game.round else return []
@@ -52,6 +56,28 @@ task start_afresh {
   @highlighted = none
   @paper = :round
   Window.scroll("html", 0, 0)
+
+  // Another tab may have got here while this one was asking about the notes that it left behind.
+  offer_clean_sheet.stop()
+}
+
+pub action offer_clean_sheet() {
+  skip if running
+
+  is_wanted = await dialog.confirm(
+    "Wipe your notes for this round?",
+    detail: "Tips stay told and paid for. Tails aren’t returned, but the same guests can be tailed again.",
+    accept: "Wipe them",
+    decline: "Keep them",
+    is_destructive: true,
+  )
+  if not is_wanted or not game.wipe_notes() { return }
+
+  @suspect = none
+  @highlighted = none
+  @clean_sheets += 1
+  playback.jump_to(0.0)
+  Window.scroll_into_view("room")
 }
 
 pub fn turn_to(chosen: Paper) { @paper = chosen }

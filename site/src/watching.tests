@@ -1,6 +1,8 @@
 import math { pi }
-import test_tabs { css, wait }
-import ./helpers { badge_color, click_place, color_of, dealt, open_shift, pause_at }
+import test_tabs { BrowserTab, css, open_blank_tab, open_tab, wait }
+import ./helpers {
+  badge_color, click_place, color_of, dealt, open_attempt, open_shift, pause_at, take_clean_sheet,
+}
 import ./rules/levels { Level }
 import ./rules/vector { Vector, polar }
 
@@ -86,4 +88,80 @@ test "a guest who has been ruled out still is after a reload" {
   tab.reload()
   tab.press("n")
   expect tab.is_visible("Rule back in")
+}
+
+// The guests that the bar offers to rule back in. Going all the way round ends on whoever was
+// followed.
+fn ruled_out_names(tab: BrowserTab, level: Level) -> List<Text> {
+  var names = List<Text>()
+  for _ in 0..level.headcount {
+    tab.press("n")
+    if tab.is_visible("Rule back in") { names += tab.texts(css("#suspect strong")) }
+  }
+
+  names.sorted()
+}
+
+test "a clean sheet asks first, and then clears the marks and rewinds the tape for nothing" {
+  set_time_limit(3m)
+  tab = open_shift()
+  expect tab.is_disabled("Clean sheet")
+  for name in ["Felix", "Jun", "Mabel"] {
+    helpers.follow(tab, name)
+    tab.click("Rule out")
+  }
+
+  helpers.follow(tab, "Lupe")
+  for button in ["Highlight the Mimes", "4×"] { tab.click(button) }
+  pause_at(tab, 40)
+  cards = tab.texts(css(".crowd"))
+  for by_escape in [false, true] {
+    tab.click("Clean sheet")
+    expect tab.is_visible("Wipe your notes for this round?")
+    if by_escape { tab.press("escape") } else { tab.click("Keep them") }
+    wait(600ms)
+    expect not tab.is_visible("Wipe them") and tab.texts(css("#suspect strong")) == ["Lupe"]
+    expect ruled_out_names(tab, :coffee) == ["Felix", "Jun", "Mabel"]
+    expect tab.attribute("Highlight the Mimes", "aria-pressed") == "true"
+    expect tab.value("Time") == "40" and tab.is_visible("Play")
+    expect tab.attribute("4×", "aria-pressed") == "true"
+  }
+
+  take_clean_sheet(tab)
+  expect tab.is_visible("Who has the wrong badge?") and tab.is_disabled("Clean sheet")
+  expect tab.attribute("Highlight the Mimes", "aria-pressed") == "false"
+  expect tab.value("Time") == "0" and tab.is_visible("Play")
+  expect tab.attribute("4×", "aria-pressed") == "true" and tab.texts(css(".crowd")) == cards
+  expect ruled_out_names(tab, :coffee).is_empty()
+  helpers.follow(tab, "Mabel")
+  tab.click("Accuse")
+  expect tab.is_visible("★ 3") and not tab.is_visible("Clean sheet")
+}
+
+test "a clean sheet can be had again and again by the keyboard, and the tape plays on" {
+  set_time_limit(2m)
+  tab = open_shift()
+  for _ in 0..3 {
+    for key in ["l", "l", "n", "x"] { tab.press(key) }
+    tab.press_in("Clean sheet", "enter")
+    tab.press_in("Wipe them", "enter")
+    wait(2500ms)
+    expect tab.is_disabled("Clean sheet") and tab.is_visible("Worth ★★★")
+    expect tab.texts(css(".clock")) == ["0:02"] and tab.is_visible("Pause")
+  }
+}
+
+const ambling = `"hunches":[{"gold":{"pace":"slow"},"blue":{"pace":"brisk"}}]`
+
+test "any one note is enough for a clean sheet, but a tip, a highlight or a wiped tail isn't" {
+  set_time_limit(2m)
+  tab = open_attempt(:gala, "\{" + each(`"ruled_out":["Bea"]`, `"tails":["Bea"]`, ambling) + "}")
+  take_clean_sheet(tab)
+  for button in ["Next guest", "Highlight the Hypnotists", "Buy a tip for a star"] {
+    tab.click(button)
+  }
+
+  expect tab.is_disabled("Clean sheet")
+  tab.reload()
+  expect tab.is_disabled("Clean sheet")
 }

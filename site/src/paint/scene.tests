@@ -110,3 +110,17 @@ test "in the tightest huddle, no name tag covers another or a guest who is named
     }
   }
 }
+
+test "a clean sheet takes a tailed guest's name tag away, and a reload doesn't bring it back" {
+  set_time_limit(2m)
+  (tab, felix) = (open_attempt(:coffee, `{"tails":["Felix"]}`), dealt(:coffee).guests[0])
+  for step in 0..3 {
+    if step == 1 { helpers.take_clean_sheet(tab) }
+    if step == 2 { tab.reload() }
+    pause_at(tab, 0)
+    box = tab.bounding_box(css("#party"))
+    middle = name_tag(Camera { width: box.width, height: box.height }, felix.start, "", ink).middle
+    has_tag = tab.color_at(css("#party"), middle.x, middle.y - 8.0) == color_from(ink)
+    expect has_tag == (step == 0)
+  }
+}

@@ -2,6 +2,7 @@
 .crowd.blue { --side: var(--blue); }
 header, .stakes { display: flex; align-items: center; justify-content: space-between; gap: 0.5rem; }
 .stakes { min-height: 2.25rem; }
+.clean-sheet { justify-self: end; }
 h3 { display: flex; align-items: center; gap: 0.5rem; font: 500 1.25rem var(--font-heading); }
 ul { margin: 0.35rem 0 0; padding-inline-start: 1.3rem; }
 li { margin: 0; line-height: 1.6; }

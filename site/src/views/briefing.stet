@@ -35,6 +35,13 @@ pub view Briefing(round: Frozen<Round>) {
         </button>
       }
     </div>
+    <button
+      class="clean-sheet"
+      disabled={not game.progress.current.has_notes()}
+      on.click={watching.offer_clean_sheet()}
+    >
+      <Icon name={icons.eraser}/>"Clean sheet"
+    </button>
     <LookAlikeWarning/>
     <p class="muted">
       "Anyone may drop in on the other crowd, so watch for a while. You get one accusation."

@@ -4,6 +4,7 @@ import ../game
 import ../rules/habits { Aspect }
 import ../rules/hunches { Habit, Hunch, offered }
 import ../rules/sides { Side }
+import ../watching
 import ./badge { Badge }
 
 type Editing = nothing | new_hunch | hunch_on(Aspect)
@@ -13,9 +14,10 @@ pub view HunchPad() {
   live written = game.progress.current.hunches
   live spare = game.progress.left_to_spot() - @written.size
 
-  // A half-written hunch is dropped if a tip or another tab changes what may be written.
+  // A half-written hunch is dropped by a clean sheet, or if a tip or another tab changes what may
+  // be written.
   task close_form {
-    restart on game.shift_number, game.level, game.told, @written
+    restart on game.shift_number, game.level, game.told, @written, watching.clean_sheets
 
     @editing = :nothing
   }

@@ -122,3 +122,32 @@ test "the reveal marks a hunch right only if both of its habits match the cards"
   tab.click("Next round")
   expect written(tab).is_empty() and tab.is_visible("Room for 2 hunches")
 }
+
+test "a clean sheet keeps the tip, and its hunch earns a rosette only if it's written again" {
+  set_time_limit(2m)
+  rosettes = each(0, 1)
+  tab = open_shift()
+  follow(tab, "Mabel")
+  for button in ["Accuse", "Next round", "Buy a tip for a star"] {
+    tab.click(button)
+    wait(1s)
+  }
+
+  write_hunch(tab, "Pace", "Amble", "Bustle")
+  helpers.take_clean_sheet(tab)
+  expect written(tab).is_empty() and tab.is_visible("Room for 1 hunch")
+  expect tab.is_visible("Talk in pairs") and tab.is_visible("Worth ★★☆")
+  if rosettes == 1 { write_hunch(tab, "Pace", "Amble", "Bustle") }
+  follow(tab, "Gus")
+  tab.click("Accuse")
+  expect tab.is_visible("★ 5") and tab.count(css(".marking.right")) == rosettes
+  expect helpers.saved_in(tab).shift.rosettes() == rosettes
+}
+
+test "a clean sheet drops a half-written hunch, which keeping the notes doesn't" {
+  tab = helpers.open_attempt(:luncheon, `{"ruled_out":["Ada"]}`)
+  for button in ["Pencil in a hunch", "Clean sheet", "Keep them"] { tab.click(button) }
+  expect tab.count(css("#hunch-form")) == 1
+  helpers.take_clean_sheet(tab)
+  expect tab.count(css("#hunch-form")) == 0
+}

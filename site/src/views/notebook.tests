@@ -1,5 +1,7 @@
 import test_tabs { BrowserTab, css, open_tab, wait }
-import ../helpers { dealt, follow, open_attempt, open_shift, stop_of, stops_of, tail }
+import ../helpers {
+  dealt, follow, open_attempt, open_shift, stop_of, stops_of, tail, take_clean_sheet,
+}
 
 with test_tabs
 
@@ -119,4 +121,46 @@ test "a tab that has missed the third tail can't give up a fourth guest" {
   for either in [tab, other] {
     expect either.texts(css("tbody td:first-child")) == ["Felix", "Mabel", "Lupe"]
   }
+}
+
+test "after a clean sheet the notebook lists only the guests tailed since, in that order" {
+  set_time_limit(2m)
+  tab = open_shift()
+  tail(tab, "Felix")
+  take_clean_sheet(tab)
+  for _ in 0..2 {
+    tab.click("Notebook")
+    expect tab.has_text(css(".notebook"), "Your notebook is empty") and tab.count(css("table")) == 0
+    expect tab.texts(css("#tails-left")) == ["2 left"]
+    tab.reload()
+  }
+
+  for name in ["Mabel", "Felix"] { tail(tab, name) }
+  expect tab.texts(css("tbody tr"))
+    == ["Mabel 0.94 m 17.0 s 3.8 65% 2.1 m/s", "Felix 0.94 m 16.7 s 3.2 74% 2.1 m/s"]
+  expect tab.is_visible("1 tail left.")
+}
+
+test "a clean sheet gives up no fourth guest, though the three can be tailed again" {
+  set_time_limit(2m)
+  tab = open_notebook(three_tailed)
+  take_clean_sheet(tab)
+  for _ in 0..2 {
+    follow(tab, "Rosa")
+    tab.press("t")
+    tab.click("Notebook")
+    expect tab.is_disabled("Tail") and tab.count(css("table")) == 0
+    expect tab.is_visible(
+      "0 tails left. A guest from before your clean sheet can be tailed again without one."
+    )
+    tab.reload()
+  }
+
+  tail(tab, "Lupe")
+  expect tab.texts(css("tbody td:first-child")) == ["Lupe"]
+  take_clean_sheet(tab)
+  follow(tab, "Rosa")
+  tab.click("Accuse")
+  tab.click("Notebook")
+  expect tab.texts(css(".notebook")) == ["You tailed nobody after your clean sheet."]
 }
