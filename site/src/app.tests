@@ -1,4 +1,4 @@
-import test_tabs { BrowserTab, TestColor, css, open_tab, role, wait }
+import test_tabs { BrowserTab, TestColor, css, open_blank_tab, open_tab, role, wait }
 import ./helpers { dealt, open_attempt, open_shift, pause_at, pixel_of, stop_of }
 
 test "the cherry on the cake is in the middle of the room, at any size" with test_tabs {
@@ -87,6 +87,50 @@ test "the room and its controls share the first screen, a tap away from the card
   expect are_in_view(tab, [css("#party"), css(".controls")], width, height)
   tab.press_in(stop_of("Dot", 8), "enter")
   expect are_in_view(tab, [css("#party"), css(".controls")], width, height)
+}
+
+// This is as the program wrote it before it had clean sheets.
+const missed_round = `{"tips":0,"verdict":{"accused":"Ada","stray":"Zev","answers":[]},`
+  + `"ruled_out":[],"tails":[],"hunches":[]}`
+
+const save_before_clean_sheets = `{"shift":{"number":1,"earlier":[`
+  + "{missed_round},{missed_round},{missed_round},{missed_round}"
+  + `],"current":{"tips":0,"ruled_out":["Basil","Cleo"],"tails":["Bea"],`
+  + `"hunches":[{"gold":{"pace":"slow"},"blue":{"pace":"brisk"}}]},"is_over":false},"best_stars":12}`
+
+test "an older save opens whole on a phone, where a clean sheet is taken by touch" with test_tabs {
+  set_time_limit(2m)
+  (width, height) = each((390, 800), (844, 390))
+  tab = open_blank_tab()
+  tab.add_touch_screen()
+  tab.set_frame_rate(5)
+  tab.resize(width, height)
+  tab.store(:local, "ballroom", save_before_clean_sheets)
+  tab.visit("/")
+  first_screen: List<Text> = [css("#party"), css(".controls"), "Accuse"]
+  expect are_in_view(tab, first_screen, width, height)
+  for name in ["Basil", "Cleo"] {
+    helpers.follow(tab, name)
+    expect tab.is_visible("Rule back in")
+  }
+
+  tab.tap("Notebook")
+  expect tab.texts(css("tbody td:first-child")) == ["Bea"] and tab.is_visible("2 tails left.")
+  tab.tap("Cards")
+  expect tab.texts(css(".hunch p")) == ["Amble? Bustle?"]
+  before = helpers.saved_in(tab)
+  expect before.best_stars == 12
+
+  tab.tap("Clean sheet")
+  wait(600ms)
+  expect are_in_view(tab, ["Wipe them", "Keep them"], width, height)
+  tab.tap("Wipe them")
+  wait(600ms)
+  expect are_in_view(tab, [css("#party"), css(".controls")], width, height)
+  expect tab.is_disabled("Clean sheet") and not tab.overflows_horizontally(css("html"))
+  after = helpers.saved_in(tab)
+  expect after.best_stars == 12 and after.shift.earlier == before.shift.earlier
+  expect not after.shift.current.has_notes()
 }
 
 test "the bar's three buttons fit a narrow touch screen, even with their longest words"

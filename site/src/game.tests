@@ -324,6 +324,14 @@ test "a tab whose last save failed doesn't write over the tails that another has
   expect tab.texts(css("tbody td:first-child")) == ["Mabel"]
 }
 
+test "a guest can be tailed again after a clean sheet that can't be saved, since that uses no tail" {
+  tab = open_attempt(:coffee, `{"tails":["Mabel"]}`)
+  tab.set_storage_full(true)
+  helpers.take_clean_sheet(tab)
+  for name in ["Felix", "Mabel"] { helpers.tail(tab, name) }
+  expect tails_left(tab) == "2 left" and tab.texts(css("tbody td:first-child")) == ["Mabel"]
+}
+
 test "a browser that saves nothing still has tails, since a reload loses the whole shift" {
   tab = open_blank_tab()
   tab.set_frame_rate(2)

@@ -1,5 +1,5 @@
 import math { pi }
-import test_tabs { BrowserTab, css, open_blank_tab, open_tab, wait }
+import test_tabs { BrowserTab, css, open_tab, wait }
 import ./helpers {
   badge_color, click_place, color_of, dealt, open_attempt, open_shift, pause_at, take_clean_sheet,
 }
@@ -164,4 +164,80 @@ test "any one note is enough for a clean sheet, but a tip, a highlight or a wipe
   expect tab.is_disabled("Clean sheet")
   tab.reload()
   expect tab.is_disabled("Clean sheet")
+}
+
+fn open_beside(tab: BrowserTab) -> BrowserTab {
+  other = open_tab(tab.address())
+  other.set_frame_rate(2)
+  other
+}
+
+test "the question of a clean sheet is withdrawn when another tab accuses" {
+  set_time_limit(2m)
+  tab = open_attempt(:luncheon, "\{{ambling}}")
+  other = open_beside(tab)
+  tab.click("Clean sheet")
+  expect tab.is_visible("Wipe them")
+  helpers.follow(other, "Gus")
+  other.click("Accuse")
+  wait(1s)
+  expect not tab.is_visible("Wipe them") and tab.is_visible("Right, for a rosette")
+
+  other.click("Next round")
+  helpers.follow(other, "Olga")
+  other.click("Rule out")
+  expect not tab.is_visible("Wipe them") and tab.is_visible("Afternoon tea")
+  expect ruled_out_names(tab, :tea) == ["Olga"]
+  expect helpers.saved_in(tab).shift.earlier[1].rosettes() == 1
+}
+
+test "the question of a clean sheet is withdrawn when another tab leaves, even if it comes back" {
+  set_time_limit(2m)
+  tab = open_attempt(:coffee, `{"ruled_out":["Felix"]}`)
+  other = open_beside(tab)
+  tab.click("Clean sheet")
+  other.visit("/?shift=2")
+  expect tab.is_visible("Wipe them")
+  other.click("Start it")
+  other.visit("/?shift=1")
+  for key in ["n", "x"] { other.press(key) }
+  expect not tab.is_visible("Wipe them") and ruled_out_names(tab, :coffee) == ["Felix"]
+
+  take_clean_sheet(tab)
+  expect ruled_out_names(other, :coffee).is_empty()
+}
+
+test "a clean sheet wipes nothing in a tab that has missed another's move" {
+  set_time_limit(2m)
+  judged = `{"verdict":{"accused":"Gus","stray":"Gus"},` + ambling + "}"
+  newer = each(
+    `{"shift":{"number":1,"earlier":[{}],"current":` + judged + "}}",
+    `{"shift":{"number":1,"earlier":[{},` + judged + `],"current":{"ruled_out":["Olga"]}}}`,
+    `{"shift":{"number":2,"earlier":[{}],"current":{` + ambling + "}}}",
+  )
+  tab = open_attempt(:luncheon, "\{{ambling}}")
+  pause_at(tab, 40)
+  tab.click("Clean sheet")
+  tab.store(:local, "ballroom", newer, is_heard: false)
+  tab.click("Wipe them")
+  expect tab.stored(:local, "ballroom") == newer
+
+  // Only a new round rewinds the tape.
+  expect (tab.value("Time") == "40") == tab.is_visible("Next round")
+}
+
+test "a clean sheet is still taken after another tab's tip and tail, or its own clean sheet" {
+  set_time_limit(2m)
+  tab = open_attempt(:luncheon, `{"ruled_out":["Ada"]}`)
+  other = open_beside(tab)
+  tab.press("n")
+  pause_at(tab, 40)
+  tab.click("Clean sheet")
+  other.click("Buy a tip for a star")
+  helpers.tail(other, "Gus")
+  if each(false, true) { take_clean_sheet(other) }
+  tab.click("Wipe them")
+  expect tab.is_visible("Who has the wrong badge?") and tab.value("Time") == "0"
+  expect tab.is_disabled("Clean sheet") and tab.is_visible("Worth ★★☆")
+  for either in [tab, other] { expect either.texts(css("#tails-left")) == ["2 left"] }
 }
