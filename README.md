@@ -21,7 +21,7 @@ The notebook lists them in the order tailed, with their badges, five figures and
 
 **Hunches.** You may write one for each habit that's left to spot, on a measure that hasn't been told, with a different habit for each crowd. There's one to a measure, and it can be changed or erased until the accusation. A tip erases any hunch on the measure that it tells. If that leaves too many, the one last written or changed goes. A hunch that matches both cards earns a rosette, whoever was accused. A shift has seven to win, and they never affect stars, rank or the best score.
 
-**A clean sheet.** Until the accusation, "Clean sheet" under the cards asks whether to wipe your notes for the round. That rules everyone back in, erases the hunches, even a half-written one, and empties the notebook. Nobody is followed or highlighted, and the tape returns to 0:00 at the same speed, still playing or paused, with the room in view. It costs no stars, can be had any number of times and is saved. Tips stay told and paid for. The button is disabled while there's no ruled-out guest, hunch or notebook entry.
+**A clean sheet.** Until the accusation, "Clean sheet" under the cards asks whether to wipe your notes for the round. That rules everyone back in, erases the hunches, even a half-written one, and empties the notebook. Nobody is followed or highlighted, and the tape returns to 0:00 at the same speed, still playing or paused. The page goes back to its first screen. A clean sheet costs no stars, can be had any number of times and is saved. Tips stay told and paid for. The button is disabled while there's no ruled-out guest, hunch or notebook entry.
 
 *It returns no tail,* since a round gives up three guests at most. A guest who was wiped from the notebook can be tailed again without using one, even if none is left. The notebook lists only those tailed since, in that order.
 

@@ -126,7 +126,7 @@ test "an older save opens whole on a phone, where a clean sheet is taken by touc
   expect are_in_view(tab, ["Wipe them", "Keep them"], width, height)
   tab.tap("Wipe them")
   wait(600ms)
-  expect are_in_view(tab, [css("#party"), css(".controls")], width, height)
+  expect are_in_view(tab, first_screen, width, height)
   expect tab.is_disabled("Clean sheet") and not tab.overflows_horizontally(css("html"))
   after = helpers.saved_in(tab)
   expect after.best_stars == 12 and after.shift.earlier == before.shift.earlier

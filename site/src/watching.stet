@@ -77,7 +77,7 @@ pub action offer_clean_sheet() {
   @highlighted = none
   @clean_sheets += 1
   playback.jump_to(0.0)
-  Window.scroll_into_view("room")
+  Window.scroll("html", 0, 0)
 }
 
 pub fn turn_to(chosen: Paper) { @paper = chosen }
