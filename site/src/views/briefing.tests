@@ -78,10 +78,11 @@ test "the briefing and the guide warn of look-alikes, in the same words in every
   expect tab.texts(css("dialog .look-alikes")) == [warning]
 }
 
-test "the guide explains tails and hunches" {
+test "the guide explains tails, hunches and the clean sheet" {
   tab = open_shift()
   tab.click("How to play")
   expect tab.has_text(css("#about-tails"), "three tails")
   expect tab.has_text(css("#about-hunches"), "earns a rosette")
+  expect tab.has_text(css("#about-clean-sheet"), "Tails aren’t returned")
   expect tab.has_text(css("dl.shortcuts"), "Tail")
 }

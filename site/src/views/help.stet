@@ -39,6 +39,13 @@ pub view Help() {
           "Rosettes don’t affect your stars. A tip erases a hunch on the measure that it tells, or "
           "your latest if you’re left with too many."
         </p>
+        <p id="about-clean-sheet">
+          <strong>"Clean sheet. "</strong>
+          "Lost in a bad theory? “Clean sheet”, under the cards, rules everyone back in, erases "
+          "your hunches, empties your notebook and rewinds the tape, as often as you like and for "
+          "no stars. Tips stay told and paid for. Tails aren’t returned, but a guest you’ve "
+          "tailed can be tailed again without using one."
+        </p>
         <p>
           "The tape loops, and you can take as long as you like. "
           "The right guest earns three stars, less one for each tip that you buy. "
