@@ -5,10 +5,12 @@
 .marking { display: flex; align-items: center; gap: 0.2rem; color: var(--stray); font-size: 0.8rem; }
 .marking.right { color: var(--brass); }
 
-.beside { display: grid; grid-template-columns: minmax(0, 1fr); gap: 0.25rem; --strip: var(--chosen); }
+.beside { display: grid; grid-template-columns: minmax(0, 1fr); gap: 0.25rem; }
 .beside label > * { grid-column: auto; margin: 0; }
 .beside label { grid-template-columns: auto minmax(0, 1fr); align-items: center; gap: 0.5rem; }
-.beside :global(.strip:first-of-type) { --strip: var(--stray); }
+
+.both-stops { padding-top: 0.25rem; border-top: 1px solid var(--brass-line); --strip: var(--chosen); }
+.both-stops :global(.strip:first-of-type) { --strip: var(--stray); }
 
 .comparison { padding-top: 0.25rem; border-top: 1px solid var(--brass-line); }
 .shared :global(svg) { opacity: 0.5; }

@@ -2,7 +2,7 @@
 import icons { Icon }
 import ../game
 import ../rules/habits { Aspect, differences_between }
-import ../rules/notebook
+import ../rules/notebook { Entry }
 import ../rules/round { Round }
 import ../rules/shift { Verdict }
 import ../rules/sides { Side }
@@ -11,10 +11,13 @@ import ./badge { Badge }
 import ./dot_plot { DotPlot }
 import ./figures { meaning, reading_text }
 import ./hunch_pad { Penciled }
-import ./side_by_side { SideBySide }
+import ./side_by_side { FigureTable, Strips }
 
 pub view Evidence(round: Frozen<Round>, verdict: Verdict) {
   live stray = round.guests[round.stray()]
+  live giveaways = differences_between(round.crowds)
+  live entries = shown_guests(round.stray(), watching.suspect)
+    .map(guest => notebook.entry(round.guests, round.tape, guest))
 
   <aside class="sidebar">
     <hgroup>
@@ -37,15 +40,27 @@ pub view Evidence(round: Frozen<Round>, verdict: Verdict) {
         }
       </Penciled>
     }
-    <BesideStray round={round}/>
-    for aspect in Aspect.all {
+    <BesideStray round={round} entries={@entries}/>
+    for aspect in Aspect.all.sorted_by(aspect => not @giveaways.has(aspect)) {
       <Comparison round={round} aspect={aspect}/>
     }
     <small class="muted">"Each mark is a guest. A crowd’s figure is its average."</small>
+    if watching.suspect is some(chosen) {
+      // The stray is always in the spotlight, so their stops leave the chosen guest beside them.
+      <div class="both-stops">
+        <Strips entries={@entries} on.choose={watching.watch_from(chosen, value.1)}/>
+      </div>
+    }
   </aside>
 }
 
-view BesideStray(round: Frozen<Round>) {
+// The guests whose figures and stops are shown.
+fn shown_guests(stray: Int, chosen: Int?) -> List<Int> {
+  guest = chosen else return []
+  if guest == stray { [stray] } else { [stray, guest] }
+}
+
+view BesideStray(round: Frozen<Round>, entries: List<Entry>) {
   <section class="beside">
     <label>
       <span>"Beside {round.guests[round.stray()].name}"</span>
@@ -60,15 +75,7 @@ view BesideStray(round: Frozen<Round>) {
         }
       </select>
     </label>
-    if watching.suspect is some(chosen) {
-      shown: List<Int> = if chosen == round.stray() { [chosen] } else { [round.stray(), chosen] }
-
-      // The stray is always in the spotlight, so their stops leave the chosen guest beside them.
-      <SideBySide
-        entries={shown.map(guest => notebook.entry(round.guests, round.tape, guest))}
-        on.choose={watching.watch_from(chosen, value.1)}
-      />
-    }
+    if not entries.is_empty() { <FigureTable entries={entries}/> }
   </section>
 }
 

@@ -27,17 +27,18 @@ test "the reveal gives the stray's figures beside those of both crowds" {
   expect tab.texts(css("h2"))
     == ["{stray.name} belongs with the {Level.coffee.conventions(1).of(stray.badge.other())}"]
   expect tab.is_visible("Despite the {Level.coffee.conventions(1).of(stray.badge)} badge")
-  expect tab.texts(css(".stray .figure")) == figures(round, i => i == round.stray())
 
   differing =
     Aspect.all.filter(aspect => round.crowds.gold.words(aspect) != round.crowds.blue.words(aspect))
+  order = differing + Aspect.all.filter(aspect => not differing.has(aspect))
+  strays = figures(round, i => i == round.stray())
+  expect tab.texts(css(".stray .figure")) == order.map(aspect => strays[Int(aspect)])
   expect unlisted_differences(round).is_empty()
-  expect tab.texts(css(".finding")) == Aspect.all.map(
-    aspect => Text(if differing.has(aspect) { "Giveaway" } else { "Shared habit" })
-  )
+  expect tab.texts(css(".finding"))
+    == order.map(aspect => Text(if differing.has(aspect) { "Giveaway" } else { "Shared habit" }))
   for side in Side.all {
-    expect tab.texts(css(".{side.name} .figure"))
-      == figures(round, i => i != round.stray() and round.guests[i].badge == side)
+    averages = figures(round, i => i != round.stray() and round.guests[i].badge == side)
+    expect tab.texts(css(".{side.name} .figure")) == order.map(aspect => averages[Int(aspect)])
     expect tab.texts(css(".{side.name} .habit"))
       == differing.map(aspect => round.crowds.of(side).words(aspect))
   }
@@ -233,4 +234,32 @@ test "after a right pick nobody is chosen, and the stray isn't put beside themse
   expect rows(tab).is_empty()
   tab.type(css("#chosen"), "Mabel")
   expect rows(tab).size == 1 and stops_of(tab, "Mabel").size == 4
+}
+
+test "after a miss the giveaways come first and are in view, and the stops come last" {
+  set_time_limit(2m)
+  tab = open_level(:gala)
+  tab.resize(1366, 768)
+  helpers.follow(tab, "Dot")
+  tab.click("Accuse")
+  expect not tab.is_visible("Clean sheet")
+  expect tab.texts(css(".comparison h3")).map(title => Text(title.cut(' ').0))
+    == ["Pauses", "Pace", "Spacing", "Company", "Route"]
+  boxes = tab.bounding_boxes(css(".comparison, .strip"))
+  for i in 1..boxes.size { expect boxes[i - 1].y < boxes[i].y }
+  for box in tab.bounding_boxes(css(".comparison"))[..2] {
+    expect is_within(box, BoundingBox { x: 0.0, y: 0.0, width: 1366.0, height: 768.0 })
+  }
+
+  expect tab.bounding_box(css(".comparison.route")).y < tab.bounding_boxes(css(".strip"))[0].y
+  expect rows(tab) == ["Dev 1.24 m 19.0 s 2.0 57% 2.1 m/s", "Dot 0.88 m 5.7 s 2.0 35% 1.2 m/s"]
+  expect stops_of(tab, "Dev").size == 5 and stops_of(tab, "Dot").size == 8
+
+  // The stops are far down now, and choosing one still leaves the room in view.
+  for (width, height) in [(1366, 768), (390, 800), (844, 390)] {
+    tab.resize(width, height)
+    tab.click(stop_of("Dot", 8))
+    room = tab.bounding_box(css("#party"))
+    expect -0.5 <= room.y <= F64(height) - room.height + 0.5
+  }
 }

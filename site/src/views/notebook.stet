@@ -1,7 +1,7 @@
 // The guests that the player has tailed.
 import ../game
 import ../watching
-import ./side_by_side { SideBySide }
+import ./side_by_side { FigureTable, Strips }
 
 pub view Notebook() {
   live has_wiped = not game.progress.current.wiped_tails.is_empty()
@@ -18,7 +18,8 @@ pub view Notebook() {
         }
       </p>
     } else {
-      <SideBySide entries={watching.entries} on.choose={watching.watch_from(value.0, value.1)}/>
+      <FigureTable entries={watching.entries}/>
+      <Strips entries={watching.entries} on.choose={watching.watch_from(value.0, value.1)}/>
     }
     if game.verdict is none {
       <p class="muted">

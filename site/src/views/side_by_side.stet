@@ -35,8 +35,7 @@ fn line_for(entry: Entry) -> Line {
   }
 }
 
-// `on.choose` is sent the guest, and the second at which the chosen stop starts.
-pub view SideBySide(entries: List<Entry>, on.choose: (Int, F64)) {
+pub view FigureTable(entries: List<Entry>) {
   live columns = [data_table.column("name", "Guest", sortable: false)] + Aspect.all.map(
     aspect => data_table.column(aspect.name, aspect.title, sortable: false, numeric: true)
   )
@@ -53,6 +52,12 @@ pub view SideBySide(entries: List<Entry>, on.choose: (Int, F64)) {
       }
     </data_table.Table>
     <small class="muted">"Route is {meaning(:route)}."</small>
+  </div>
+}
+
+// `on.choose` is sent the guest, and the second at which the chosen stop starts.
+pub view Strips(entries: List<Entry>, on.choose: (Int, F64)) {
+  <div class="side-by-side">
     for entry in entries {
       <Strip entry={entry} on.choose={on.choose((entry.guest, value))}/>
     }
