@@ -107,7 +107,9 @@ pub fn open_attempt(level: Level, attempt: Str, by_touch: Bool = false) -> Brows
 }
 
 // Each tag is on the canvas and clear of the others, and a name is clear of everyone who is named.
-pub fn expect_tags_clear(camera: Camera, wanted: [Tag]) {
+// No tag of any kind is over a guest at one of the pixels in `never_covered`.
+pub fn expect_tags_clear(camera: Camera, wanted: [Tag], never_covered: List<Vector> = []) {
+  named = wanted.filter_map(tag => tag.bearer)
   plates = tags.arrange(camera, wanted, text => 7.0 * F64(text.size))
   expect plates.size == wanted.size
   for i, plate in plates {
@@ -119,8 +121,8 @@ pub fn expect_tags_clear(camera: Camera, wanted: [Tag]) {
         or other.left >= plate.left + plate.width
     }
 
-    if wanted[i].bearer is none { continue }
-    for guest in wanted.filter_map(tag => tag.bearer) {
+    guests = if wanted[i].bearer is none { copy never_covered } else { named + never_covered }
+    for guest in guests {
       nearest = Vector {
         x: guest.x.clamp(plate.left, plate.left + plate.width),
         y: guest.y.clamp(plate.top, plate.top + 20.0),

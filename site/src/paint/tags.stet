@@ -11,7 +11,13 @@ const padding = 7.0
 const gap = 2.0
 
 // `middle` is where the tag would best go, and `bearer` is where the guest that it names is.
-pub data Tag { text: Text, color: Text, middle: Vector, bearer: Vector? = none }
+pub data Tag {
+  text: Text,
+  color: Text,
+  middle: Vector,
+  bearer: Vector? = none,
+  is_singled_out: Bool = false,  // Whether even a label that names nobody keeps off this guest.
+}
 
 // Where a tag does go, or a patch that it has to keep off.
 pub data Plate { left: F64, top: F64, width: F64, height: F64 = tag_height }
@@ -48,25 +54,30 @@ fn paint_leader(pen: Pen, camera: Camera, tag: Tag, plate: Plate) {
 
 fn guest_radius(camera: Camera) -> F64 { marks.halo_radius * camera.pixels_per_meter() }
 
-// Each tag makes way for those before it, and a name also keeps off every guest who is named.
+// Each tag makes way for those before it, and for the guests who are singled out. A name also keeps
+// off every guest who is named.
 pub fn arrange(camera: Camera, tags: [Tag], text_width: fn(Str) -> F64) -> List<Plate> {
+  named = bearer_patches(camera, tags)
+  singled_out = bearer_patches(camera, tags.filter(tag => tag.is_singled_out))
+  var plates = List<Plate>()
+  for tag in tags {
+    width = text_width(tag.text) + 2.0 * padding
+    wanted = Plate { left: tag.middle.x - width / 2.0, top: tag.middle.y - tag_height / 2.0, width }
+    taken = (copy plates) + (if tag.bearer is none { copy singled_out } else { copy named })
+    plates.push(nearest_clear(camera, wanted.on_canvas(camera), taken))
+  }
+
+  plates
+}
+
+fn bearer_patches(camera: Camera, tags: [Tag]) -> List<Plate> {
   radius = guest_radius(camera)
-  bearers = tags.filter_map(tag => tag.bearer).map(at => Plate {
+  tags.filter_map(tag => tag.bearer).map(at => Plate {
     left: at.x - radius,
     top: at.y - radius,
     width: 2.0 * radius,
     height: 2.0 * radius,
   })
-
-  var plates = List<Plate>()
-  for tag in tags {
-    width = text_width(tag.text) + 2.0 * padding
-    wanted = Plate { left: tag.middle.x - width / 2.0, top: tag.middle.y - tag_height / 2.0, width }
-    taken = if tag.bearer is none { copy plates } else { (copy plates) + (copy bearers) }
-    plates.push(nearest_clear(camera, wanted.on_canvas(camera), taken))
-  }
-
-  plates
 }
 
 // Tries the places that are just beside the plates already taken. If none is clear, it gives the

@@ -41,7 +41,8 @@ fn stops_reached(round: Round, guest: Int, frame: Int) -> List<Stop> {
   measures.stops(round.tape, guest).filter(stop => stop.arrived <= frame)
 }
 
-// The stops come first, so that their labels stay put as the names go by.
+// The stops come first, so that their labels stay put as the names go by. They step aside only
+// for the stray and the chosen guest.
 fn labels(camera: Camera, round: Round, stops: [Stop], accused: Str, shot: Shot) -> List<Tag> {
   (stray, poses) = (round.guests[round.stray()], round.tape.poses_at(shot.seconds))
   var found = group_by_spot(stops).map(visits => Tag {
@@ -55,13 +56,15 @@ fn labels(camera: Camera, round: Round, stops: [Stop], accused: Str, shot: Shot)
     found.push(Tag { text: "Start", color: ink, middle: camera.to_screen(stray.start) })
   }
 
-  found.push(name_tag(camera, poses[round.stray()].place, stray.name, tag_color))
+  stray_tag = name_tag(camera, poses[round.stray()].place, stray.name, tag_color)
+  found.push(Tag { ..stray_tag, is_singled_out: true })
   for guest in shot.named() {
     if guest == round.stray() { continue }
     name = round.guests[guest].name
     text = if name == accused { "{name}, your pick" } else { copy name }
     color = if guest == shot.suspect { chosen_tag_color } else { ink }
-    found.push(name_tag(camera, poses[guest].place, text, color))
+    tag = name_tag(camera, poses[guest].place, text, color)
+    found.push(Tag { ..tag, is_singled_out: guest == shot.suspect })
   }
 
   found

@@ -1,6 +1,7 @@
 import test_tabs { BrowserTab, TestColor, css, wait }
 import ../helpers { accuse, an_innocent, color_of, dealt, expect_tags_clear, open_shift, pause_at }
 import ../rules/levels { Level, ShiftNumber }
+import ../rules/vector { polar }
 
 test "nobody covers a stop's label as the tape plays" with test_tabs {
   set_time_limit(2m)
@@ -9,12 +10,33 @@ test "nobody covers a stop's label as the tape plays" with test_tabs {
   wait(3s)
   box = tab.bounding_box(css("#party"))
   camera = Camera { width: box.width, height: box.height }
-  spots = group_by_spot(measures.stops(round.tape, round.stray()))
+  stops = measures.stops(round.tape, round.stray())
   for seconds in 0..=90 by 6 {
     pause_at(tab, seconds)
-    for visits in spots {
+    shot = Shot {
+      seconds: F64(seconds),
+      suspect: an_innocent(round),
+      hovered: none,
+      tailed: [],
+      ruled_out: Set(),
+      highlighted: none,
+    }
+
+    wanted = labels(camera, round, stops, round.guests[an_innocent(round)].name, shot)
+    plates = tags.arrange(camera, wanted, text => 7.0 * F64(text.size))
+    for i, visits in group_by_spot(stops) {
+      // A label stays by its stop, unless the stray or the chosen guest is in the way.
+      usual = label_middle(camera, visits[0])
+      middle = Vector { x: plates[i].left + plates[i].width / 2.0, y: plates[i].top + 10.0 }
+      radius = marks.halo_radius * camera.pixels_per_meter()
+      is_in_way = [round.stray(), an_innocent(round)].any(guest => {
+        offset = camera.to_screen(round.tape.frames[10 * seconds][guest].place) - usual
+        offset.x.abs() < radius + plates[i].width / 2.0 and offset.y.abs() < radius + 10.0
+      })
+
+      expect (middle.distance_to(usual) > 0.001) == is_in_way
+
       // These pixels are inside the label, and clear of its lettering.
-      middle = label_middle(camera, visits[0])
       for (x, y) in [(-9.0, -8.0), (9.0, -8.0), (-9.0, 8.0), (9.0, 8.0)] {
         expect tab.color_at(css("#party"), middle.x + x, middle.y + y)
           == TestColor { r: 36, g: 26, b: 34, a: 255 }
@@ -23,7 +45,24 @@ test "nobody covers a stop's label as the tape plays" with test_tabs {
   }
 }
 
-test "in any reveal, each label is on the canvas and clear of the others" (
+test "on a phone, the label of an earlier stop hides none of the stray" with test_tabs {
+  set_time_limit(2m)
+  round = dealt(:gala)
+  tab = helpers.open_attempt(:gala, `{}`, by_touch: each(false, true))
+  tab.resize(390, 800)
+  helpers.follow(tab, "Dot")
+  tab.click("Accuse")
+  wait(3s)
+  pause_at(tab, 30)
+
+  // Dev's partner stands below him, and the rest of his halo is bare.
+  dev = round.tape.frames[300][round.stray()].place
+  for step in -4..=4 {
+    expect color_of(tab, dev - polar(0.35 * F64(step), 0.52)).g > 200
+  }
+}
+
+test "in any reveal, each label is on the canvas, and clear of the others and of both guests" (
   shift: ShiftNumber,
   level: Level,
 ) {
@@ -43,7 +82,10 @@ test "in any reveal, each label is on the canvas and clear of the others" (
       }
 
       wanted = labels(camera, round, stops, round.guests[an_innocent(round)].name, shot)
-      expect_tags_clear(camera, wanted)
+      both = [round.stray(), an_innocent(round)].map(
+        guest => camera.to_screen(round.tape.frames[frame][guest].place)
+      )
+      expect_tags_clear(camera, wanted, never_covered: both)
     }
   }
 }
