@@ -4,7 +4,7 @@ A people-watching game. A hotel has booked two conventions into one ballroom, an
 
 Watch the 90-second tape, which you can pause, scrub and speed up. Click a guest to follow them, rule out those who fit in, and accuse the one who doesn't. The reveal draws the stray's trail, and compares their spacing, pauses, company, route and pace with both crowds. "How to play" lists the keys. T, X and K act once for each press, and the others repeat while they're held.
 
-A shift has five rounds, which grow from 14 guests to 30 while the crowds grow more alike. The right guest earns three stars, less one for each tip that you buy. Your shift, with its tails, hunches and ruled-out guests, and your best score are kept in the browser. At the end you can copy a link that gives a friend the same five rounds.
+A shift has five rounds, which grow from 14 guests to 30 while the crowds grow more alike. The right guest earns three stars, less one for each tip that you buy. Your shift, with its tails, notebook, hunches and ruled-out guests, and your best score are kept in the browser. At the end you can copy a link that gives a friend the same five rounds.
 
     stet run --watch    # serves the page
     stet test           # needs Node 22.15 or later, and Chromium
@@ -25,7 +25,7 @@ The notebook lists them in the order tailed, with their badges, five figures and
 
 *It returns no tail,* since a round gives up three guests at most. A guest who was wiped from the notebook can be tailed again without using one, even if none is left. The notebook lists only those tailed since, in that order.
 
-If another tab accuses or leaves the round, the question is withdrawn. After that tab's other moves it stays open, and wipes the notes as they then are. Each tab has its own tape, followed guest and highlight, and only those of the tab that asked are reset.
+If another tab accuses or leaves the round, the question is withdrawn. After that tab's other moves it stays open, and wipes the notes as they then are. Each tab has its own tape, followed guest and highlight, and only those of the tab that asked are reset. A tab that has missed another's move wipes nothing, and just catches up. If the browser can't save, a reload brings the notes back.
 
 **After the accusation** you can choose any guest, to see their figures, stops and trail beside the stray's. Click them, use N and P, or pick them from the list. A wrong pick starts out chosen. Their trail is green and dashed, and the plots ring them. Choosing one of the stray's stops there moves the tape, and leaves that guest chosen.
 
@@ -71,7 +71,7 @@ To keep their company, guests wait up to ten seconds for a circle to fill before
 
 Crowds that would seldom show their company aren't booked together. Pairs never meet rings of three. Where company is on the cards, rings of three never have brief pauses, and only pairs may amble along the walls. It's tested that each level's cards have all three kinds of company in at least a tenth of its rounds. Rings of three are on them in about 23%.
 
-**The reveal's words.** It's proved that a habit is a "Giveaway" just when the cards differ in it. Otherwise it's "Not on the cards" if the crowds' averages are more than a noticeable gap apart, and a "Shared habit" if they aren't. That goes by the averages to the nearest millionth, and not by the rounded figures. It's only tested that the page shows those words, and that the stray's figure is over their mark, whole and clear of the others.
+**The reveal's words.** It's proved that a habit is a "Giveaway" just when the cards differ in it. Otherwise it's "Not on the cards" if the crowds' averages are more than a noticeable gap apart, and a "Shared habit" if they aren't. That goes by the averages to the nearest millionth, and not by the rounded figures. It's only tested that the page shows those words and puts the giveaways first, and that the stray's figure is over their mark, whole and clear of the others.
 
 **Clothing and starting position never betray the answer.** The guests are named, dressed, badged and placed by code that doesn't know the stray, and the stray and the crowds' habits are two more separate draws.
 
@@ -82,11 +82,13 @@ Crowds that would seldom show their company aren't booked together. Pairs never 
 
 **Tips.** It's proved that a crowd's card has its own habits and never the other's, and that a tip costs a star just when it adds one to the count of habits told. That a round has as many differing habits as its level says, and that the page shows each card under the right name, are only tested.
 
-**Tails.** It's proved that a round never holds more than three, that tailing adds a guest just when they're new, a tail is left and nobody has been accused, and that it changes nothing else. No other move in a round changes them, and the next round starts with none. The compiler lets only watching.stet and the reveal make a notebook entry, from code that can't ask who the stray is. It's only tested that the page makes entries for the tailed guests alone, and that reloads, links and second tabs return no tail. A browser has no lock on its storage, so two tabs that save within a few milliseconds could get past that.
+**Tails.** It's proved that a round never uses more than three, and that one is used just when the guest is new, a tail is left and nobody has been accused. That guest, or a wiped one who is tailed again, becomes the notebook's last entry, and nothing else changes. The notebook lists only guests that a tail was used on. No other move in a round changes the tails, not even a clean sheet, and the next round starts with none. The compiler lets only watching.stet and the reveal make a notebook entry, from code that can't ask who the stray is. It's only tested that the page makes entries for the listed guests alone, and that reloads, links and second tabs return no tail. A browser has no lock on its storage, so two tabs that save within a few milliseconds could get past that.
 
 **Stops.** Given the size of a guest's chat in each frame of a stop, it's proved that the commonest is chosen, with time alone left out and a tie going to the larger. Finding the stops and those sizes is only tested, against the plain model.
 
 **Hunches.** It's proved that a round under way never has two on one measure, or more than it has habits left to spot, and that none changes after the accusation. Given the measures that have been told, it's proved which hunch is written, and which ones a tip erases. It's proved that the list of right answers has just the hunches whose two habits match the cards, that a round's rosettes count its hunches on the verdict's list, and that stars depend on neither. It's only tested that the page passes those rules the right measures and list, offers the habits that a card can show, adds up the rosettes, and hints at nothing beforehand.
+
+**A clean sheet.** It's proved that before the accusation it leaves no ruled-out guest, hunch or notebook entry, and changes nothing else in the shift: not its number, round, tips, tails, stars or earlier results. An accusation straight after it earns no rosette, and after the accusation it does nothing. It's also proved that the page takes one only after a question has been answered yes. It's only tested that it's saved and leaves the best score alone, that it resets the tape and the room, when the button is disabled, and what happens with a second tab.
 
 **Look-alikes.** An innocent guest may resemble the other crowd in the habits that you've been told. The briefing and "How to play" warn of that, in the same words in every round, which is only tested.
 
@@ -94,7 +96,7 @@ Crowds that would seldom show their company aren't booked together. Pairs never 
 
 **Scoring.** It's proved that a round's first accusation stands, that a round can't be skipped, and that no tip can be bought after the accusation. It's also proved that ruling a guest out changes no score, that moving on keeps every result, and that the total is three stars, less the tips, for each round in which the accused has the stray's name. That no two guests share a name is only tested. A save that was edited by hand is trusted if it can be read, whatever best score it gives.
 
-All that the page draws, saves and does with a click or a key is only tested. That includes ignoring a move from a tab that has missed another tab's. Page tests read back its figures, its plots and pixels of the canvas, and check that the room fits windows from 320 pixels wide or 360 high. It's tested that the canvas's labels don't cover each other, and that a name covers no guest who is named, but their lettering was checked by eye.
+All that the page draws, saves and does with a click or a key is only tested. That includes ignoring a move from a tab that has missed another tab's. Page tests read back its figures, its plots and pixels of the canvas, and check that the room fits windows from 320 pixels wide or 360 high. It's tested that the canvas's labels don't cover each other, that a name covers no guest who is named, and that none covers the stray or the chosen guest, but their lettering was checked by eye.
 
 ## The code
 
