@@ -49,6 +49,8 @@ Three cases that the notebook's ticket left open:
 
 ## The rules that it keeps
 
+The proofs cover how a round is dealt, and what each move does to a shift. That a click or a key makes the right move is only tested, and so is all that the page draws and saves. So no proof covers a reload, a link or a second tab. REVIEWS.md lists the known faults.
+
 **Exactly one guest wears the wrong badge.** It's proved that in every round the simulation is given the other crowd's habits for one guest, and their own crowd's for everyone else. How it moves them is only tested.
 
 **A round is used only if the stray measures closer to the other crowd.** This is checked on every deal: each round is simulated and judged before it's shown, and simulated again if it fails. It's proved that no round gets past that check without these being true:
@@ -82,21 +84,35 @@ Crowds that would seldom show their company aren't booked together. Pairs never 
 
 **Tips.** It's proved that a crowd's card has its own habits and never the other's, and that a tip costs a star just when it adds one to the count of habits told. That a round has as many differing habits as its level says, and that the page shows each card under the right name, are only tested.
 
-**Tails.** It's proved that a round never uses more than three, and that one is used just when the guest is new, a tail is left and nobody has been accused. That guest, or a wiped one who is tailed again, becomes the notebook's last entry, and nothing else changes. The notebook lists only guests that a tail was used on. No other move in a round changes the tails, not even a clean sheet, and the next round starts with none. The compiler lets only watching.stet and the reveal make a notebook entry, from code that can't ask who the stray is. It's only tested that the page makes entries for the listed guests alone, and that reloads, links and second tabs return no tail. A browser has no lock on its storage, so two tabs that save within a few milliseconds could get past that.
+**Tails.** It's proved that:
+
+- A round uses three at most. One is used just when the guest hasn't been tailed before, a tail is left and nobody has been accused.
+- That guest, or a wiped one who is tailed again, goes last in the notebook, and nothing else changes.
+- The notebook lists only guests that a tail was used on.
+- No other move returns a tail, not even a clean sheet, and the next round starts with none used.
+
+The compiler lets only watching.stet and the reveal make a notebook entry, from code that can't ask who the stray is. It's only tested that the page makes entries for the listed guests alone, and that a reload, a second tab or a link to the shift under way returns no tail. Leaving by a link and coming back does give the same round three new ones. Two tabs that save within a few milliseconds could also get an extra tail, since a browser has no lock on its storage.
 
 **Stops.** Given the size of a guest's chat in each frame of a stop, it's proved that the commonest is chosen, with time alone left out and a tie going to the larger. Finding the stops and those sizes is only tested, against the plain model.
 
-**Hunches.** It's proved that a round under way never has two on one measure, or more than it has habits left to spot, and that none changes after the accusation. Given the measures that have been told, it's proved which hunch is written, and which ones a tip erases. It's proved that the list of right answers has just the hunches whose two habits match the cards, that a round's rosettes count its hunches on the verdict's list, and that stars depend on neither. It's only tested that the page passes those rules the right measures and list, offers the habits that a card can show, adds up the rosettes, and hints at nothing beforehand.
+**Hunches.** It's proved that:
 
-**A clean sheet.** It's proved that before the accusation it leaves no ruled-out guest, hunch or notebook entry, and changes nothing else in the shift: not its number, round, tips, tails, stars or earlier results. An accusation straight after it earns no rosette, and after the accusation it does nothing. It's also proved that the page takes one only after a question has been answered yes. It's only tested that it's saved and leaves the best score alone, that it resets the tape and the room, when the button is disabled, and what happens with a second tab.
+- A round never has two hunches on one measure, or more than it has habits left to spot, and none changes after the accusation.
+- Hunches are written, and erased by a tip, as "The notebook" says above.
+- The right answers are just the hunches whose two habits match the cards.
+- Each hunch among the answers earns one rosette, and stars depend on neither hunches nor rosettes.
+
+It's only tested that the page gives those rules the measures that have been told and this round's answers. Tests also check that it offers the habits that a card can show, adds up the rosettes, and hints at nothing beforehand.
+
+**A clean sheet.** It's proved that before the accusation it leaves no ruled-out guest, hunch or notebook entry, and changes nothing else in the shift: not its number, round, tips, tails, stars or earlier results. An accusation straight after it earns no rosette, and after the accusation it does nothing. It's also proved that the page's step for a clean sheet runs only after a question has been answered. That "Wipe them" is the answer that wipes, and that no other button wipes your notes, are only tested. Tests also check that it leaves the best score alone, that it resets the tape and the room, and when the button is disabled.
 
 **Look-alikes.** An innocent guest may resemble the other crowd in the habits that you've been told. The briefing and "How to play" warn of that, in the same words in every round, which is only tested.
 
-**The best score.** A shift counts toward it from its fifth accusation, whether or not you press "Finish the shift". A shift that you replay by its link counts too. It's proved that after any move, or a change of shift, the best score is the highest of what it was and the stars of a shift that has had its fifth accusation. That covers an older save from the fifth reveal.
+**The best score.** A shift counts toward it from its fifth accusation, whether or not you press "Finish the shift". A shift that you replay by its link counts too. It's proved that a move never lowers the best score, and raises it just when a shift with five accusations has more stars. That covers an older save from the fifth reveal. That a new shift or a link carries the best score over is only tested. A save that can't be read starts it again at 0.
 
-**Scoring.** It's proved that a round's first accusation stands, that a round can't be skipped, and that no tip can be bought after the accusation. It's also proved that ruling a guest out changes no score, that moving on keeps every result, and that the total is three stars, less the tips, for each round in which the accused has the stray's name. That no two guests share a name is only tested. A save that was edited by hand is trusted if it can be read, whatever best score it gives.
+**Scoring.** It's proved that a round's first accusation stands, that a round can't be skipped, and that no tip can be bought after the accusation. It's also proved that ruling a guest out changes no score, and that moving on keeps every result. An accusation is recorded as two names, your pick's and the stray's, and it's proved that each round in which they match adds three stars, less its tips. That the page records the right two names, and that no two guests share one, are only tested. If the browser can't save, a reload undoes the accusation and lets you make another. A save that was edited by hand is trusted if it can be read, whatever best score it gives.
 
-All that the page draws, saves and does with a click or a key is only tested. That includes ignoring a move from a tab that has missed another tab's. Page tests read back its figures, its plots and pixels of the canvas, and check that the room fits windows from 320 pixels wide or 360 high. It's tested that the canvas's labels don't cover each other, that a name covers no guest who is named, and that none covers the stray or the chosen guest, but their lettering was checked by eye.
+**The page.** Tests check that it ignores a move from a tab that has missed another tab's. They read back its figures, its plots and pixels of the canvas, and check that the room fits windows from 320 pixels wide or 360 high. It's tested, in a few sizes of room, that the canvas's labels don't cover each other, that a name covers no guest who is named, and that none covers the stray or the chosen guest, but their lettering was checked by eye.
 
 ## The code
 
