@@ -39,3 +39,41 @@ I played the page in Chromium, by mouse, keys and touch, in some twenty sizes of
 - **A half-written hunch is lost by a look at the notebook.** Choose a measure and one habit, press "Notebook" and then "Cards", and the form is gone.
 
 README.md also names a race between two tabs' saves. Six tries at tailing in both at once gave no fourth guest.
+
+## 2027-01-08, at 8cd3872
+
+This one looked where the first didn't. The code is the same, so the first review's bugs are still open.
+
+I dealt all 60,000 rounds of shifts 1 to 9,000 and 997,000 to 999,999, and went through every guest's figures and stops. No party was canceled, and no innocent guest's rounded figures were nearer the other crowd in every giveaway. The stray was spread evenly over the badges and the guest list.
+
+In Chromium I tried the released page with high contrast, larger text, storage blocked, a restart of the graphics process, and double clicks on a processor slowed twenty times. I also tried Back and Forward, odd links, the keys after using each control and behind dialogs, long convention names in 24 sizes of window, and whether a trail's labels stay by their own stops. I saw no wrong stray, figure, star or rosette, and no lost work.
+
+### Bugs, worst first
+
+**1. The ballroom vanishes when the browser's graphics restart.**
+- *Input:* Open `/?shift=1` in Chromium with an accelerated canvas, and restart its graphics process, as a driver's reset would. I used DevTools' `Browser.crashGpuProcess`, with `--use-gl=angle --use-angle=swiftshader --enable-unsafe-swiftshader --ignore-gpu-blocklist --enable-gpu-rasterization`.
+- *Right:* The room comes back with the guests. A route is judged by the buffet and the walls.
+- *Seen:* The guests play on over the page's dark background, with no floor, walls or buffet. It's still so at Luncheon, after accusing Mabel. Resizing the window brings the room back.
+
+**2. In high contrast, every badge outside the room is invisible.**
+- *Input:* Turn on forced colors, as a Windows contrast theme does. I used DevTools' emulation of `forced-colors: active`. Open `/?shift=1`, and accuse Felix.
+- *Right:* Each card shows its crowd's badge, and the reveal shows which crowd a figure belongs to. The game is to match badges with habits.
+- *Seen:* There's a blank in place of each badge, though the guests in the room still wear gold and blue. Neither card shows which is its own, so you have to find out by "Highlight" or by following someone. At the reveal, the legend has no key for the plots' marks, and "0.91 m" and "1.52 m" have neither a badge nor a crowd's name.
+
+**3. With the browser's text set larger, the tape's slider disappears.**
+- *Input:* Set Chromium's font size to "Very large", which is 24 pixels, and open `/?shift=1` at 960 by 1000. Press N.
+- *Right:* The tape can be scrubbed, as README.md says, and no button covers a card.
+- *Seen:* The slider is 0 pixels wide, "Accuse" lies over the Mimes' card, and the room is only 297 by 194. The slider is also gone at 640 by 360 with "Large", which is 20 pixels.
+
+**4. On a phone 360 pixels wide, each round opens with no sign of the cards.**
+- *Input:* Open a round on a touch screen of 360 by 700, 740, 780 or 800, with nobody followed.
+- *Right:* "Cards" and "Notebook" are in view, as they are at 390 by 800. README.md puts them one tap away, except in windows under about 660 high.
+- *Seen:* The suspect's bar takes four lines of text, and both words are below the screen's edge, with only the tops of their letters showing. So a new player is told to pick a guest without seeing that there are cards. They come into view once a guest is followed. The wrapping depends on the font.
+
+### Gaps, for the owner to decide
+
+- **The told habits give away which hunches can't be right.** They're always the first in the order spacing, pauses, company, route, pace. Shift 5's Luncheon tells pauses and company, so the two left must be route and pace, though the form offers spacing first. A third of Luncheons and Afternoon teas, and half of Cocktail hours, rule out a measure in that way. README.md says that nothing hints whether a hunch is right.
+- **A finished shift's own link shows its answers, and doesn't replay it.** Finish shift 1, and open `/?shift=1`. You get the report again, with all five strays' names. So a friend on the same browser is shown the answers. README.md speaks of "a shift that you replay by its link".
+- **A damaged link is ignored without a word.** `/?shift=5.` and `/?shift=5)` open your own shift. The page doesn't show a shift's number, so you may think that you're playing your friend's.
+- **A stray's stops needn't show the company that gives them away.** In shift 12's gala, Suki belongs with those who "Form rings of three", and all four of Suki's stops say "chat of 2". In 276 of the 60,000 rounds, no stop of the stray's has the company on their real crowd's card. In shift 997736's Afternoon tea, every one of Milo's has the company on the card of the badge that Milo wears.
+- **A brief pause can be longer than another round's long one.** README.md says 6 to 8 seconds, and 14 to 17. That's so over all rounds, but one crowd's average runs from 4.3 to 13.3 seconds for "Say hello and move on", and from 11.9 to 21.8 for "Settle in for long chats". Over half of the brief ones are outside README.md's range, such as 10.7 s at shift 1's Luncheon. The notebook gives no average to compare with.
