@@ -170,6 +170,67 @@ test "a tab that can't save isn't taken to be out of date" {
   expect tab.is_visible("Luncheon")
 }
 
+// Felix is ruled out and saved. Jun is ruled out while storage is full, and then it's freed.
+fn open_with_unsaved_move() -> BrowserTab {
+  tab = open_shift()
+  helpers.rule_out(tab, "Felix")
+  tab.set_storage_full(true)
+  helpers.rule_out(tab, "Jun")
+  tab.set_storage_full(false)
+  tab.click("Dismiss")
+  tab
+}
+
+test "a tab whose save failed catches up with another's move, and then saves as usual" {
+  set_time_limit(2m)
+  tab = open_with_unsaved_move()
+  other = helpers.open_beside(tab)
+  helpers.rule_out(other, "Rosa")
+  other.close()
+  helpers.follow(tab, "Mabel")
+  tab.click("Accuse")
+  test_tabs.wait(1s)
+  tab.click("Next round")
+  tab.reload()
+  expect tab.is_visible("Luncheon") and tab.is_visible("★ 3")
+  expect helpers.saved_in(tab).shift.earlier[0].ruled_out == ["Felix", "Rosa"]
+}
+
+test "a tab whose save failed gets no second guess after another's accusation" {
+  set_time_limit(2m)
+  tab = open_with_unsaved_move()
+  helpers.follow(tab, "Mabel")
+  if each(true, false) {
+    other = helpers.open_beside(tab)
+    helpers.follow(other, "Rosa")
+    other.click("Accuse")
+    expect not tab.is_visible("Accuse")
+  } else {
+    judged = `{"shift":{"number":1,"current":{"verdict":{"accused":"Rosa","stray":"Mabel"}}}}`
+    tab.store(:local, "ballroom", judged, is_heard: false)
+    tab.click("Accuse")
+  }
+
+  for _ in 0..2 {
+    expect tab.texts(css("#verdict strong")) == ["Rosa is most offended. It was Mabel."]
+    expect tab.is_visible("★ 0")
+    tab.reload()
+  }
+}
+
+test "if no other tab has moved, the next move saves all those that couldn't be saved" {
+  set_time_limit(2m)
+  tab = open_shift()
+  helpers.rule_out(tab, "Felix")
+  tab.set_storage_full(true)
+  for name in ["Jun", "Lupe"] { helpers.rule_out(tab, name) }
+  tab.set_storage_full(false)
+  if each(false, true) { helpers.open_beside(tab).close() }
+  helpers.rule_out(tab, "Milo")
+  tab.reload()
+  expect helpers.ruled_out_names(tab, :coffee) == ["Felix", "Jun", "Lupe", "Milo"]
+}
+
 fn saved_best(tab: BrowserTab) -> Int? {
   json.try_decode<Saved>(try tab.stored(:local, "ballroom"))?.best_stars
 }

@@ -1,7 +1,7 @@
 // What the page tests share. They all play the same shift, and deal it for themselves to learn the
 // answers.
 import json
-import test_tabs { BrowserTab, TestColor, css, open_blank_tab, wait }
+import test_tabs { BrowserTab, TestColor, css, open_blank_tab, open_tab, wait }
 import ./paint/camera { Camera }
 import ./paint/tags { Tag }
 import ./rules/levels { Level, ShiftNumber }
@@ -31,6 +31,12 @@ pub fn open_level(level: Level) -> BrowserTab {
   tab.store(:local, "ballroom", save_at(level))
   tab.visit("/")
   tab
+}
+
+pub fn open_beside(tab: BrowserTab) -> BrowserTab {
+  other = open_tab(tab.address())
+  other.set_frame_rate(2)
+  other
 }
 
 pub fn saved_in(tab: BrowserTab) -> Saved {
@@ -94,6 +100,23 @@ pub fn follow(tab: BrowserTab, name: Str) {
 pub fn tail(tab: BrowserTab, name: Str) {
   follow(tab, name)
   tab.click("Tail")
+}
+
+pub fn rule_out(tab: BrowserTab, name: Str) {
+  follow(tab, name)
+  tab.click("Rule out")
+}
+
+// The guests that the bar offers to rule back in. Going all the way round ends on whoever was
+// followed.
+pub fn ruled_out_names(tab: BrowserTab, level: Level) -> List<Text> {
+  var names = List<Text>()
+  for _ in 0..level.headcount {
+    tab.press("n")
+    if tab.is_visible("Rule back in") { names += tab.texts(css("#suspect strong")) }
+  }
+
+  names.sorted()
 }
 
 // Opens a level at which this JSON has the player's work so far.

@@ -1,7 +1,8 @@
 import math { pi }
-import test_tabs { BrowserTab, css, open_tab, wait }
+import test_tabs { css, wait }
 import ./helpers {
-  badge_color, click_place, color_of, dealt, open_attempt, open_shift, pause_at, take_clean_sheet,
+  badge_color, click_place, color_of, dealt, open_attempt, open_beside, open_shift, pause_at,
+  ruled_out_names, take_clean_sheet,
 }
 import ./rules/levels { Level }
 import ./rules/vector { Vector, polar }
@@ -90,18 +91,6 @@ test "a guest who has been ruled out still is after a reload" {
   expect tab.is_visible("Rule back in")
 }
 
-// The guests that the bar offers to rule back in. Going all the way round ends on whoever was
-// followed.
-fn ruled_out_names(tab: BrowserTab, level: Level) -> List<Text> {
-  var names = List<Text>()
-  for _ in 0..level.headcount {
-    tab.press("n")
-    if tab.is_visible("Rule back in") { names += tab.texts(css("#suspect strong")) }
-  }
-
-  names.sorted()
-}
-
 test "a clean sheet asks first, and then clears the marks and rewinds the tape for nothing" {
   set_time_limit(3m)
   tab = open_shift()
@@ -164,12 +153,6 @@ test "any one note is enough for a clean sheet, but a tip, a highlight or a wipe
   expect tab.is_disabled("Clean sheet")
   tab.reload()
   expect tab.is_disabled("Clean sheet")
-}
-
-fn open_beside(tab: BrowserTab) -> BrowserTab {
-  other = open_tab(tab.address())
-  other.set_frame_rate(2)
-  other
 }
 
 test "the question of a clean sheet is withdrawn when another tab accuses" {
