@@ -1,4 +1,5 @@
 import json
+import random
 import test_tabs { BrowserTab, css, open_blank_tab, open_tab }
 import ./helpers { an_innocent, dealt, open_attempt, open_level, open_shift, save_at }
 
@@ -229,6 +230,112 @@ test "if no other tab has moved, the next move saves all those that couldn't be 
   helpers.rule_out(tab, "Milo")
   tab.reload()
   expect helpers.ruled_out_names(tab, :coffee) == ["Felix", "Jun", "Lupe", "Milo"]
+}
+
+// What can happen to a tab. Another may move, or only open the game, which writes the same save in
+// its own words. This one hears of that unless it's asleep.
+type Happening = move | fill_or_free | other_moves | other_opens
+
+test "however storage fills and another tab plays, each move is saved or gives way to the other's" {
+  set_time_limit(3m)
+  var rng = random.new(each(1, 2, 3))
+  tab = open_attempt(:coffee, `{}`)
+  tab.set_frame_rate(1)
+  guests = dealt(:coffee).guests
+
+  // The model has the guests who are ruled out in the save, and in the tab.
+  var kept = List<Text>(), shown = List<Text>(), is_full = false, is_behind = false
+  var followed = -1
+  for step in 1..=70 {
+    happening = Happening.all[rng.below(Happening.all.size)]
+    match happening {
+      :move => {
+        followed = (followed + 1) % guests.size
+        name = copy guests[followed].name
+        for key in ["n", "x"] { tab.press(key) }
+        if is_behind {
+          shown = copy kept
+          is_behind = false
+        } else {
+          shown = if shown.has(name) {
+            shown.filter(other => other != name)
+          } else {
+            shown + [name]
+          }
+
+          if not is_full { kept = copy shown }
+        }
+
+        expect tab.is_visible("Rule back in") == shown.has(name)
+      }
+      :fill_or_free => {
+        is_full = not is_full
+        tab.set_storage_full(is_full)
+      }
+      :other_moves | :other_opens => {
+        if happening == :other_moves {
+          kept.push("Guest {step}")
+          is_behind = true
+        }
+
+        is_heard = rng.below(2) == 0
+        save = `{"shift":{"number":1,"current":{"ruled_out":` + json.encode(kept) + "}}}"
+        tab.set_storage_full(false)
+        tab.store(:local, "ballroom", save + " ".repeat(step), is_heard: is_heard)
+        tab.set_storage_full(is_full)
+        if is_heard and is_behind {
+          shown = copy kept
+          is_behind = false
+        }
+      }
+    }
+
+    expect helpers.saved_in(tab).shift.current.ruled_out == kept
+  }
+}
+
+test "every kind of move is saved by a tab that has caught up after a failed save" {
+  set_time_limit(3m)
+  (moves, buttons) = each(
+    (3, "Buy a tip for a star"),
+    (3, "Next guest, Tail"),
+    (3, "Next guest, Accuse"),
+    (5, "Next round"),
+    (14, "Finish the shift"),
+    (15, "Start a new shift"),
+  )
+  tab = open_shift()
+  tab.set_storage_full(true)
+  for key in ["n", "x"] { tab.press(key) }
+  tab.set_storage_full(false)
+  tab.store(:local, "ballroom", played(1, moves))
+  test_tabs.wait(1s)
+  for button in buttons.split_text(", ") { tab.click(button) }
+  expect tab.stored(:local, "ballroom") != played(1, moves)
+  work = css(".masthead, #tails-left, #verdict strong, #total")
+  shown = tab.texts(work)
+  tab.reload()
+  expect tab.texts(work) == shown
+}
+
+test "moves from before a first save give way to another tab's, but not to its opening the game" {
+  set_time_limit(2m)
+  tab = open_blank_tab()
+  tab.set_frame_rate(2)
+  tab.set_storage_full(true)
+  tab.visit("/?shift=1")
+  helpers.rule_out(tab, "Felix")
+  tab.set_storage_full(false)
+  other = helpers.open_beside(tab)
+  if each(true, false) {
+    for key in ["n", "x"] { other.press(key) }
+    expect tab.texts(css(".sidebar")) == other.texts(css(".sidebar"))
+    expect helpers.saved_in(tab).shift.number != 1
+  } else {
+    helpers.rule_out(tab, "Jun")
+    tab.reload()
+    expect helpers.ruled_out_names(tab, :coffee) == ["Felix", "Jun"]
+  }
 }
 
 fn saved_best(tab: BrowserTab) -> Int? {
