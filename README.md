@@ -13,6 +13,16 @@ A shift has five rounds, which grow from 14 guests to 30 while the crowds grow m
 
 It's written in Stet, whose pages are experimental. It has been tried only in Chromium.
 
+## Saves, tabs and links
+
+Every move is saved at once, and other tabs follow it. A tab that has missed another's move makes none of its own at the next press, and just catches up.
+
+**If the browser can't save,** a notice says so, and you can play on, even to an accusation. Once there's room, the tab's next move saves them all. But if another tab has saved a move meanwhile, the unsaved ones give way to it, and the tab catches up and then saves as usual. Only opening the game in another tab isn't a move.
+
+This must always hold:
+
+- While the browser has room, any move that the page accepts survives a reload.
+
 ## The notebook
 
 **Tails.** Each round has three, which cost no stars and can't be taken back. Tailing a guest again uses none, and a ruled-out guest can be tailed. Guests in the notebook keep their name tags, and no tag covers another or the guest that it names.
@@ -112,7 +122,7 @@ It's only tested that the page gives those rules the measures that have been tol
 
 **Scoring.** It's proved that a round's first accusation stands, that a round can't be skipped, and that no tip can be bought after the accusation. It's also proved that ruling a guest out changes no score, and that moving on keeps every result. An accusation is recorded as two names, your pick's and the stray's, and it's proved that each round in which they match adds three stars, less its tips. That the page records the right two names, and that no two guests share one, are only tested. If the browser can't save, a reload undoes the accusation and lets you make another. A save that was edited by hand is trusted if it can be read, whatever best score it gives.
 
-**The page.** Tests check that it ignores a move from a tab that has missed another tab's. They read back its figures, its plots and pixels of the canvas, and check that the room fits windows from 320 pixels wide or 360 high. It's tested, in a few sizes of room, that the canvas's labels don't cover each other, that a name covers no guest who is named, and that none covers the stray or the chosen guest, but their lettering was checked by eye.
+**The page.** Tests check that it ignores a move from a tab that has missed another tab's, and compare what it saves with a plain model while storage fills and another tab plays. They read back its figures, its plots and pixels of the canvas, and check that the room fits windows from 320 pixels wide or 360 high. It's tested, in a few sizes of room, that the canvas's labels don't cover each other, that a name covers no guest who is named, and that none covers the stray or the chosen guest, but their lettering was checked by eye.
 
 ## The code
 

@@ -1,5 +1,6 @@
 // The shift that's being played, and its current round. The shift is kept in the browser, and its
 // rounds are dealt again from its number.
+import json
 import router
 import storage
 import widgets/dialog
@@ -16,6 +17,12 @@ const save_key = "ballroom"
 
 var first_number = linked_number() else random_number()
 live saved = storage.slot(save_key, Saved(Shift(@first_number)))
+
+// Once a save has failed, the slot holds on to it, and neither hears another tab nor writes over
+// one. So this is what the browser had at the last try, by which to tell if another has moved
+// since.
+var last_stored: Saved? = none
+live other_tabs = storage.watch(save_key, on.outside_change: give_way())
 
 pub live progress = @saved.value.shift
 pub live best_stars = @saved.value.best_stars
@@ -36,12 +43,34 @@ pub live told = if @round is some(dealt) {
   List<Aspect>()
 }
 
+fn stored() -> Saved? { json.try_decode<Saved>(try Storage.get(:local, save_key)) }
+
+fn overwrite(value: Saved) {
+  @saved.set(value)
+  @last_stored = stored()
+}
+
+// Moves that couldn't be saved give way to another tab's.
+fn give_way() {
+  if not @saved.has_failed { return }
+  newest = stored() else return
+  if newest.has_moved_since(@last_stored) { overwrite(newest) }
+}
+
+// Changes the newest save, along with any of this tab's moves that are still to be saved.
+fn change_save(change: pure fn(edit Saved) -> Bool) -> ignorable Bool {
+  give_way()
+  result = @saved.change(change)
+  if @saved.has_failed { overwrite(@saved.value) }
+  result
+}
+
 // A tab that was asleep may have missed another tab's moves. So a move counts only if the saved
 // shift is the one that's shown, and otherwise the tab just catches up.
 // Returns true if it changed the shift.
 fn make_move(move: pure fn(edit Shift)) -> ignorable Bool {
   shown = copy @progress
-  @saved.change(it => {
+  change_save(it => {
     if it.shift != shown { return false }
     it.play(move)
     it.shift != shown
@@ -114,7 +143,7 @@ fn random_number() -> ShiftNumber { 1 + Random.below(last_shift_number) }
 fn linked_number() -> ShiftNumber? { ShiftNumber.of(try router.query("shift")?.to_int()) }
 
 // On a first visit the shift is only the slot's default, which a reload would draw again.
-task keep_first_shift { @saved.set(@saved.value) }
+task keep_first_shift { overwrite(@saved.value) }
 
 // A friend's link has a shift's number in it. That's then taken out of the address, so that a
 // reload doesn't follow it again.
@@ -122,8 +151,10 @@ task follow_link {
   number = linked_number() else return
   if number != @shift_number and await may_leave_shift(number) {
     // Another tab may have begun this shift meanwhile, and starting over would return its tails.
-    @saved.change(it => if it.shift.number != number {
+    change_save(it => {
+      if it.shift.number == number { return false }
       it.play(current => current = Shift(number))
+      true
     })
   }
 

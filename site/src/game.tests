@@ -487,9 +487,7 @@ test "a tab whose last save failed doesn't write over the tails that another has
   tab.store(:local, "ballroom", newer, is_heard: false)
   tab.click("Tail")
   expect saved_tails(tab) == ["Mabel", "Lupe", "Rosa"]
-
-  // The slot holds on to what it couldn't save, so this tab doesn't catch up as others do.
-  expect tab.texts(css("tbody td:first-child")) == ["Mabel"]
+  expect tab.texts(css("tbody td:first-child")) == ["Mabel", "Lupe", "Rosa"]
 }
 
 test "a guest can be tailed again after a clean sheet that can't be saved, since that uses no tail" {

@@ -7,6 +7,11 @@ pub Saved is Json
 
 pub fn Saved.new(shift: Shift) -> Saved { Saved { shift } }
 
+// A first save is written as the game opens, so one with nothing in it is no move.
+pub fn Saved.has_moved_since(self, before: Saved?) -> Bool {
+  self != (before else Saved(Shift(@shift.number)))
+}
+
 pub fn Saved.play(edit self, move: pure fn(edit Shift)) {
   // A shift's stars count once it has had its fifth accusation, whatever the move then does to it.
   claim @best_stars >= old @best_stars
