@@ -389,6 +389,84 @@ test "an older save from the fifth reveal counts, whether it's finished or left 
   expect saved_best(tab) == 12
 }
 
+const report_warning = "You’ll only miss its report"
+const shift_warning = "You’ll lose the shift that you’re in the middle of"
+
+// Opens a link to shift 2 at the fifth reveal of a perfect shift 1, and leaves its question open.
+fn ask_at_fifth_reveal() -> BrowserTab {
+  tab = open_blank_tab()
+  tab.set_frame_rate(2)
+  tab.store(:local, "ballroom", uncounted_save.replace("Basil", "Dev"))
+  tab.visit("/?shift=2")
+  expect tab.has_text(css("dialog"), report_warning)
+  tab
+}
+
+fn open_elsewhere() -> BrowserTab {
+  other = open_tab("/")
+  other.set_frame_rate(2)
+  other
+}
+
+fn press_and_wait(tab: BrowserTab, button: Str) {
+  tab.click(button)
+  test_tabs.wait(600ms)
+}
+
+test "a link asks again if the shift that it asked about has made way for a new one" {
+  set_time_limit(3m)
+  tab = ask_at_fifth_reveal()
+  other = open_elsewhere()
+  for button in ["Finish the shift", "Start a new shift"] { press_and_wait(other, button) }
+  for _ in 0..3 {
+    other.press("n")
+    for button in ["Accuse", "Next round"] { press_and_wait(other, button) }
+  }
+
+  before = helpers.saved_in(tab)
+  tab.double_click("Start it")
+  test_tabs.wait(600ms)
+  expect helpers.saved_in(tab) == before and tab.has_text(css("dialog"), shift_warning)
+  if each(true, false) {
+    tab.click("Keep mine")
+    expect helpers.saved_in(tab) == before and before.shift.earlier.size == 3
+    expect tab.is_visible("Cocktail hour")
+  } else {
+    tab.click("Start it")
+    expect helpers.saved_in(tab).shift.number == 2 and tab.is_visible("Morning coffee")
+  }
+
+  expect saved_best(tab) == 15 and tab.address() == "/"
+}
+
+test "a link asks again if the shift that it asked about is being replayed" {
+  set_time_limit(3m)
+  tab = ask_at_fifth_reveal()
+  other = open_elsewhere()
+  other.click("Finish the shift")
+  for link in ["/?shift=3", "/?shift=1"] { other.visit(link) }
+  helpers.follow(other, "Mabel")
+  for button in ["Accuse", "Next round"] { press_and_wait(other, button) }
+  press_and_wait(tab, "Start it")
+  expect tab.has_text(css("dialog"), shift_warning)
+  tab.click("Keep mine")
+  tab.reload()
+  expect tab.is_visible("Luncheon") and tab.is_visible("★ 3")
+}
+
+test "a link that was left asking joins its shift, if another tab has started that" {
+  set_time_limit(2m)
+  tab = ask_at_fifth_reveal()
+  other = open_elsewhere()
+  other.visit("/?shift=2")
+  other.click("Start it")
+  helpers.tail(other, "Ada")
+  press_and_wait(tab, "Start it")
+  tab.click("Notebook")
+  expect tab.texts(css("tbody td:first-child")) == ["Ada"] and tails_left(tab) == "2 left"
+  expect helpers.saved_in(tab).shift.number == 2
+}
+
 test "an older save opens with its tips, verdicts, ruled-out guests and best score" {
   tab = open_blank_tab()
   tab.set_frame_rate(2)
