@@ -21,4 +21,7 @@ limits site
   // Nor can it ask which hunches are right, which only the verdict records.
   only site/src/game may use site/src/rules/hunches.answers
 
+  // The page begins a shift only by replacing the last, so that each has a serial of its own.
+  only site/src/rules/saved may use site/src/rules/shift.Shift.new
+
 ui site/

@@ -16,7 +16,10 @@ import ./rules/shift { Shift, Verdict }
 const save_key = "ballroom"
 
 var first_number = linked_number() else random_number()
-live saved = storage.slot(save_key, Saved(Shift(@first_number)))
+
+// Serials count up from the time of the first save, so none comes round again if that is erased.
+var first_serial = Clock.now().ms()
+live saved = storage.slot(save_key, Saved.first(@first_number, @first_serial))
 
 // Once a save has failed, the slot holds on to it, and neither hears another tab nor writes over
 // one. So this is what the browser had at the last try, by which to tell if another has moved
@@ -135,7 +138,7 @@ pub fn move_on() { make_move(it => it.move_on()) }
 
 pub fn start_new_shift() {
   number = random_number()
-  make_move(it => it = Shift(number))
+  make_move(it => it.replace_with(number))
 }
 
 fn random_number() -> ShiftNumber { 1 + Random.below(last_shift_number) }
@@ -143,26 +146,24 @@ fn random_number() -> ShiftNumber { 1 + Random.below(last_shift_number) }
 fn linked_number() -> ShiftNumber? { ShiftNumber.of(try router.query("shift")?.to_int()) }
 
 // On a first visit the shift is only the slot's default, which a reload would draw again.
-task keep_first_shift { overwrite(@saved.value) }
+task keep_first_shift {
+  if @saved.found is none { overwrite(@saved.value) }
+}
 
 // A friend's link has a shift's number in it. That's then taken out of the address, so that a
 // reload doesn't follow it again.
 task follow_link {
   number = linked_number() else return
-  if number != @shift_number and await may_leave_shift(number) {
-    // Another tab may have begun this shift meanwhile, and starting over would return its tails.
-    change_save(it => {
-      if it.shift.number == number { return false }
-      it.play(current => current = Shift(number))
-      true
-    })
+  var agreed: Shift? = none
+  while not change_save(it => it.follow_link(number, agreed)) {
+    agreed = copy @progress
+    if not await may_leave_shift(number) { break }
   }
 
   router.replace("/")
 }
 
 fn may_leave_shift(number: ShiftNumber) -> Bool {
-  if @progress.is_over or @progress == Shift(@shift_number) { return true }
   detail = if @level == :gala and @verdict is not none {
     "This shift’s stars have been counted toward your best score. You’ll only miss its report."
   } else {

@@ -77,8 +77,8 @@ test "moving on in a tab that's out of date doesn't skip a later round's reveal"
 }
 
 // A shift after this many moves. Each round takes three: a tip, a wrong guess and moving on.
-fn played(number: ShiftNumber, moves: Int) -> Text {
-  var begun = Shift(number)
+fn played(number: ShiftNumber, moves: Int, serial: Int = 0) -> Text {
+  var begun = Shift(number, serial: serial)
   for move in 0..moves {
     match move % 3 {
       0 => begun.take_tip(:pace)
@@ -452,6 +452,54 @@ test "a link asks again if the shift that it asked about is being replayed" {
   tab.click("Keep mine")
   tab.reload()
   expect tab.is_visible("Luncheon") and tab.is_visible("★ 3")
+}
+
+// What becomes of a question's "Start it", once another tab has saved this.
+type Outcome = starts | asks_of_shift | asks_of_report
+
+test "a link replaces only the shift that it asked about, or one with nothing to lose" {
+  set_time_limit(4m)
+  (moves, newer, outcome) = each<(Int, Text, Outcome)>(
+    (5, played(1, 8), :starts),
+    (5, played(1, 14), :starts),
+    (5, played(1, 5, serial: 2), :asks_of_shift),
+    (5, played(1, 8, serial: 2), :asks_of_shift),
+    (5, played(3, 14, serial: 1), :asks_of_report),
+    (14, played(1, 14, serial: 2), :asks_of_report),
+    (14, played(3, 0, serial: 1), :starts),
+    (14, played(3, 15, serial: 1), :starts),
+
+    // A tab that still has the page from before serials leaves them out.
+    (5, played(3, 5), :asks_of_shift),
+    (14, played(1, 13), :asks_of_shift),
+  )
+  tab = open_blank_tab()
+  tab.set_frame_rate(1)
+  tab.store(:local, "ballroom", played(1, moves))
+  tab.visit("/?shift=2")
+  tab.store(:local, "ballroom", newer, is_heard: each(true, false))
+  press_and_wait(tab, "Start it")
+  if outcome != :starts {
+    warning = if outcome == :asks_of_shift { shift_warning } else { report_warning }
+    expect tab.stored(:local, "ballroom") == newer and tab.has_text(css("dialog"), warning)
+    press_and_wait(tab, "Start it")
+  }
+
+  expect helpers.saved_in(tab).shift.number == 2 and not tab.is_visible("Start it")
+}
+
+test "a shift that's begun after the save was erased isn't taken for the one that a link asked about" {
+  set_time_limit(2m)
+  other = open_shift()
+  for key in ["n", "x"] { other.press(key) }
+  tab = open_tab("/?shift=2")
+  tab.set_frame_rate(2)
+  tab.store(:local, "ballroom", none)
+  test_tabs.wait(1s)
+  other.visit("/?shift=1")
+  for key in ["n", "x"] { other.press(key) }
+  press_and_wait(tab, "Start it")
+  expect helpers.saved_in(tab).shift.number == 1 and tab.has_text(css("dialog"), shift_warning)
 }
 
 test "a link that was left asking joins its shift, if another tab has started that" {

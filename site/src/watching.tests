@@ -190,6 +190,18 @@ test "the question of a clean sheet is withdrawn when another tab leaves, even i
   expect ruled_out_names(other, :coffee).is_empty()
 }
 
+test "the question of a clean sheet isn't carried over to a replay that its tab slept through" {
+  set_time_limit(2m)
+  is_heard = each(true, false)
+  tab = open_attempt(:coffee, `{"ruled_out":["Felix"]}`)
+  tab.click("Clean sheet")
+  replay = `{"shift":{"number":1,"serial":2,"current":{"ruled_out":["Felix"]}}}`
+  tab.store(:local, "ballroom", replay, is_heard: is_heard)
+  if not is_heard { tab.click("Wipe them") }
+  wait(1s)
+  expect not tab.is_visible("Wipe them") and tab.stored(:local, "ballroom") == replay
+}
+
 test "a clean sheet wipes nothing in a tab that has missed another's move" {
   set_time_limit(2m)
   judged = `{"verdict":{"accused":"Gus","stray":"Gus"},` + ambling + "}"

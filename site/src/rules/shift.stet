@@ -76,6 +76,8 @@ pub type Shift {
   pub readonly earlier: List<Attempt> = [],
   pub readonly current: Attempt = Attempt {},
   pub readonly is_over: Bool = false,
+  // Tells it from the shifts before it, even if it's a replay of one.
+  pub readonly serial: Int = 0,
 } where earlier.size < rounds_per_shift
   // Nobody can hedge, by two hunches on one measure or more than there are habits left to spot.
   claim every aspect in Aspect.all {
@@ -87,7 +89,20 @@ pub Shift is Json
 
 fn untold(level: Level) -> Int { level.differences - level.told }
 
-pub fn Shift.new(number: ShiftNumber) -> Shift { Shift { number } }
+pub fn Shift.new(number: ShiftNumber, serial: Int = 0) -> Shift { Shift { number, serial } }
+
+pub fn Shift.replace_with(edit self, number: ShiftNumber) {
+  claim @number == number and @is_untouched()
+  claim @serial > old @serial
+
+  self = Shift(number, serial: @serial + 1)
+}
+
+pub fn Shift.is_untouched(self) -> Bool { self == Shift(@number, serial: @serial) }
+
+pub fn Shift.accusations(self) -> Int {
+  @earlier.size + (if @current.verdict is none { 0 } else { 1 })
+}
 
 pub fn Shift.level(self) -> Level { Level.all[@earlier.size] }
 pub fn Shift.attempts(self) -> List<Attempt> { @earlier + [@current] }
@@ -330,6 +345,7 @@ pub fn Shift.move_on(edit self) {
       }
       and @number == old @number
       and @is_over == old @is_over
+      and @serial == old @serial
   }
 
   claim if old @current.verdict is not none and old @earlier.size == 4 {
