@@ -19,9 +19,12 @@ Every move is saved at once, and other tabs follow it. A tab that has missed ano
 
 **If the browser can't save,** a notice says so, and you can play on, even to an accusation. Once there's room, the tab's next move saves them all. But if another tab has saved a move meanwhile, the unsaved ones give way to it, and the tab catches up and then saves as usual. Only opening the game in another tab isn't a move.
 
-This must always hold:
+**A link** to another shift asks before it replaces yours, unless yours is finished or has no moves. "Start it" gives up only the shift that was asked about, however far another tab has played it since. If that has been replaced, even by a replay of the same number or while the tab slept, the press treats the link as if it had just been opened. So it asks again in words that fit, or goes ahead if there's nothing to lose.
+
+These must always hold:
 
 - While the browser has room, any move that the page accepts survives a reload.
+- A link never replaces a shift with rounds left to play, and moves already made, unless the player agreed to lose that shift.
 
 ## The notebook
 
@@ -35,7 +38,7 @@ The notebook lists them in the order tailed, with their badges, five figures and
 
 *It returns no tail,* since a round gives up three guests at most. A guest who was wiped from the notebook can be tailed again without using one, even if none is left. The notebook lists only those tailed since, in that order.
 
-If another tab accuses or leaves the round, the question is withdrawn. After that tab's other moves it stays open, and wipes the notes as they then are. Each tab has its own tape, followed guest and highlight, and only those of the tab that asked are reset. A tab that has missed another's move wipes nothing, and just catches up. If the browser can't save, a reload brings the notes back.
+If another tab accuses or leaves the round, the question is withdrawn, even if that tab has come back by a replay. After that tab's other moves it stays open, and wipes the notes as they then are. Each tab has its own tape, followed guest and highlight, and only those of the tab that asked are reset. A tab that has missed another's move wipes nothing, and just catches up. If the browser can't save, a reload brings the notes back.
 
 **After the accusation** you can choose any guest, to see their figures, stops and trail beside the stray's. Click them, use N and P, or pick them from the list. A wrong pick starts out chosen. Their trail is green and dashed, and the plots ring them. Choosing one of the stray's stops there moves the tape, and leaves that guest chosen.
 
@@ -59,7 +62,7 @@ Three cases that the notebook's ticket left open:
 
 ## The rules that it keeps
 
-The proofs cover how a round is dealt, and what each move does to a shift. That a click or a key makes the right move is only tested, and so is all that the page draws and saves. So no proof covers a reload, a link or a second tab. REVIEWS.md lists the known faults.
+The proofs cover how a round is dealt, and what each move does to a shift. That a click or a key makes the right move is only tested, and so is all that the page draws and saves. So no proof covers a reload or a second tab. REVIEWS.md lists the known faults.
 
 **Exactly one guest wears the wrong badge.** It's proved that in every round the simulation is given the other crowd's habits for one guest, and their own crowd's for everyone else. How it moves them is only tested.
 
@@ -119,6 +122,8 @@ It's only tested that the page gives those rules the measures that have been tol
 **Look-alikes.** An innocent guest may resemble the other crowd in the habits that you've been told. The briefing and "How to play" warn of that, in the same words in every round, which is only tested.
 
 **The best score.** A shift counts toward it from its fifth accusation, whether or not you press "Finish the shift". A shift that you replay by its link counts too. It's proved that a move never lowers the best score, and raises it just when a shift with five accusations has more stars. That covers an older save from the fifth reveal. That a new shift or a link carries the best score over is only tested. A save that can't be read starts it again at 0.
+
+**Links.** Each shift has a serial, and it's proved that one which replaces another gets a higher serial. It's proved that a link replaces an unfinished shift with moves in it only if the one that the player agreed to lose had the same serial and number. If that had had its fifth accusation, so has the one that's lost. It's also proved that a link opens its shift if there's nothing to lose or the shift is just as they agreed to lose it, and that it changes nothing if its shift is the saved one. That the page passes on only a "Start it", with the shift that it asked about, and that the question's words fit, are only tested.
 
 **Scoring.** It's proved that a round's first accusation stands, that a round can't be skipped, and that no tip can be bought after the accusation. It's also proved that ruling a guest out changes no score, and that moving on keeps every result. An accusation is recorded as two names, your pick's and the stray's, and it's proved that each round in which they match adds three stars, less its tips. That the page records the right two names, and that no two guests share one, are only tested. If the browser can't save, a reload undoes the accusation and lets you make another. A save that was edited by hand is trusted if it can be read, whatever best score it gives.
 

@@ -29,6 +29,7 @@ live other_tabs = storage.watch(save_key, on.outside_change: give_way())
 
 pub live progress = @saved.value.shift
 pub live best_stars = @saved.value.best_stars
+pub live serial = @progress.serial
 pub live verdict = @progress.current.verdict
 
 // A round takes a moment to deal, so it depends only on these two and not on the whole shift.
@@ -154,6 +155,8 @@ task keep_first_shift {
 // reload doesn't follow it again.
 task follow_link {
   number = linked_number() else return
+
+  // Another tab may replace the shift while the question is open, and then it's asked afresh.
   var agreed: Shift? = none
   while not change_save(it => it.follow_link(number, agreed)) {
     agreed = copy @progress

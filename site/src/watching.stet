@@ -45,7 +45,7 @@ fn guests_named(names: [Text]) -> List<Int> {
 
 // Each round starts afresh, and so does its reveal, where a wrong pick starts out chosen.
 task start_afresh {
-  restart on game.shift_number, game.level, game.verdict
+  restart on game.serial, game.shift_number, game.level, game.verdict
 
   @suspect = if game.verdict is some(verdict) and not verdict.is_right() {
     guests_named([verdict.accused]).first()

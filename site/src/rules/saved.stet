@@ -60,7 +60,8 @@ pub fn Saved.follow_link(edit self, number: ShiftNumber, agreed: Shift?) -> Bool
   }
 
   if @shift.number == number { return true }
-  if not (@shift.is_over or @shift.is_untouched() or agreed is not none) { return false }
+  is_given_up = agreed is some(asked) and @shift.carries_on(asked)
+  if not (@shift.is_over or @shift.is_untouched() or is_given_up) { return false }
   @play(it => it.replace_with(number))
   true
 }

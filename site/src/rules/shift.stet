@@ -104,6 +104,12 @@ pub fn Shift.accusations(self) -> Int {
   @earlier.size + (if @current.verdict is none { 0 } else { 1 })
 }
 
+// Whether this is the same shift, as it was or further on. The serial isn't enough, since a tab
+// that has an older page leaves it out.
+pub fn Shift.carries_on(self, from: Shift) -> Bool {
+  @serial == from.serial and @number == from.number and @accusations() >= from.accusations()
+}
+
 pub fn Shift.level(self) -> Level { Level.all[@earlier.size] }
 pub fn Shift.attempts(self) -> List<Attempt> { @earlier + [@current] }
 
