@@ -28,6 +28,7 @@ class Tab:
         self.last_id, self.unread, self.session = 0, b"", None
         target = self.send("Target.createTarget", url="about:blank")["targetId"]
         self.session = self.send("Target.attachToTarget", targetId=target, flatten=True)["sessionId"]
+        self.set_media()
 
     def send(self, method, **params):
         self.last_id += 1
@@ -61,11 +62,14 @@ class Tab:
         self.run("new Promise(done => requestAnimationFrame(() => requestAnimationFrame(done)))")
         self.wait_for("document.getAnimations().length == 0")
 
-    def visit(self, address, width=1280, height=800, **media):
-        """Less motion is asked for, so that the tape starts out paused."""
+    def set_media(self, **media):
+        """Less motion is always asked for, so that the tape starts out paused."""
         media = {"prefers_reduced_motion": "reduce", **media}
         features = [{"name": name.replace("_", "-"), "value": value} for name, value in media.items()]
         self.send("Emulation.setEmulatedMedia", features=features)
+        self.settle()
+
+    def visit(self, address, width=1280, height=800):
         self.send("Emulation.setDeviceMetricsOverride",
                   width=width, height=height, deviceScaleFactor=2, mobile=False)
         self.send("Page.navigate", url=self.origin + address)
