@@ -11,10 +11,7 @@ import tempfile
 import threading
 import time
 
-# The graphics process draws the canvases, as it does on a machine with a GPU.
-FLAGS = """--headless --no-sandbox --remote-debugging-pipe --no-first-run --disable-background-networking
-    --use-gl=angle --use-angle=swiftshader --enable-unsafe-swiftshader --ignore-gpu-blocklist
-    --enable-gpu-rasterization --disable-gpu-process-crash-limit""".split()
+FLAGS = "--headless --no-sandbox --remote-debugging-pipe --no-first-run --disable-background-networking"
 
 
 class QuietHandler(http.server.SimpleHTTPRequestHandler):
@@ -117,8 +114,8 @@ class Tab:
 
 
 @contextlib.contextmanager
-def open_tab():
-    """A tab in a browser of its own, which has nothing saved."""
+def open_tab(graphics="--disable-gpu"):
+    """A tab in a browser of its own, which has nothing saved. `graphics` has its flags for drawing."""
     names = [os.environ.get("CHROME"), os.environ.get("CHROME_PATH"), "chromium", "google-chrome"]
     chromium = next(filter(None, (name and shutil.which(name) for name in names)), None)
     assert chromium, "Chromium has to be on PATH, or named by CHROME_PATH"
@@ -130,7 +127,7 @@ def open_tab():
         # Chromium reads commands from descriptor 3, and replies on 4.
         browser = subprocess.Popen(
             ["sh", "-c", 'exec "$@" 3<&0 4>&1 </dev/null >/dev/null', "sh",
-             chromium, f"--user-data-dir={profile}", *FLAGS],
+             chromium, f"--user-data-dir={profile}", *FLAGS.split(), *graphics.split()],
             stdin=subprocess.PIPE, stdout=subprocess.PIPE, stderr=subprocess.DEVNULL)
         try:
             origin = f"http://127.0.0.1:{server.server_port}"

@@ -13,6 +13,12 @@ h3 small { margin-inline-start: 0.25rem; color: var(--muted-foreground); font: 0
 .bar.unfinished { mask: repeating-linear-gradient(120deg, #000 0 3px, #0005 3px 6px); }
 .playhead { position: absolute; inset-block: -2px; width: 1px; background: white; pointer-events: none; }
 
+/* High contrast paints over any background that isn't one of its own colors. */
+@media (forced-colors: active) {
+  .bar { background: CanvasText; }
+  .playhead { background: Highlight; }
+}
+
 .stops { display: flex; flex-wrap: wrap; gap: 0.2rem; }
 .stop { display: grid; align-content: start; justify-items: center; gap: 0; width: auto; min-width: 3.4rem; padding: 0.2rem 0.25rem; border: 1px solid var(--brass-line); border-radius: 6px; background: var(--panel); font-size: 0.75rem; line-height: 1.15; }
 .stop:hover, .stop.now { border-color: var(--strip, #d8cfd4); }
