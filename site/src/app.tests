@@ -89,6 +89,32 @@ test "the room and its controls share the first screen, a tap away from the card
   expect are_in_view(tab, [css("#party"), css(".controls")], width, height)
 }
 
+fn expect_whole_first_screen(tab: BrowserTab, width: Int, height: Int) {
+  first_screen: List<Text> = [
+    css("#party"), css(".controls"), "Accuse", role(:tab, "Cards"), role(:tab, "Notebook"),
+  ]
+  tab.resize(width, height)
+  expect are_in_view(tab, first_screen, width, height)
+  expect not tab.overflows_horizontally(css("html, .action-bar"))
+}
+
+const phones = [(360, 700), (360, 740), (360, 800), (375, 667), (390, 800), (844, 390)]
+
+test "each round opens on a phone with the cards and the notebook in sight" with test_tabs {
+  set_time_limit(4m)
+  tab = open_attempt(:coffee, `{}`, by_touch: true)
+  tab.set_frame_rate(1)
+  for stray in ["Mabel", "Gus", "Olga", "Edie", "Dev"] {
+    for (width, height) in phones { expect_whole_first_screen(tab, width, height) }
+    helpers.follow(tab, stray)
+    for (width, height) in phones { expect_whole_first_screen(tab, width, height) }
+    tab.tap("Accuse")
+    wait(600ms)
+    if stray != "Dev" { tab.tap("Next round") }
+    wait(600ms)
+  }
+}
+
 // This is as the program wrote it before it had clean sheets.
 const missed_round = `{"tips":0,"verdict":{"accused":"Ada","stray":"Zev","answers":[]},`
   + `"ruled_out":[],"tails":[],"hunches":[]}`
