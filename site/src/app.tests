@@ -1,5 +1,6 @@
 import test_tabs { BrowserTab, TestColor, css, open_blank_tab, open_tab, role, wait }
 import ./helpers { dealt, open_attempt, open_shift, pause_at, pixel_of, stop_of }
+import ./rules/levels { Level, ShiftNumber }
 
 test "the cherry on the cake is in the middle of the room, at any size" with test_tabs {
   tab = open_tab("/")
@@ -112,6 +113,28 @@ test "each round opens on a phone with the cards and the notebook in sight" with
     wait(600ms)
     if stray != "Dev" { tab.tap("Next round") }
     wait(600ms)
+  }
+}
+
+test "the first screen is whole in any upright window that isn't short, with the longest words"
+    with test_tabs {
+  set_time_limit(4m)
+  var number: ShiftNumber = 1
+  while Level.gala.conventions(number).gold != "Cheesemongers" { number += 1 }
+  found = List.filled(4, Text(`{"verdict":{"accused":"Ada","stray":"Ada"}}`)).join(",")
+  tab = open_blank_tab()
+  if each(true, false) { tab.add_touch_screen() }
+  tab.set_frame_rate(1)
+  tab.store(:local, "ballroom", `{"shift":{"number":` + "{number}" + `,"earlier":[` + found + "]}}")
+  tab.visit("/")
+  expect tab.is_visible("★ 12")
+  if each(false, true) {
+    while not tab.has_text(css("#suspect"), "Cheesemongers") { tab.press("n") }
+    tab.press("x")
+  }
+
+  for width in [320, 344, 360, 375, 384, 393, 401, 412, 430, 480, 540, 600] {
+    for height in [660, 780, 1000] { expect_whole_first_screen(tab, width, height) }
   }
 }
 
