@@ -45,7 +45,7 @@ If another tab accuses or leaves the round, the question is withdrawn, even if t
 
 The two guests' figures come first, then the comparisons with the crowds, and then the stops. The giveaways lead the comparisons, and otherwise their order is spacing, pauses, company, route and pace. In any window, a trail's labels step aside for the stray and the chosen guest.
 
-**On a phone,** upright or sideways, the room, the tape's controls and "Accuse" share the first screen, and the cards and the notebook are one tap away. In an upright window under about 660 pixels high, the room keeps a size that can be watched, and you scroll for the rest.
+**On a phone,** upright or sideways, the room, the tape's controls and "Accuse" share the first screen, with the words "Cards" and "Notebook", so that each is one tap away. In an upright window under about 660 pixels high, the room keeps a size that can be watched, and you scroll for the rest.
 
 **In high contrast,** light or dark, every badge is still the gold circle or blue diamond that the guests wear, and a guest's stops still show as bars.
 
@@ -130,7 +130,7 @@ It's only tested that the page gives those rules the measures that have been tol
 
 **Scoring.** It's proved that a round's first accusation stands, that a round can't be skipped, and that no tip can be bought after the accusation. It's also proved that ruling a guest out changes no score, and that moving on keeps every result. An accusation is recorded as two names, your pick's and the stray's, and it's proved that each round in which they match adds three stars, less its tips. That the page records the right two names, and that no two guests share one, are only tested. If the browser can't save, a reload undoes the accusation and lets you make another. A save that was edited by hand is trusted if it can be read, whatever best score it gives.
 
-**The page.** Tests check that it ignores a move from a tab that has missed another tab's, and compare what it saves with a plain model while storage fills and another tab plays. They read back its figures, its plots and pixels of the canvas, and check that the room fits windows from 320 pixels wide or 360 high. It's tested, in a few sizes of room, that the canvas's labels don't cover each other, that a name covers no guest who is named, and that none covers the stray or the chosen guest, but their lettering was checked by eye. A script reads the pixels of the badges and bars with forced colors emulated.
+**The page.** Tests check that it ignores a move from a tab that has missed another tab's, and compare what it saves with a plain model while storage fills and another tab plays. They read back its figures, its plots and pixels of the canvas, and check that the room fits windows from 320 pixels wide or 360 high, and that the first screen is whole in upright windows from 320 by 660. That depends on the font, and in one as wide as DejaVu it needs 340 pixels across, which was checked by hand. It's tested, in a few sizes of room, that the canvas's labels don't cover each other, that a name covers no guest who is named, and that none covers the stray or the chosen guest, but their lettering was checked by eye. A script reads the pixels of the badges and bars with forced colors emulated.
 
 ## The code
 

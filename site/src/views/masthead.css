@@ -19,8 +19,16 @@ em { color: var(--brass); }
   #score { margin-inline-end: auto; }
 }
 
-@media (min-width: 601px) and (max-height: 500px) {
+/* The room leaves space for the title's line and one more, even in a wide font. */
+@media (max-width: 600px) {
+  h1 { font-size: min(1.4rem, (100vw - 1.5rem) / 17.5); line-height: 1.57rem; }
+}
+
+@media (max-width: 400px), (min-width: 601px) and (max-height: 500px) {
   .masthead { column-gap: 0.5rem; }
   .masthead > :global(button) { padding-inline: 0.25rem; font-size: 0.85rem; }
+}
+
+@media (min-width: 601px) and (max-height: 500px) {
   h1 { font-size: 1.2rem; }
 }

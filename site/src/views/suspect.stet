@@ -21,7 +21,7 @@ pub view SuspectBar(round: Frozen<Round>) {
         <strong>{guest.name}</strong>
         <small><Badge side={guest.badge}/>" {game.conventions.of(guest.badge)} badge"</small>
       } else {
-        <strong>"Who has the wrong badge?"</strong>
+        <strong class="question">"Who has the wrong badge?"</strong>
         <small>"Pick one who mingles like the other crowd."</small>
       }
     </p>
