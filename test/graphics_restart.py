@@ -43,3 +43,16 @@ with open_tab(GRAPHICS) as tab:
     tab.set_field("[aria-label=Time]", "30")
     expect_no_trace_of_restart(tab)
     assert tab.texts(".clock, #suspect strong") == ["0:30", "Felix"]
+
+    # Each time, at the reveal, in a later round, and if the canvas is resized while it's lost.
+    expect_no_trace_of_restart(tab)
+    tab.click("Accuse")
+    expect_no_trace_of_restart(tab)
+    tab.click("Next round")
+    expect_no_trace_of_restart(tab)
+    tab.run("""document.querySelector('canvas').addEventListener('contextlost', () => {
+        const room = document.querySelector('#room')
+        room.style.width = '100px'
+        requestAnimationFrame(() => requestAnimationFrame(() => room.style.width = ''))
+    })""")
+    expect_no_trace_of_restart(tab)
