@@ -49,6 +49,8 @@ The two guests' figures come first, then the comparisons with the crowds, and th
 
 **In high contrast,** light or dark, every badge is still the gold circle or blue diamond that the guests wear, and a guest's stops still show as bars.
 
+**If the browser's graphics restart,** the room comes back by itself, and the tape and your notes stay as they were.
+
 These must always hold:
 
 - Until the accusation, a round gives up the figures and stops of three guests at most, whatever you press, reload or do in a second tab.
@@ -130,7 +132,7 @@ It's only tested that the page gives those rules the measures that have been tol
 
 **Scoring.** It's proved that a round's first accusation stands, that a round can't be skipped, and that no tip can be bought after the accusation. It's also proved that ruling a guest out changes no score, and that moving on keeps every result. An accusation is recorded as two names, your pick's and the stray's, and it's proved that each round in which they match adds three stars, less its tips. That the page records the right two names, and that no two guests share one, are only tested. If the browser can't save, a reload undoes the accusation and lets you make another. A save that was edited by hand is trusted if it can be read, whatever best score it gives.
 
-**The page.** Tests check that it ignores a move from a tab that has missed another tab's, and compare what it saves with a plain model while storage fills and another tab plays. They read back its figures, its plots and pixels of the canvas, and check that the room fits windows from 320 pixels wide or 360 high, and that the first screen is whole in upright windows from 320 by 660. That depends on the font, and in one as wide as DejaVu it needs 340 pixels across, which was checked by hand. It's tested, in a few sizes of room, that the canvas's labels don't cover each other, that a name covers no guest who is named, and that none covers the stray or the chosen guest, but their lettering was checked by eye. A script reads the pixels of the badges and bars with forced colors emulated.
+**The page.** Tests check that it ignores a move from a tab that has missed another tab's, and compare what it saves with a plain model while storage fills and another tab plays. They read back its figures, its plots and pixels of the canvas, and check that the room fits windows from 320 pixels wide or 360 high, and that the first screen is whole in upright windows from 320 by 660. That depends on the font, and in one as wide as DejaVu it needs 340 pixels across, which was checked by hand. It's tested, in a few sizes of room, that the canvas's labels don't cover each other, that a name covers no guest who is named, and that none covers the stray or the chosen guest, but their lettering was checked by eye. A script reads the pixels of the badges and bars with forced colors emulated, and another compares the room before and after it ends the graphics process.
 
 ## The code
 

@@ -47,6 +47,13 @@ fn guest_at(place: Vector) -> Int? {
 
 fn show_room(canvas: HTMLCanvasElement) {
   pen = canvas.get_context("2d") else return
+
+  // When the browser's graphics restart, it gives the canvas back blank.
+  canvas.on_contextrestored(_ => {
+    _ = fit_to_screen(canvas, pen)
+    scene.paint_room(pen, camera_for(canvas))
+  })
+
   loop {
     if fit_to_screen(canvas, pen) { scene.paint_room(pen, camera_for(canvas)) }
     _ = await Window.next_frame()
@@ -63,7 +70,11 @@ fn show_party(canvas: HTMLCanvasElement) {
     playback.advance(min(now - last_frame, 250.0) / 1000.0)
     last_frame = now
     _ = fit_to_screen(canvas, pen)
+
+    // No frame leaves its line styles to the next, so one looks the same on a canvas that's new.
+    pen.save()
     paint(pen, camera_for(canvas))
+    pen.restore()
   }
 }
 
