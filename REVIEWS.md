@@ -1,5 +1,7 @@
 # Reviews
 
+Three of the bugs below are still open: the first review's 3 (a small phone held sideways) and 5 (a label over the chosen guest), and the second's 3 (larger text). The others are fixed. The owner has settled the gaps as the game stands, and README.md says each.
+
 ## 2027-01-08, at a862c22
 
 I played the page in Chromium, by mouse, keys and touch, in some twenty sizes of window. I tried double presses, a held Enter, typing in the hunch form, clean sheets and tailing again, reloads, links, older and damaged saves, full storage, and second tabs that were live, frozen or pressing at once. I also laid out the reveal's labels for every round of shifts 1 to 40, in four small rooms. I read the rules against their claims, and saw no wrong stray, figure, star or rosette.
