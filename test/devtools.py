@@ -97,7 +97,7 @@ class Tab:
         raise AssertionError(f"{name} isn't there")
 
     def screenshot(self):
-        return base64.b64decode(self.send("Page.captureScreenshot")["data"])
+        return base64.b64decode(self.send("Page.captureScreenshot", optimizeForSpeed=True)["data"])
 
     def colors_at(self, points):
         """The red, green and blue that the window shows at each point."""

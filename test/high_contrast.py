@@ -60,7 +60,7 @@ def expect_marks_to_show(tab, theme):
 for theme in ["light", "dark"]:
     with open_tab() as tab:
         tab.set_media(forced_colors="active", prefers_color_scheme=theme)
-        tab.visit("/?shift=1", height=1500)
+        tab.visit("/?shift=1", width=920, height=1400)
         expect(badges(tab, ".crowd .pin"), [("Mimes", GOLD), ("Retired Spies", BLUE)])
         tab.follow("Felix")
         tab.click("Tail")
