@@ -17,9 +17,15 @@ const save_key = "ballroom"
 
 var first_number = linked_number() else random_number()
 
-// Serials count up from the time of the first save, so none comes round again if that is erased.
+// Serials count up from the time at which there was no save, so none comes round again if another
+// tab erases it.
 var first_serial = Clock.now().ms()
-live saved = storage.slot(save_key, Saved.first(@first_number, @first_serial))
+
+live saved = storage.slot(
+  save_key,
+  Saved.first(@first_number, @first_serial),
+  on.outside_change: @first_serial = Clock.now().ms(),
+)
 
 // Once a save has failed, the slot holds on to it, and neither hears another tab nor writes over
 // one. So this is what the browser had at the last try, by which to tell if another has moved

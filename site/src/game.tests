@@ -494,9 +494,11 @@ test "a shift that's begun after the save was erased isn't taken for the one tha
   for key in ["n", "x"] { other.press(key) }
   tab = open_tab("/?shift=2")
   tab.set_frame_rate(2)
-  tab.store(:local, "ballroom", none)
   test_tabs.wait(1s)
-  other.visit("/?shift=1")
+  tab.store(:local, "ballroom", none)
+
+  // Left open, the other tab starts its first shift over.
+  if each(true, false) { other.visit("/?shift=1") }
   for key in ["n", "x"] { other.press(key) }
   press_and_wait(tab, "Start it")
   expect helpers.saved_in(tab).shift.number == 1 and tab.has_text(css("dialog"), shift_warning)
