@@ -72,7 +72,7 @@ Two cases that the notebook's ticket left open:
 
 ## The rules that it keeps
 
-The proofs cover how a round is dealt, and what each move does to a shift. That a click or a key makes the right move is only tested, and so is all that the page draws and saves. So no proof covers a reload or a second tab. REVIEWS.md lists the known faults.
+The proofs cover how a round is dealt, and what each move does to a shift. That a click or a key makes the right move is only tested, and so is all that the page draws and saves. So no proof covers a reload or a second tab.
 
 **Exactly one guest wears the wrong badge.** It's proved that in every round the simulation is given the other crowd's habits for one guest, and their own crowd's for everyone else. How it moves them is only tested.
 
@@ -138,6 +138,13 @@ It's only tested that the page gives those rules the measures that have been tol
 **Scoring.** It's proved that a round's first accusation stands, that a round can't be skipped, and that no tip can be bought after the accusation. It's also proved that ruling a guest out changes no score, and that moving on keeps every result. An accusation is recorded as two names, your pick's and the stray's, and it's proved that each round in which they match adds three stars, less its tips. That the page records the right two names, and that no two guests share one, are only tested. A save that was edited by hand is trusted if it can be read, whatever best score it gives.
 
 **The page.** Tests check that it ignores a move from a tab that has missed another tab's, and compare what it saves with a plain model while storage fills and another tab plays. They read back its figures, its plots and pixels of the canvas, and check that the room fits windows from 320 pixels wide or 360 high, and that the first screen is whole in upright windows from 320 by 660. That depends on the font, and in one as wide as DejaVu it needs 340 pixels across, which was checked by hand. It's tested, in a few sizes of room, that the canvas's labels don't cover each other, that a name covers no guest who is named, and that none covers the stray or the chosen guest, but their lettering was checked by eye. A script reads the pixels of the badges and bars with forced colors emulated, and another compares the room before and after it ends the graphics process.
+
+## Known limits
+
+- On a sideways phone 600 pixels wide or less, the bar covers the tape's controls and part of the room.
+- In the smallest rooms, a label can cover the chosen guest.
+- With larger browser text, the tape's slider can vanish.
+- A dismissed notice that saving failed doesn't return while the storage stays full.
 
 ## The code
 
