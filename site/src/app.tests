@@ -207,3 +207,19 @@ test "random use doesn't break the page" with test_tabs {
   set_time_limit(3m)
   open_shift().run_random_steps(60)
 }
+
+test "the room is as large as each layout allows, to the nearest pixel" with test_tabs {
+  set_time_limit(2m)
+  (by_touch, width, height, room_width, room_height) = each(
+    (false, 1366, 768, 834.0, 544.0),
+    (true, 768, 1024, 744.0, 485.0),
+    (true, 390, 800, 310.0, 475.0),
+    (true, 360, 700, 245.0, 375.0),
+    (true, 320, 568, 219.0, 336.0),
+    (true, 844, 390, 495.0, 323.0),
+  )
+  tab = open_attempt(:coffee, `{}`, by_touch: by_touch)
+  tab.resize(width, height)
+  room = tab.bounding_box(css("#party"))
+  expect (room.width.round(), room.height.round()) == (room_width, room_height)
+}

@@ -1,6 +1,6 @@
 import json
 import random
-import test_tabs { BrowserTab, css, open_blank_tab, open_tab }
+import test_tabs { BrowserTab, css, open_blank_tab, open_tab, role }
 import ./helpers { an_innocent, dealt, open_attempt, open_level, open_shift, save_at }
 
 with test_tabs
@@ -664,4 +664,34 @@ test "a save from before the notebook keeps all that it held, with no tails, hun
 
   expect tab.is_visible("6 of 15 stars. Your best is 12.")
   expect tab.is_visible("0 of 7 rosettes for your hunches.")
+}
+
+test "a broken link opens your own shift without a word, and the last number is a good link" {
+  set_time_limit(2m)
+  tab = open_shift()
+  helpers.follow(tab, "Mabel")
+  for button in ["Accuse", "Next round"] { press_and_wait(tab, button) }
+  for link in ["/?shift=5.", "/?shift=0", "/?shift=1000000"] {
+    tab.visit(link)
+    expect tab.is_visible("Luncheon") and tab.is_visible("★ 3")
+    expect tab.texts(css("dialog, .toasts, [role=alert]")).join("") == ""
+  }
+
+  tab.visit("/?shift=999999")
+  expect tab.is_visible("Start shift 999999?")
+}
+
+test "an accusation that can't be saved is allowed, and a reload undoes it" {
+  set_time_limit(2m)
+  tab = open_shift()
+  tab.set_storage_full(true)
+  helpers.follow(tab, "Jun")
+  tab.click("Accuse")
+  expect tab.texts(css("#verdict strong")) == ["Jun is most offended. It was Mabel."]
+  expect tab.has_text(role(:alert), "couldn't be saved")
+  tab.reload()
+  helpers.follow(tab, "Mabel")
+  tab.click("Accuse")
+  expect tab.texts(css("#verdict strong")) == ["Well spotted. It was Mabel! ★★★"]
+  expect tab.is_visible("★ 3")
 }

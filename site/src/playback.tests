@@ -1,4 +1,4 @@
-import test_tabs { css, open_blank_tab, wait }
+import test_tabs { css, open_blank_tab, role, wait }
 import ./helpers { badge_color, blue, dealt, gold, open_shift, pause_at }
 
 with test_tabs
@@ -60,4 +60,25 @@ test "scrubbing pauses the tape" {
   tab.type("Time", "20")
   wait(2s)
   expect tab.texts(css(".clock")) == ["0:20"]
+}
+
+test "the reveal leaves the tape as it is, and the next round keeps only its speed" {
+  set_time_limit(2m)
+  tab = open_shift()
+  tab.click("2×")
+  pause_at(tab, 40)
+  helpers.follow(tab, "Mabel")
+  for button in ["Accuse", "Notebook"] { tab.click(button) }
+  wait(1s)
+  expect tab.texts(css(".clock")) == ["0:40"] and tab.is_visible("Play")
+  expect tab.texts(css(".notebook")) == ["You tailed nobody in this round."]
+
+  tab.click("Next round")
+  expect tab.is_visible("Luncheon")
+    and tab.attribute(role(:tab, "Cards"), "aria-selected") == "true"
+  expect tab.texts(css(".clock")) == ["0:00"] and tab.is_visible("Pause")
+  wait(3300ms)
+  expect tab.texts(css(".clock")) == ["0:06"] and tab.attribute("2×", "aria-pressed") == "true"
+  tab.reload()
+  expect tab.attribute("1×", "aria-pressed") == "true"
 }

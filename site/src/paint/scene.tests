@@ -124,3 +124,19 @@ test "a clean sheet takes a tailed guest's name tag away, and a reload doesn't b
     expect has_tag == (step == 0)
   }
 }
+
+test "a guest has a name tag while the mouse rests on them, and isn't followed" {
+  (tab, walt) = (open_level(:coffee), dealt(:coffee).guests[12])
+  pause_at(tab, 0)
+  box = tab.bounding_box(css("#party"))
+  camera = Camera { width: box.width, height: box.height }
+  (pixel, middle) = (camera.to_screen(walt.start), name_tag(camera, walt.start, "", ink).middle)
+  tab.point_at(css("#party"), pixel.x, pixel.y)
+  test_tabs.wait(400ms)
+  expect walt.name == "Walt" and tab.is_visible("Who has the wrong badge?")
+  expect tab.color_at(css("#party"), middle.x, middle.y - 8.0) == color_from(ink)
+
+  tab.hover(css("h1"))
+  test_tabs.wait(400ms)
+  expect tab.color_at(css("#party"), middle.x, middle.y - 8.0).a == 0
+}

@@ -151,3 +151,21 @@ test "a clean sheet drops a half-written hunch, which keeping the notes doesn't"
   helpers.take_clean_sheet(tab)
   expect tab.count(css("#hunch-form")) == 0
 }
+
+test "a canceled change leaves a hunch as it was, and the notebook drops a half-written one" {
+  set_time_limit(2m)
+  tab = open_level(:luncheon)
+  write_hunch(tab, "Pace", "Amble", "Bustle")
+  tab.click("Change your hunch on pace")
+  tab.type(css("#habit-gold"), "Bustle")
+  tab.type(css("#habit-blue"), "Amble")
+  tab.click("Cancel")
+  expect written(tab) == ["Amble? Bustle?"]
+
+  wait(600ms)
+  tab.click("Pencil in a hunch")
+  tab.type(css("#habit-gold"), "Talk in pairs")
+  for paper in ["Notebook", "Cards"] { tab.click(paper) }
+  expect tab.count(css("#hunch-form")) == 0 and written(tab) == ["Amble? Bustle?"]
+  expect tab.is_visible("Room for 1 hunch")
+}

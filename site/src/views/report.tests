@@ -1,5 +1,7 @@
-import test_tabs { css, open_blank_tab, wait }
+import json
+import test_tabs { BrowserTab, css, open_blank_tab, wait }
 import ../helpers { accuse, an_innocent, dealt, follow, open_level, open_shift, write_hunch }
+import ../rules/shift { Attempt, Verdict }
 
 with test_tabs
 
@@ -64,4 +66,45 @@ test "a right hunch earns a rosette after a wrong accusation, and no star or ran
   expect tab.texts(css("tbody td:last-child")) == ["0", "0", "0", "0", "1"]
   expect tab.is_visible("1 of 7 rosettes for your hunches.")
   expect tab.is_visible("Potted Palm") and tab.is_visible("0 of 15 stars. Your best is 0.")
+}
+
+// The report of shift 1, in which the earliest rounds have won these stars.
+fn open_report(stars: Int) -> BrowserTab {
+  attempts = List.filled_by(5, i => {
+    won = (stars - 3 * i).clamp(0, 3)
+    verdict = Verdict { accused: if won > 0 { "Zev" } else { "Ada" }, stray: "Zev" }
+    json.encode(Attempt { tips: (3 - won) % 3, verdict })
+  })
+
+  tab = open_blank_tab()
+  tab.set_frame_rate(2)
+  shift = `{"number":1,"earlier":[` + attempts[..4].join(",") + `],"current":` + attempts[4] + `}`
+  tab.store(:local, "ballroom", `{"shift":` + shift + `}`)
+  tab.visit("/")
+  tab.click("Finish the shift")
+  tab
+}
+
+test "the report names your rank, at both ends of each" {
+  set_time_limit(2m)
+  (stars, title) = each(
+    (15, "House Detective"),
+    (14, "Head Concierge"),
+    (12, "Head Concierge"),
+    (11, "Keen Bellhop"),
+    (8, "Keen Bellhop"),
+    (7, "Coat Check Trainee"),
+    (4, "Coat Check Trainee"),
+    (3, "Potted Palm"),
+  )
+  tab = open_report(stars)
+  expect tab.texts(css(".report h2")) == [title] and tab.is_visible("★ {stars}")
+}
+
+test "a finished shift's own link opens its report, and asks nothing" {
+  tab = open_report(11)
+  report = tab.texts(css(".report"))
+  tab.visit("/?shift=1")
+  expect tab.texts(css(".report")) == report and tab.is_visible("Keen Bellhop")
+  expect not tab.is_visible(css("dialog"))
 }
