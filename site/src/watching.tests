@@ -236,3 +236,24 @@ test "a clean sheet is still taken after another tab's tip and tail, or its own 
   expect tab.is_disabled("Clean sheet") and tab.is_visible("Worth ★★☆")
   for either in [tab, other] { expect either.texts(css("#tails-left")) == ["2 left"] }
 }
+
+test "a tab that has missed only another's clean sheet still rewinds for its own" {
+  tab = open_attempt(:coffee, `{"ruled_out":["Felix"]}`)
+  tab.press("n")
+  pause_at(tab, 40)
+  tab.click("Clean sheet")
+  tab.store(:local, "ballroom", helpers.save_at(:coffee), is_heard: false)
+  tab.click("Wipe them")
+  expect tab.is_visible("Who has the wrong badge?") and tab.value("Time") == "0"
+}
+
+test "a replay of the same round drops the followed guest, but not the tape or a half-written hunch" {
+  tab = open_attempt(:luncheon, `{}`)
+  tab.press("n")
+  pause_at(tab, 40)
+  tab.click("Pencil in a hunch")
+  tab.store(:local, "ballroom", `{"shift":{"number":1,"serial":2,"earlier":[{}]}}`)
+  wait(1s)
+  expect tab.is_visible("Who has the wrong badge?")
+  expect tab.value("Time") == "40" and tab.count(css("#hunch-form")) == 1
+}
