@@ -1,9 +1,11 @@
-import test_tabs { BrowserTab, TestColor, css, open_blank_tab, open_tab, role, wait }
-import ./helpers { dealt, open_attempt, open_shift, pause_at, pixel_of, stop_of }
+import test_tabs { BrowserTab, TestColor, css, role, wait }
+import ./helpers { dealt, open_game, open_level, open_shift, pause_at, pixel_of, stop_of }
 import ./rules/levels { Level, ShiftNumber }
+import ./rules/shift { Attempt }
+import ./saves { found, save_at, save_of }
 
 test "the cherry on the cake is in the middle of the room, at any size" with test_tabs {
-  tab = open_tab("/")
+  tab = open_game(frame_rate: 60)
   for (width, height) in [(1280, 800), (390, 800)] {
     tab.resize(width, height, pixel_ratio: 2.0)
     wait(100ms)
@@ -67,7 +69,11 @@ test "the room and its controls share the first screen, a tap away from the card
     with test_tabs {
   set_time_limit(2m)
   (width, height) = each((390, 800), (844, 390), (1366, 768), (390, 664), (667, 375), (768, 1024))
-  tab = open_attempt(:gala, `{"tails":["Hugo","Dot","Ximena"]}`, by_touch: each(true, false))
+  tab = open_level(
+    :gala,
+    current: Attempt { tails: ["Hugo", "Dot", "Ximena"] },
+    by_touch: each(true, false),
+  )
   tab.resize(width, height)
   first_screen: List<Text> = [
     css("#party"), css(".controls"), "Accuse", role(:tab, "Cards"), role(:tab, "Notebook"),
@@ -103,8 +109,7 @@ const phones = [(360, 700), (360, 740), (360, 800), (375, 667), (390, 800), (844
 
 test "each round opens on a phone with the cards and the notebook in sight" with test_tabs {
   set_time_limit(4m)
-  tab = open_attempt(:coffee, `{}`, by_touch: true)
-  tab.set_frame_rate(1)
+  tab = open_game(save: save_at(:coffee), frame_rate: 1, by_touch: true)
   for stray in ["Mabel", "Gus", "Olga", "Edie", "Dev"] {
     for (width, height) in phones { expect_whole_first_screen(tab, width, height) }
     helpers.follow(tab, stray)
@@ -121,12 +126,8 @@ test "the first screen is whole in any upright window that isn't short, with the
   set_time_limit(4m)
   var number: ShiftNumber = 1
   while Level.gala.conventions(number).gold != "Cheesemongers" { number += 1 }
-  found = List.filled(4, Text(`{"verdict":{"accused":"Ada","stray":"Ada"}}`)).join(",")
-  tab = open_blank_tab()
-  if each(true, false) { tab.add_touch_screen() }
-  tab.set_frame_rate(1)
-  tab.store(:local, "ballroom", `{"shift":{"number":` + "{number}" + `,"earlier":[` + found + "]}}")
-  tab.visit("/")
+  save = save_of([found, found, found, found, Attempt {}], number: number)
+  tab = open_game(save: save, frame_rate: 1, by_touch: each(true, false))
   expect tab.is_visible("★ 12")
   if each(false, true) {
     while not tab.has_text(css("#suspect"), "Cheesemongers") { tab.press("n") }
@@ -150,12 +151,7 @@ const save_before_clean_sheets = `{"shift":{"number":1,"earlier":[`
 test "an older save opens whole on a phone, where a clean sheet is taken by touch" with test_tabs {
   set_time_limit(2m)
   (width, height) = each((390, 800), (844, 390))
-  tab = open_blank_tab()
-  tab.add_touch_screen()
-  tab.set_frame_rate(5)
-  tab.resize(width, height)
-  tab.store(:local, "ballroom", save_before_clean_sheets)
-  tab.visit("/")
+  tab = open_game(save: save_before_clean_sheets, window: (width, height), by_touch: true)
   first_screen: List<Text> = [css("#party"), css(".controls"), "Accuse"]
   expect are_in_view(tab, first_screen, width, height)
   for name in ["Basil", "Cleo"] {
@@ -184,7 +180,7 @@ test "an older save opens whole on a phone, where a clean sheet is taken by touc
 
 test "the bar's three buttons fit a narrow touch screen, even with their longest words"
     with test_tabs {
-  tab = open_attempt(:coffee, `{"ruled_out":["Felix"]}`, by_touch: true)
+  tab = open_level(:coffee, current: Attempt { ruled_out: ["Felix"] }, by_touch: true)
   tab.press("n")
   for (width, height) in [(320, 568), (844, 390)] {
     tab.resize(width, height)
@@ -193,7 +189,7 @@ test "the bar's three buttons fit a narrow touch screen, even with their longest
 }
 
 test "the shortest stop is large enough to touch on a phone" with test_tabs {
-  tab = open_attempt(:coffee, `{"tails":["Felix","Mabel","Lupe"]}`)
+  tab = open_level(:coffee, current: Attempt { tails: ["Felix", "Mabel", "Lupe"] })
   tab.resize(390, 800)
   tab.tap("Pause")
   tab.tap("Notebook")
@@ -218,7 +214,7 @@ test "the room is as large as each layout allows, to the nearest pixel" with tes
     (true, 320, 568, 219.0, 336.0),
     (true, 844, 390, 495.0, 323.0),
   )
-  tab = open_attempt(:coffee, `{}`, by_touch: by_touch)
+  tab = open_level(:coffee, by_touch: by_touch)
   tab.resize(width, height)
   room = tab.bounding_box(css("#party"))
   expect (room.width.round(), room.height.round()) == (room_width, room_height)

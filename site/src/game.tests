@@ -1,7 +1,10 @@
-import json
 import random
-import test_tabs { BrowserTab, css, open_blank_tab, open_tab, role }
-import ./helpers { an_innocent, dealt, open_attempt, open_level, open_shift, save_at }
+import test_tabs { BrowserTab, css, role }
+import ./helpers {
+  an_innocent, dealt, open_beside, open_game, open_level, open_shift, saved_in, saved_text, store,
+}
+import ./rules/shift { Attempt }
+import ./saves { found, judged, missed, played, save_at, save_of }
 
 with test_tabs
 
@@ -15,8 +18,7 @@ test "a linked shift is still the one that's played after a reload" {
 test "neither a reload nor a second tab gives a second guess" {
   set_time_limit(2m)
   tab = open_shift()
-  other = open_tab("/")
-  other.set_frame_rate(2)
+  other = open_beside()
   first = dealt(:coffee)
   helpers.accuse(tab, first, an_innocent(first))
   expect other.has_text(css("#verdict"), "most offended")
@@ -39,16 +41,15 @@ test "a link asks before it replaces a shift that's under way" {
   expect tab.is_visible("Morning coffee")
 }
 
-test "a broken link or a damaged save gives a fresh shift" {
-  tab = open_blank_tab()
-  tab.store(:local, "ballroom", `{"shift":{"number":1,"earlier":[{},{},{},{},{}]}}`)
-  tab.visit(each("/?shift=0", "/?shift=soup"))
+test "a damaged save gives a fresh shift, even by a broken link" {
+  six_rounds = save_of([missed; 6])
+  tab = open_game(address: each("/?shift=0", "/?shift=soup"), save: six_rounds)
   expect tab.is_visible("Morning coffee")
 }
 
 test "an accusation in a tab that's out of date isn't counted against a later round" {
   tab = open_shift()
-  tab.store(:local, "ballroom", `{"shift":{"number":1,"earlier":[{}]}}`, is_heard: false)
+  store(tab, save_at(:luncheon), is_heard: false)
   helpers.accuse(tab, dealt(:coffee), 0)
   tab.reload()
   expect tab.is_visible("Luncheon") and tab.is_visible("Accuse")
@@ -57,7 +58,7 @@ test "an accusation in a tab that's out of date isn't counted against a later ro
 test "a tip that's bought in a tab that's out of date doesn't cost a later round a star" {
   set_time_limit(2m)
   tab = open_level(:luncheon)
-  tab.store(:local, "ballroom", save_at(:tea), is_heard: false)
+  store(tab, save_at(:tea), is_heard: false)
   tab.click("Buy a tip for a star")
   expect tab.is_visible("Afternoon tea")
   tab.reload()
@@ -68,33 +69,15 @@ test "moving on in a tab that's out of date doesn't skip a later round's reveal"
   set_time_limit(2m)
   tab = open_shift()
   helpers.accuse(tab, dealt(:coffee), 0)
-  missed = `{"verdict":{"accused":"Ada","stray":"Zev"}}`
-  later = `{"shift":{"number":1,"earlier":[` + missed + `],"current":` + missed + `}}`
-  tab.store(:local, "ballroom", later, is_heard: false)
+  store(tab, save_at(:luncheon, current: missed), is_heard: false)
   tab.click("Next round")
   tab.reload()
   expect tab.texts(css("#verdict strong")) == ["Ada is most offended. It was Zev."]
 }
 
-// A shift after this many moves. Each round takes three: a tip, a wrong guess and moving on.
-fn played(number: ShiftNumber, moves: Int, serial: Int = 0) -> Text {
-  var begun = Shift(number, serial: serial)
-  for move in 0..moves {
-    match move % 3 {
-      0 => begun.take_tip(:pace)
-      1 => begun.accuse(Verdict { accused: "Ada", stray: "Zev" })
-      else => begun.move_on()
-    }
-  }
-
-  json.encode(Saved(begun))
-}
-
 test "an old report's button doesn't wipe a shift that another tab has begun since" {
-  tab = open_blank_tab()
-  tab.store(:local, "ballroom", played(2, 15))
-  tab.visit("/")
-  tab.store(:local, "ballroom", save_at(:tea), is_heard: false)
+  tab = open_game(save: played(2, 15))
+  store(tab, save_at(:tea), is_heard: false)
   tab.click("Start a new shift")
   expect tab.is_visible("Afternoon tea")
 }
@@ -109,14 +92,11 @@ test "no move from a tab that has missed another's changes the save" {
     (15, "Start a new shift"),
   )
   newer = each(played(1, (moves + 1) % 16), played(1, (moves + 3) % 16), played(2, moves))
-  tab = open_blank_tab()
-  tab.set_frame_rate(2)
-  tab.store(:local, "ballroom", played(1, moves))
-  tab.visit("/")
+  tab = open_game(save: played(1, moves), frame_rate: 2)
   tab.press("n")
-  tab.store(:local, "ballroom", newer, is_heard: false)
+  store(tab, newer, is_heard: false)
   tab.click(button)
-  expect tab.stored(:local, "ballroom") == newer
+  expect saved_text(tab) == newer
 }
 
 // All that the page shows of the player's work, including what it offers to do with each guest.
@@ -150,8 +130,7 @@ test "whatever a player has done outlasts a reload, and a link asks before it's 
 test "two open tabs can take turns, and neither's moves are lost" {
   set_time_limit(2m)
   tab = open_level(:luncheon)
-  other = open_tab("/")
-  other.set_frame_rate(2)
+  other = open_beside()
   for key in ["n", "x"] { tab.press(key) }
   for key in ["p", "x"] { other.press(key) }
   tab.click("Buy a tip for a star")
@@ -185,7 +164,7 @@ fn open_with_unsaved_move() -> BrowserTab {
 test "a tab whose save failed catches up with another's move, and then saves as usual" {
   set_time_limit(2m)
   tab = open_with_unsaved_move()
-  other = helpers.open_beside(tab)
+  other = open_beside()
   helpers.rule_out(other, "Rosa")
   other.close()
   helpers.follow(tab, "Mabel")
@@ -194,7 +173,7 @@ test "a tab whose save failed catches up with another's move, and then saves as 
   tab.click("Next round")
   tab.reload()
   expect tab.is_visible("Luncheon") and tab.is_visible("★ 3")
-  expect helpers.saved_in(tab).shift.earlier[0].ruled_out == ["Felix", "Rosa"]
+  expect saved_in(tab).shift.earlier[0].ruled_out == ["Felix", "Rosa"]
 }
 
 test "a tab whose save failed gets no second guess after another's accusation" {
@@ -202,13 +181,12 @@ test "a tab whose save failed gets no second guess after another's accusation" {
   tab = open_with_unsaved_move()
   helpers.follow(tab, "Mabel")
   if each(true, false) {
-    other = helpers.open_beside(tab)
+    other = open_beside()
     helpers.follow(other, "Rosa")
     other.click("Accuse")
     expect not tab.is_visible("Accuse")
   } else {
-    judged = `{"shift":{"number":1,"current":{"verdict":{"accused":"Rosa","stray":"Mabel"}}}}`
-    tab.store(:local, "ballroom", judged, is_heard: false)
+    store(tab, save_of([judged("Rosa", "Mabel")]), is_heard: false)
     tab.click("Accuse")
   }
 
@@ -226,7 +204,7 @@ test "if no other tab has moved, the next move saves all those that couldn't be 
   tab.set_storage_full(true)
   for name in ["Jun", "Lupe"] { helpers.rule_out(tab, name) }
   tab.set_storage_full(false)
-  if each(false, true) { helpers.open_beside(tab).close() }
+  if each(false, true) { open_beside().close() }
   helpers.rule_out(tab, "Milo")
   tab.reload()
   expect helpers.ruled_out_names(tab, :coffee) == ["Felix", "Jun", "Lupe", "Milo"]
@@ -239,8 +217,7 @@ type Happening = move | fill_or_free | other_moves | other_opens
 test "however storage fills and another tab plays, each move is saved or gives way to the other's" {
   set_time_limit(3m)
   var rng = random.new(each(1, 2, 3))
-  tab = open_attempt(:coffee, `{}`)
-  tab.set_frame_rate(1)
+  tab = open_game(save: save_at(:coffee), frame_rate: 1)
   guests = dealt(:coffee).guests
 
   // The model has the guests who are ruled out in the save, and in the tab.
@@ -279,9 +256,9 @@ test "however storage fills and another tab plays, each move is saved or gives w
         }
 
         is_heard = rng.below(2) == 0
-        save = `{"shift":{"number":1,"current":{"ruled_out":` + json.encode(kept) + "}}}"
+        save = save_of([Attempt { ruled_out: kept }])
         tab.set_storage_full(false)
-        tab.store(:local, "ballroom", save + " ".repeat(step), is_heard: is_heard)
+        store(tab, save + " ".repeat(step), is_heard: is_heard)
         tab.set_storage_full(is_full)
         if is_heard and is_behind {
           shown = copy kept
@@ -290,7 +267,7 @@ test "however storage fills and another tab plays, each move is saved or gives w
       }
     }
 
-    expect helpers.saved_in(tab).shift.current.ruled_out == kept
+    expect saved_in(tab).shift.current.ruled_out == kept
   }
 }
 
@@ -308,10 +285,10 @@ test "every kind of move is saved by a tab that has caught up after a failed sav
   tab.set_storage_full(true)
   for key in ["n", "x"] { tab.press(key) }
   tab.set_storage_full(false)
-  tab.store(:local, "ballroom", played(1, moves))
+  store(tab, played(1, moves))
   test_tabs.wait(1s)
   for button in buttons.split_text(", ") { tab.click(button) }
-  expect tab.stored(:local, "ballroom") != played(1, moves)
+  expect saved_text(tab) != played(1, moves)
   work = css(".masthead, #tails-left, #verdict strong, #total")
   shown = tab.texts(work)
   tab.reload()
@@ -320,26 +297,19 @@ test "every kind of move is saved by a tab that has caught up after a failed sav
 
 test "moves from before a first save give way to another tab's, but not to its opening the game" {
   set_time_limit(2m)
-  tab = open_blank_tab()
-  tab.set_frame_rate(2)
-  tab.set_storage_full(true)
-  tab.visit("/?shift=1")
+  tab = open_game(address: "/?shift=1", frame_rate: 2, is_storage_full: true)
   helpers.rule_out(tab, "Felix")
   tab.set_storage_full(false)
-  other = helpers.open_beside(tab)
+  other = open_beside()
   if each(true, false) {
     for key in ["n", "x"] { other.press(key) }
     expect tab.texts(css(".sidebar")) == other.texts(css(".sidebar"))
-    expect helpers.saved_in(tab).shift.number != 1
+    expect saved_in(tab).shift.number != 1
   } else {
     helpers.rule_out(tab, "Jun")
     tab.reload()
     expect helpers.ruled_out_names(tab, :coffee) == ["Felix", "Jun"]
   }
-}
-
-fn saved_best(tab: BrowserTab) -> Int? {
-  json.try_decode<Saved>(try tab.stored(:local, "ballroom"))?.best_stars
 }
 
 test "a shift counts toward the best score from its fifth accusation, and not before" {
@@ -353,12 +323,12 @@ test "a shift counts toward the best score from its fifth accusation, and not be
     if i < 4 { tab.click("Next round") }
   }
 
-  expect tab.is_visible("★ 12") and saved_best(tab) == best
+  expect tab.is_visible("★ 12") and saved_in(tab).best_stars == best
   tab.visit("/?shift=2")
   expect tab.has_text(css("dialog"), "stars have been counted") == (accusations == 5)
   expect tab.has_text(css("dialog"), "You’ll lose the shift") == (accusations == 4)
   tab.click("Start it")
-  expect tab.is_visible("Morning coffee") and saved_best(tab) == best
+  expect tab.is_visible("Morning coffee") and saved_in(tab).best_stars == best
 }
 
 // This is as the program wrote it when a shift counted only once it had been finished.
@@ -372,21 +342,18 @@ const uncounted_save = `{"shift":{"number":1,"earlier":[`
 
 test "an older save from the fifth reveal counts, whether it's finished or left by a link" {
   set_time_limit(2m)
-  tab = open_blank_tab()
-  tab.set_frame_rate(2)
-  tab.store(:local, "ballroom", uncounted_save)
-  if each(true, false) {
-    tab.visit("/?shift=2")
+  address = each("/?shift=2", "/")
+  tab = open_game(address: address, save: uncounted_save, frame_rate: 2)
+  if address != "/" {
     tab.click("Start it")
     expect tab.is_visible("Morning coffee")
   } else {
-    tab.visit("/")
     expect tab.texts(css("#verdict strong")) == ["Basil is most offended. It was Dev."]
     tab.click("Finish the shift")
     expect tab.is_visible("12 of 15 stars. Your best is 12.")
   }
 
-  expect saved_best(tab) == 12
+  expect saved_in(tab).best_stars == 12
 }
 
 const report_warning = "You’ll only miss its report"
@@ -394,18 +361,9 @@ const shift_warning = "You’ll lose the shift that you’re in the middle of"
 
 // Opens a link to shift 2 at the fifth reveal of a perfect shift 1, and leaves its question open.
 fn ask_at_fifth_reveal() -> BrowserTab {
-  tab = open_blank_tab()
-  tab.set_frame_rate(2)
-  tab.store(:local, "ballroom", uncounted_save.replace("Basil", "Dev"))
-  tab.visit("/?shift=2")
+  tab = open_game(address: "/?shift=2", save: save_of([found; 5]), frame_rate: 2)
   expect tab.has_text(css("dialog"), report_warning)
   tab
-}
-
-fn open_elsewhere() -> BrowserTab {
-  other = open_tab("/")
-  other.set_frame_rate(2)
-  other
 }
 
 fn press_and_wait(tab: BrowserTab, button: Str) {
@@ -416,33 +374,33 @@ fn press_and_wait(tab: BrowserTab, button: Str) {
 test "a link asks again if the shift that it asked about has made way for a new one" {
   set_time_limit(3m)
   tab = ask_at_fifth_reveal()
-  other = open_elsewhere()
+  other = open_beside()
   for button in ["Finish the shift", "Start a new shift"] { press_and_wait(other, button) }
   for _ in 0..3 {
     other.press("n")
     for button in ["Accuse", "Next round"] { press_and_wait(other, button) }
   }
 
-  before = helpers.saved_in(tab)
+  before = saved_in(tab)
   tab.double_click("Start it")
   test_tabs.wait(600ms)
-  expect helpers.saved_in(tab) == before and tab.has_text(css("dialog"), shift_warning)
+  expect saved_in(tab) == before and tab.has_text(css("dialog"), shift_warning)
   if each(true, false) {
     tab.click("Keep mine")
-    expect helpers.saved_in(tab) == before and before.shift.earlier.size == 3
+    expect saved_in(tab) == before and before.shift.earlier.size == 3
     expect tab.is_visible("Cocktail hour")
   } else {
     tab.click("Start it")
-    expect helpers.saved_in(tab).shift.number == 2 and tab.is_visible("Morning coffee")
+    expect saved_in(tab).shift.number == 2 and tab.is_visible("Morning coffee")
   }
 
-  expect saved_best(tab) == 15 and tab.address() == "/"
+  expect saved_in(tab).best_stars == 15 and tab.address() == "/"
 }
 
 test "a link asks again if the shift that it asked about is being replayed" {
   set_time_limit(3m)
   tab = ask_at_fifth_reveal()
-  other = open_elsewhere()
+  other = open_beside()
   other.click("Finish the shift")
   for link in ["/?shift=3", "/?shift=1"] { other.visit(link) }
   helpers.follow(other, "Mabel")
@@ -473,76 +431,59 @@ test "a link replaces only the shift that it asked about, or one with nothing to
     (5, played(3, 5), :asks_of_shift),
     (14, played(1, 13), :asks_of_shift),
   )
-  tab = open_blank_tab()
-  tab.set_frame_rate(1)
-  tab.store(:local, "ballroom", played(1, moves))
-  tab.visit("/?shift=2")
-  tab.store(:local, "ballroom", newer, is_heard: each(true, false))
+  tab = open_game(address: "/?shift=2", save: played(1, moves), frame_rate: 1)
+  store(tab, newer, is_heard: each(true, false))
   press_and_wait(tab, "Start it")
   if outcome != :starts {
     warning = if outcome == :asks_of_shift { shift_warning } else { report_warning }
-    expect tab.stored(:local, "ballroom") == newer and tab.has_text(css("dialog"), warning)
+    expect saved_text(tab) == newer and tab.has_text(css("dialog"), warning)
     press_and_wait(tab, "Start it")
   }
 
-  expect helpers.saved_in(tab).shift.number == 2 and not tab.is_visible("Start it")
+  expect saved_in(tab).shift.number == 2 and not tab.is_visible("Start it")
 }
 
 test "a shift that's begun after the save was erased isn't taken for the one that a link asked about" {
   set_time_limit(2m)
   other = open_shift()
   for key in ["n", "x"] { other.press(key) }
-  tab = open_tab("/?shift=2")
-  tab.set_frame_rate(2)
+  tab = open_beside(address: "/?shift=2")
   test_tabs.wait(1s)
-  tab.store(:local, "ballroom", none)
+  store(tab, none)
 
   // Left open, the other tab starts its first shift over.
   if each(true, false) { other.visit("/?shift=1") }
   for key in ["n", "x"] { other.press(key) }
   press_and_wait(tab, "Start it")
-  expect helpers.saved_in(tab).shift.number == 1 and tab.has_text(css("dialog"), shift_warning)
+  expect saved_in(tab).shift.number == 1 and tab.has_text(css("dialog"), shift_warning)
 }
 
 test "a link that was left asking joins its shift, if another tab has started that" {
   set_time_limit(2m)
   tab = ask_at_fifth_reveal()
-  other = open_elsewhere()
+  other = open_beside()
   other.visit("/?shift=2")
   other.click("Start it")
   helpers.tail(other, "Ada")
   press_and_wait(tab, "Start it")
   tab.click("Notebook")
   expect tab.texts(css("tbody td:first-child")) == ["Ada"] and tails_left(tab) == "2 left"
-  expect helpers.saved_in(tab).shift.number == 2
+  expect saved_in(tab).shift.number == 2
 }
 
+// This is as the program wrote it before it had tails or hunches.
+const save_at_luncheon = `{"shift":{"number":1,"earlier":[`
+  + `{"tips":0,"verdict":{"accused":"Mabel","stray":"Mabel"},"ruled_out":[]}],`
+  + `"current":{"tips":1,"ruled_out":["Ada"]},"is_over":false},"best_stars":7}`
+
 test "an older save opens with its tips, verdicts, ruled-out guests and best score" {
-  tab = open_blank_tab()
-  tab.set_frame_rate(2)
-  earlier = `[{"tips":0,"verdict":{"accused":"Mabel","stray":"Mabel"},"ruled_out":[]}]`
-  current = `{"tips":1,"ruled_out":["Ada"]}`
-  tab.store(
-    :local,
-    "ballroom",
-    `{"shift":{"number":1,"earlier":`
-      + earlier
-      + `,"current":`
-      + current
-      + `,"is_over":false},"best_stars":7}`,
-  )
-  tab.visit("/")
+  tab = open_game(save: save_at_luncheon, frame_rate: 2)
   tab.press("n")
   expect tab.is_visible("Luncheon") and tab.is_visible("★ 3")
   expect tab.texts(css(".stakes .stars")) == ["★★☆"]
   expect tab.texts(css("#suspect strong")) == ["Ada"]
   tab.click("Rule back in")
-  expect saved_best(tab) == 7
-}
-
-fn saved_tails(tab: BrowserTab) -> List<Text>? {
-  kept = try json.try_decode<Saved>(try tab.stored(:local, "ballroom"))
-  kept.shift.current.tails
+  expect saved_in(tab).best_stars == 7
 }
 
 fn tails_left(tab: BrowserTab) -> Text { tab.texts(css("#tails-left")).join("") }
@@ -562,7 +503,7 @@ test "a round has three tails, which cost nothing and are never returned" {
     helpers.follow(tab, "Rosa")
     tab.press("t")
     expect tails_left(tab) == "0 left" and tab.is_disabled("Tail")
-    expect saved_tails(tab) == ["Felix", "Mabel", "Lupe"]
+    expect saved_in(tab).shift.current.tails == ["Felix", "Mabel", "Lupe"]
     tab.reload()
   }
 
@@ -575,7 +516,7 @@ test "a round has three tails, which cost nothing and are never returned" {
 
 test "a link to the shift under way keeps its tails, and one to another starts with none" {
   set_time_limit(2m)
-  tab = open_attempt(:coffee, `{"tails":["Felix"]}`)
+  tab = open_level(:coffee, current: Attempt { tails: ["Felix"] })
   tab.visit("/?shift=1")
   expect tails_left(tab) == "2 left"
   tab.visit("/?shift=2")
@@ -587,8 +528,7 @@ test "following a link in a second tab doesn't return the tails that the first h
   set_time_limit(2m)
   tab = open_level(:luncheon)
   tab.visit("/?shift=2")
-  other = open_tab("/?shift=2")
-  other.set_frame_rate(2)
+  other = open_beside(address: "/?shift=2")
   tab.click("Start it")
   for key in ["n", "t"] { tab.press(key) }
   other.click("Start it")
@@ -596,30 +536,30 @@ test "following a link in a second tab doesn't return the tails that the first h
 }
 
 test "a tail that can't be saved isn't given, since a reload would return it" {
-  tab = open_attempt(:coffee, `{"tails":["Mabel"]}`)
+  tab = open_level(:coffee, current: Attempt { tails: ["Mabel"] })
   tab.set_storage_full(true)
   helpers.tail(tab, "Felix")
   expect tails_left(tab) == "2 left"
   expect tab.has_text(css(".toasts"), "Felix can’t be tailed")
   tab.set_storage_full(false)
   tab.click("Tail")
-  expect tails_left(tab) == "1 left" and saved_tails(tab) == ["Mabel", "Felix"]
+  expect tails_left(tab) == "1 left" and saved_in(tab).shift.current.tails == ["Mabel", "Felix"]
 }
 
 test "a tab whose last save failed doesn't write over the tails that another has used since" {
-  tab = open_attempt(:coffee, `{"tails":["Mabel"]}`)
+  tab = open_level(:coffee, current: Attempt { tails: ["Mabel"] })
   tab.set_storage_full(true)
   helpers.tail(tab, "Felix")
   tab.set_storage_full(false)
-  newer = `{"shift":{"number":1,"current":{"tails":["Mabel","Lupe","Rosa"]}}}`
-  tab.store(:local, "ballroom", newer, is_heard: false)
+  newer = save_of([Attempt { tails: ["Mabel", "Lupe", "Rosa"] }])
+  store(tab, newer, is_heard: false)
   tab.click("Tail")
-  expect saved_tails(tab) == ["Mabel", "Lupe", "Rosa"]
+  expect saved_in(tab).shift.current.tails == ["Mabel", "Lupe", "Rosa"]
   expect tab.texts(css("tbody td:first-child")) == ["Mabel", "Lupe", "Rosa"]
 }
 
 test "a guest can be tailed again after a clean sheet that can't be saved, since that uses no tail" {
-  tab = open_attempt(:coffee, `{"tails":["Mabel"]}`)
+  tab = open_level(:coffee, current: Attempt { tails: ["Mabel"] })
   tab.set_storage_full(true)
   helpers.take_clean_sheet(tab)
   for name in ["Felix", "Mabel"] { helpers.tail(tab, name) }
@@ -627,10 +567,7 @@ test "a guest can be tailed again after a clean sheet that can't be saved, since
 }
 
 test "a browser that saves nothing still has tails, since a reload loses the whole shift" {
-  tab = open_blank_tab()
-  tab.set_frame_rate(2)
-  tab.set_storage_full(true)
-  tab.visit("/?shift=1")
+  tab = open_game(address: "/?shift=1", frame_rate: 2, is_storage_full: true)
   helpers.tail(tab, "Felix")
   expect tails_left(tab) == "2 left"
 }
@@ -643,10 +580,7 @@ const save_before_notebook = `{"shift":{"number":1,"earlier":[`
 
 test "a save from before the notebook keeps all that it held, with no tails, hunches or rosettes" {
   set_time_limit(2m)
-  tab = open_blank_tab()
-  tab.set_frame_rate(2)
-  tab.store(:local, "ballroom", save_before_notebook)
-  tab.visit("/")
+  tab = open_game(save: save_before_notebook, frame_rate: 2)
   expect tab.is_visible("Afternoon tea") and tab.is_visible("★ 6") and tab.is_visible("Worth ★★☆")
   expect tails_left(tab) == "3 left" and tab.is_visible("Room for 1 hunch")
   for is_ruled_out in [true, true, false] {
@@ -694,4 +628,10 @@ test "an accusation that can't be saved is allowed, and a reload undoes it" {
   tab.click("Accuse")
   expect tab.texts(css("#verdict strong")) == ["Well spotted. It was Mabel! ★★★"]
   expect tab.is_visible("★ 3")
+}
+
+test "a save may leave out whatever has a default" {
+  tab = open_game(save: `{"shift":{"number":1,"earlier":[{}]}}`)
+  expect tab.is_visible("Luncheon") and tab.is_visible("Worth ★★★") and tails_left(tab) == "3 left"
+  expect saved_in(tab).best_stars == 0 and tab.is_disabled("Clean sheet")
 }

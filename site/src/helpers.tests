@@ -1,46 +1,63 @@
 // What the page tests share. They all play the same shift, and deal it for themselves to learn the
 // answers.
 import json
-import test_tabs { BrowserTab, TestColor, css, open_blank_tab, open_tab, wait }
+import test_tabs { BrowserTab, TestColor, css, open_blank_tab, wait }
 import ./paint/camera { Camera }
 import ./paint/tags { Tag }
 import ./rules/levels { Level, ShiftNumber }
 import ./rules/round { Round }
 import ./rules/saved { Saved }
+import ./rules/shift { Attempt }
 import ./rules/vector { Vector, polar }
+import ./saves { save_at }
 
 pub const gold = TestColor { r: 255, g: 176, b: 32, a: 255 }
 pub const blue = TestColor { r: 47, g: 155, b: 255, a: 255 }
 
-pub fn open_shift(shift: ShiftNumber = 1) -> BrowserTab {
+// Opens the game in a new tab. Every frame has to be run, so a long test asks for fewer.
+pub fn open_game(
+  address: Str = "/",
+  save: Text? = none,
+  frame_rate: Int = 5,
+  window: (Int, Int)? = none,
+  by_touch: Bool = false,
+  with_less_motion: Bool = false,
+  is_storage_full: Bool = false,
+) -> BrowserTab {
   tab = open_blank_tab()
-  tab.set_frame_rate(5)
-  tab.visit("/?shift={shift}")
+  tab.set_frame_rate(frame_rate)
+  if save is some(text) { store(tab, text) }
+  if by_touch { tab.add_touch_screen() }
+  if window is some((width, height)) { tab.resize(width, height) }
+  if with_less_motion { tab.set_reduced_motion(true) }
+  if is_storage_full { tab.set_storage_full(true) }
+  tab.visit(address)
   tab
 }
 
-// A save of the shift at the start of a level, with every earlier round missed.
-pub fn save_at(level: Level) -> Text {
-  missed = List.filled(Int(level), Text(`{"verdict":{"accused":"Ada","stray":"Zev"}}`))
-  `{"shift":{"number":1,"earlier":[` + missed.join(",") + `]}}`
+pub fn open_shift(shift: ShiftNumber = 1) -> BrowserTab { open_game(address: "/?shift={shift}") }
+
+// `current` has the player's work so far at that level.
+pub fn open_level(
+  level: Level,
+  current: Attempt = Attempt {},
+  by_touch: Bool = false,
+) -> BrowserTab {
+  open_game(save: save_at(level, current: current), by_touch: by_touch)
 }
 
-pub fn open_level(level: Level) -> BrowserTab {
-  tab = open_blank_tab()
-  tab.set_frame_rate(5)
-  tab.store(:local, "ballroom", save_at(level))
-  tab.visit("/")
-  tab
+// A second tab, on whatever the first has saved.
+pub fn open_beside(address: Str = "/") -> BrowserTab { open_game(address: address, frame_rate: 2) }
+
+// Saves as another tab would, or erases the save. A tab that's asleep doesn't hear of it.
+pub fn store(tab: BrowserTab, save: Str?, is_heard: Bool = true) {
+  tab.store(:local, "ballroom", save, is_heard: is_heard)
 }
 
-pub fn open_beside(tab: BrowserTab) -> BrowserTab {
-  other = open_tab(tab.address())
-  other.set_frame_rate(2)
-  other
-}
+pub fn saved_text(tab: BrowserTab) -> Text? { tab.stored(:local, "ballroom") }
 
 pub fn saved_in(tab: BrowserTab) -> Saved {
-  text = tab.stored(:local, "ballroom") else panic("nothing was saved")
+  text = saved_text(tab) else panic("nothing was saved")
   json.try_decode<Saved>(text) else panic("the save can't be read")
 }
 
@@ -117,16 +134,6 @@ pub fn ruled_out_names(tab: BrowserTab, level: Level) -> List<Text> {
   }
 
   names.sorted()
-}
-
-// Opens a level at which this JSON has the player's work so far.
-pub fn open_attempt(level: Level, attempt: Str, by_touch: Bool = false) -> BrowserTab {
-  tab = open_blank_tab()
-  if by_touch { tab.add_touch_screen() }
-  tab.set_frame_rate(5)
-  tab.store(:local, "ballroom", save_at(level).replace("]}}", `],"current":` + attempt + "}}"))
-  tab.visit("/")
-  tab
 }
 
 // Each tag is on the canvas and clear of the others, and a name is clear of everyone who is named.

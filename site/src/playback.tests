@@ -1,5 +1,5 @@
-import test_tabs { css, open_blank_tab, role, wait }
-import ./helpers { badge_color, blue, dealt, gold, open_shift, pause_at }
+import test_tabs { css, role, wait }
+import ./helpers { badge_color, blue, dealt, gold, open_game, open_shift, pause_at }
 
 with test_tabs
 
@@ -48,9 +48,7 @@ test "the guests stay in place after a zoom that leaves the canvas as many pixel
 }
 
 test "the tape waits for someone who has asked for less motion" {
-  tab = open_blank_tab()
-  tab.set_reduced_motion(true)
-  tab.visit("/")
+  tab = open_game(with_less_motion: true)
   wait(1500ms)
   expect tab.is_visible("Play") and tab.texts(css(".clock")) == ["0:00"]
 }

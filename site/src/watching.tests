@@ -1,11 +1,13 @@
 import math { pi }
 import test_tabs { css, wait }
 import ./helpers {
-  badge_color, click_place, color_of, dealt, open_attempt, open_beside, open_shift, pause_at,
-  ruled_out_names, take_clean_sheet,
+  badge_color, click_place, color_of, dealt, open_beside, open_level, open_shift, pause_at,
+  ruled_out_names, saved_text, store, take_clean_sheet,
 }
 import ./rules/levels { Level }
+import ./rules/shift { Attempt }
 import ./rules/vector { Vector, polar }
+import ./saves { ambling, judged, missed, save_at, save_of }
 
 with test_tabs
 
@@ -140,11 +142,12 @@ test "a clean sheet can be had again and again by the keyboard, and the tape pla
   }
 }
 
-const ambling = `"hunches":[{"gold":{"pace":"slow"},"blue":{"pace":"brisk"}}]`
+const with_hunch = Attempt { hunches: [ambling] }
 
 test "any one note is enough for a clean sheet, but a tip, a highlight or a wiped tail isn't" {
   set_time_limit(2m)
-  tab = open_attempt(:gala, "\{" + each(`"ruled_out":["Bea"]`, `"tails":["Bea"]`, ambling) + "}")
+  noted = each(Attempt { ruled_out: ["Bea"] }, Attempt { tails: ["Bea"] }, with_hunch)
+  tab = open_level(:gala, current: noted)
   take_clean_sheet(tab)
   for button in ["Next guest", "Highlight the Hypnotists", "Buy a tip for a star"] {
     tab.click(button)
@@ -157,8 +160,8 @@ test "any one note is enough for a clean sheet, but a tip, a highlight or a wipe
 
 test "the question of a clean sheet is withdrawn when another tab accuses" {
   set_time_limit(2m)
-  tab = open_attempt(:luncheon, "\{{ambling}}")
-  other = open_beside(tab)
+  tab = open_level(:luncheon, current: with_hunch)
+  other = open_beside()
   tab.click("Clean sheet")
   expect tab.is_visible("Wipe them")
   helpers.follow(other, "Gus")
@@ -176,8 +179,8 @@ test "the question of a clean sheet is withdrawn when another tab accuses" {
 
 test "the question of a clean sheet is withdrawn when another tab leaves, even if it comes back" {
   set_time_limit(2m)
-  tab = open_attempt(:coffee, `{"ruled_out":["Felix"]}`)
-  other = open_beside(tab)
+  tab = open_level(:coffee, current: Attempt { ruled_out: ["Felix"] })
+  other = open_beside()
   tab.click("Clean sheet")
   other.visit("/?shift=2")
   expect tab.is_visible("Wipe them")
@@ -193,29 +196,29 @@ test "the question of a clean sheet is withdrawn when another tab leaves, even i
 test "the question of a clean sheet isn't carried over to a replay that its tab slept through" {
   set_time_limit(2m)
   is_heard = each(true, false)
-  tab = open_attempt(:coffee, `{"ruled_out":["Felix"]}`)
+  tab = open_level(:coffee, current: Attempt { ruled_out: ["Felix"] })
   tab.click("Clean sheet")
-  replay = `{"shift":{"number":1,"serial":2,"current":{"ruled_out":["Felix"]}}}`
-  tab.store(:local, "ballroom", replay, is_heard: is_heard)
+  replay = save_of([Attempt { ruled_out: ["Felix"] }], serial: 2)
+  store(tab, replay, is_heard: is_heard)
   if not is_heard { tab.click("Wipe them") }
   wait(1s)
-  expect not tab.is_visible("Wipe them") and tab.stored(:local, "ballroom") == replay
+  expect not tab.is_visible("Wipe them") and saved_text(tab) == replay
 }
 
 test "a clean sheet wipes nothing in a tab that has missed another's move" {
   set_time_limit(2m)
-  judged = `{"verdict":{"accused":"Gus","stray":"Gus"},` + ambling + "}"
+  accused = Attempt { ..judged("Gus", "Gus"), hunches: [ambling] }
   newer = each(
-    `{"shift":{"number":1,"earlier":[{}],"current":` + judged + "}}",
-    `{"shift":{"number":1,"earlier":[{},` + judged + `],"current":{"ruled_out":["Olga"]}}}`,
-    `{"shift":{"number":2,"earlier":[{}],"current":{` + ambling + "}}}",
+    save_of([missed, accused]),
+    save_of([missed, accused, Attempt { ruled_out: ["Olga"] }]),
+    save_of([missed, with_hunch], number: 2),
   )
-  tab = open_attempt(:luncheon, "\{{ambling}}")
+  tab = open_level(:luncheon, current: with_hunch)
   pause_at(tab, 40)
   tab.click("Clean sheet")
-  tab.store(:local, "ballroom", newer, is_heard: false)
+  store(tab, newer, is_heard: false)
   tab.click("Wipe them")
-  expect tab.stored(:local, "ballroom") == newer
+  expect saved_text(tab) == newer
 
   // Only a new round rewinds the tape.
   expect (tab.value("Time") == "40") == tab.is_visible("Next round")
@@ -223,8 +226,8 @@ test "a clean sheet wipes nothing in a tab that has missed another's move" {
 
 test "a clean sheet is still taken after another tab's tip and tail, or its own clean sheet" {
   set_time_limit(2m)
-  tab = open_attempt(:luncheon, `{"ruled_out":["Ada"]}`)
-  other = open_beside(tab)
+  tab = open_level(:luncheon, current: Attempt { ruled_out: ["Ada"] })
+  other = open_beside()
   tab.press("n")
   pause_at(tab, 40)
   tab.click("Clean sheet")
@@ -238,21 +241,21 @@ test "a clean sheet is still taken after another tab's tip and tail, or its own 
 }
 
 test "a tab that has missed only another's clean sheet still rewinds for its own" {
-  tab = open_attempt(:coffee, `{"ruled_out":["Felix"]}`)
+  tab = open_level(:coffee, current: Attempt { ruled_out: ["Felix"] })
   tab.press("n")
   pause_at(tab, 40)
   tab.click("Clean sheet")
-  tab.store(:local, "ballroom", helpers.save_at(:coffee), is_heard: false)
+  store(tab, save_at(:coffee), is_heard: false)
   tab.click("Wipe them")
   expect tab.is_visible("Who has the wrong badge?") and tab.value("Time") == "0"
 }
 
 test "a replay of the same round drops the followed guest, but not the tape or a half-written hunch" {
-  tab = open_attempt(:luncheon, `{}`)
+  tab = open_level(:luncheon)
   tab.press("n")
   pause_at(tab, 40)
   tab.click("Pencil in a hunch")
-  tab.store(:local, "ballroom", `{"shift":{"number":1,"serial":2,"earlier":[{}]}}`)
+  store(tab, save_of([missed, Attempt {}], serial: 2))
   wait(1s)
   expect tab.is_visible("Who has the wrong badge?")
   expect tab.value("Time") == "40" and tab.count(css("#hunch-form")) == 1

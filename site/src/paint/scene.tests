@@ -1,7 +1,8 @@
 import math { pi, tau }
 import test_tabs { BrowserTab, TestColor, css }
-import ../helpers { dealt, expect_tags_clear, open_attempt, open_level, pause_at }
+import ../helpers { dealt, expect_tags_clear, open_level, pause_at }
 import ../rules/levels { Level }
+import ../rules/shift { Attempt }
 import ../rules/vector { Vector, polar }
 
 with test_tabs
@@ -73,7 +74,8 @@ test "everyone keeps their own coat on while they walk and talk" {
 }
 
 test "tailed guests keep their name tags while nobody is followed, and others have none" {
-  (tab, round) = (open_attempt(:coffee, `{"tails":["Mabel","Felix"]}`), dealt(:coffee))
+  (tab, round) =
+    (open_level(:coffee, current: Attempt { tails: ["Mabel", "Felix"] }), dealt(:coffee))
   pause_at(tab, 0)
   box = tab.bounding_box(css("#party"))
   camera = Camera { width: box.width, height: box.height }
@@ -113,7 +115,8 @@ test "in the tightest huddle, no name tag covers another or a guest who is named
 
 test "a clean sheet takes a tailed guest's name tag away, and a reload doesn't bring it back" {
   set_time_limit(2m)
-  (tab, felix) = (open_attempt(:coffee, `{"tails":["Felix"]}`), dealt(:coffee).guests[0])
+  (tab, felix) =
+    (open_level(:coffee, current: Attempt { tails: ["Felix"] }), dealt(:coffee).guests[0])
   for step in 0..3 {
     if step == 1 { helpers.take_clean_sheet(tab) }
     if step == 2 { tab.reload() }

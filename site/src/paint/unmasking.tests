@@ -48,7 +48,7 @@ test "nobody covers a stop's label as the tape plays" with test_tabs {
 test "on a phone, the label of an earlier stop hides none of the stray" with test_tabs {
   set_time_limit(2m)
   round = dealt(:gala)
-  tab = helpers.open_attempt(:gala, `{}`, by_touch: each(false, true))
+  tab = helpers.open_level(:gala, by_touch: each(false, true))
   tab.resize(390, 800)
   helpers.follow(tab, "Dot")
   tab.click("Accuse")

@@ -1,5 +1,6 @@
 import test_tabs { BrowserTab, css, wait }
 import ../helpers { fill_hunch, follow, open_level, open_shift, write_hunch }
+import ../rules/shift { Attempt }
 
 with test_tabs
 
@@ -145,7 +146,7 @@ test "a clean sheet keeps the tip, and its hunch earns a rosette only if it's wr
 }
 
 test "a clean sheet drops a half-written hunch, which keeping the notes doesn't" {
-  tab = helpers.open_attempt(:luncheon, `{"ruled_out":["Ada"]}`)
+  tab = open_level(:luncheon, current: Attempt { ruled_out: ["Ada"] })
   for button in ["Pencil in a hunch", "Clean sheet", "Keep them"] { tab.click(button) }
   expect tab.count(css("#hunch-form")) == 1
   helpers.take_clean_sheet(tab)

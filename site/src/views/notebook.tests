@@ -1,14 +1,16 @@
-import test_tabs { BrowserTab, css, open_tab, wait }
+import test_tabs { BrowserTab, css, wait }
 import ../helpers {
-  dealt, follow, open_attempt, open_shift, stop_of, stops_of, tail, take_clean_sheet,
+  dealt, follow, open_beside, open_level, open_shift, saved_text, stop_of, stops_of, store, tail,
+  take_clean_sheet,
 }
+import ../rules/shift { Attempt }
 
 with test_tabs
 
-const three_tailed = `{"tails":["Felix","Mabel","Lupe"]}`
+const three_tailed = Attempt { tails: ["Felix", "Mabel", "Lupe"] }
 
-fn open_notebook(attempt: Str) -> BrowserTab {
-  tab = open_attempt(:coffee, attempt)
+fn open_notebook(attempt: Attempt) -> BrowserTab {
+  tab = open_level(:coffee, current: attempt)
   tab.click("Notebook")
   tab
 }
@@ -56,7 +58,7 @@ test "the notebook has the tailed guests' figures and stops, in the order tailed
 }
 
 test "a strip is on the tape's time scale" {
-  tab = open_notebook(`{"tails":["Mabel"]}`)
+  tab = open_notebook(Attempt { tails: ["Mabel"] })
   (track, bars) = (tab.bounding_box(css(".track")), tab.bounding_boxes(css(".bar")))
   expect bars.size == 4
   for i, (start, length) in [(4.9, 12.8), (25.5, 18.8), (53.5, 19.5), (82.5, 7.5)] {
@@ -86,7 +88,7 @@ test "choosing a stop follows its guest from its start, still paused or playing"
 
 // The notebook's words, without the guest's name or any number.
 fn wording(name: Str) -> Text {
-  tab = open_notebook(`{"tails":["` + name + `"]}`)
+  tab = open_notebook(Attempt { tails: [name] })
   shown = tab.texts(css(".notebook")).join("").replace(name, "")
   tab.close()
   shown.bytes.filter(byte => not byte.is_digit()).utf8_lossy()
@@ -99,17 +101,16 @@ test "the stray's entry says nothing that an innocent guest's doesn't" {
 
 test "a tab that has missed the third tail can't give up a fourth guest" {
   set_time_limit(2m)
-  tab = open_notebook(`{"tails":["Felix","Mabel"]}`)
-  before = tab.stored(:local, "ballroom")
+  tab = open_notebook(Attempt { tails: ["Felix", "Mabel"] })
+  before = saved_text(tab)
   tail(tab, "Lupe")
-  after = tab.stored(:local, "ballroom")
+  after = saved_text(tab)
 
   // The other tab opens on the older save, and doesn't hear that it has been replaced.
-  tab.store(:local, "ballroom", before, is_heard: false)
-  other = open_tab("/")
-  other.set_frame_rate(2)
+  store(tab, before, is_heard: false)
+  other = open_beside()
   follow(other, "Rosa")
-  other.store(:local, "ballroom", after, is_heard: false)
+  store(other, after, is_heard: false)
   expect other.texts(css("#tails-left")) == ["1 left"]
   always(
     () => not [tab, other].any(either => either.has_text(css(".papers"), "Rosa")),

@@ -1,7 +1,9 @@
-import json
-import test_tabs { BrowserTab, css, open_blank_tab, wait }
-import ../helpers { accuse, an_innocent, dealt, follow, open_level, open_shift, write_hunch }
-import ../rules/shift { Attempt, Verdict }
+import test_tabs { BrowserTab, css, wait }
+import ../helpers {
+  accuse, an_innocent, dealt, follow, open_game, open_level, open_shift, write_hunch,
+}
+import ../rules/shift { Attempt }
+import ../saves { found, missed, save_of }
 
 with test_tabs
 
@@ -35,12 +37,7 @@ test "a whole shift ends in a report that adds up, and that can be shared" {
 }
 
 test "a poor shift doesn't lower the best score, and its report fits the screen" {
-  tab = open_blank_tab()
-  tab.set_frame_rate(2)
-  missed = `{"verdict":{"accused":"Ada","stray":"Zev"}}`
-  shift = `{"number":1,"earlier":[` + [missed; 4].join(",") + `],"current":` + missed + `}`
-  tab.store(:local, "ballroom", `{"best_stars":12,"shift":` + shift + `}`)
-  tab.visit("/")
+  tab = open_game(save: save_of([missed; 5], best_stars: 12), frame_rate: 2)
   tab.click("Finish the shift")
   expect tab.is_visible("Potted Palm") and tab.is_visible("0 of 15 stars. Your best is 12.")
 
@@ -70,17 +67,12 @@ test "a right hunch earns a rosette after a wrong accusation, and no star or ran
 
 // The report of shift 1, in which the earliest rounds have won these stars.
 fn open_report(stars: Int) -> BrowserTab {
-  attempts = List.filled_by(5, i => {
+  rounds = List.filled_by(5, i => {
     won = (stars - 3 * i).clamp(0, 3)
-    verdict = Verdict { accused: if won > 0 { "Zev" } else { "Ada" }, stray: "Zev" }
-    json.encode(Attempt { tips: (3 - won) % 3, verdict })
+    if won == 0 { copy missed } else { Attempt { ..found, tips: 3 - won } }
   })
 
-  tab = open_blank_tab()
-  tab.set_frame_rate(2)
-  shift = `{"number":1,"earlier":[` + attempts[..4].join(",") + `],"current":` + attempts[4] + `}`
-  tab.store(:local, "ballroom", `{"shift":` + shift + `}`)
-  tab.visit("/")
+  tab = open_game(save: save_of(rounds), frame_rate: 2)
   tab.click("Finish the shift")
   tab
 }
