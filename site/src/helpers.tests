@@ -69,10 +69,12 @@ pub fn pause_at(tab: BrowserTab, seconds: Int) {
   wait(400ms)
 }
 
-pub fn pixel_of(tab: BrowserTab, place: Vector) -> Vector {
+pub fn camera_of(tab: BrowserTab) -> Camera {
   box = tab.bounding_box(css("#party"))
-  Camera { width: box.width, height: box.height }.to_screen(place)
+  Camera { width: box.width, height: box.height }
 }
+
+pub fn pixel_of(tab: BrowserTab, place: Vector) -> Vector { camera_of(tab).to_screen(place) }
 
 pub fn color_of(tab: BrowserTab, place: Vector) -> TestColor {
   pixel = pixel_of(tab, place)

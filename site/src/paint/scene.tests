@@ -1,6 +1,7 @@
 import math { pi, tau }
-import test_tabs { BrowserTab, TestColor, css }
-import ../helpers { dealt, expect_tags_clear, open_level, pause_at }
+import test_tabs { BrowserTab, TestColor, css, wait }
+import ../helpers { camera_of, dealt, expect_tags_clear, open_level, pause_at }
+import ../rules/guests { Guest }
 import ../rules/levels { Level }
 import ../rules/shift { Attempt }
 import ../rules/vector { Vector, polar }
@@ -20,8 +21,7 @@ type Magnifier { tab: BrowserTab, camera: Camera }
 fn Magnifier.new(level: Level) -> Magnifier {
   tab = open_level(level)
   tab.resize(1280, 900, pixel_ratio: 4.0)
-  box = tab.bounding_box(css("#party"))
-  Magnifier { tab, camera: Camera { width: box.width, height: box.height } }
+  Magnifier { tab, camera: camera_of(tab) }
 }
 
 // The color that's this many meters ahead of a guest, and to their right.
@@ -73,17 +73,20 @@ test "everyone keeps their own coat on while they walk and talk" {
   expect stray_was_standing.has(true) and stray_was_standing.has(false)
 }
 
+// At 0:00, the color of a pixel that's inside a guest's name tag, and clear of its lettering.
+fn tag_color(tab: BrowserTab, guest: Guest) -> TestColor {
+  middle = name_tag(camera_of(tab), guest.start, guest.name, ink).middle
+  tab.color_at(css("#party"), middle.x, middle.y - 8.0)
+}
+
+fn has_tag(tab: BrowserTab, guest: Guest) -> Bool { tag_color(tab, guest) == color_from(ink) }
+
 test "tailed guests keep their name tags while nobody is followed, and others have none" {
   (tab, round) =
     (open_level(:coffee, current: Attempt { tails: ["Mabel", "Felix"] }), dealt(:coffee))
   pause_at(tab, 0)
-  box = tab.bounding_box(css("#party"))
-  camera = Camera { width: box.width, height: box.height }
   for guest in round.guests {
-    // This pixel is inside the tag, and clear of its lettering.
-    middle = name_tag(camera, guest.start, guest.name, ink).middle
-    has_tag = tab.color_at(css("#party"), middle.x, middle.y - 8.0) == color_from(ink)
-    expect has_tag == (guest.name == "Mabel" or guest.name == "Felix")
+    expect has_tag(tab, guest) == (guest.name == "Mabel" or guest.name == "Felix")
   }
 }
 
@@ -121,25 +124,20 @@ test "a clean sheet takes a tailed guest's name tag away, and a reload doesn't b
     if step == 1 { helpers.take_clean_sheet(tab) }
     if step == 2 { tab.reload() }
     pause_at(tab, 0)
-    box = tab.bounding_box(css("#party"))
-    middle = name_tag(Camera { width: box.width, height: box.height }, felix.start, "", ink).middle
-    has_tag = tab.color_at(css("#party"), middle.x, middle.y - 8.0) == color_from(ink)
-    expect has_tag == (step == 0)
+    expect has_tag(tab, felix) == (step == 0)
   }
 }
 
 test "a guest has a name tag while the mouse rests on them, and isn't followed" {
   (tab, walt) = (open_level(:coffee), dealt(:coffee).guests[12])
   pause_at(tab, 0)
-  box = tab.bounding_box(css("#party"))
-  camera = Camera { width: box.width, height: box.height }
-  (pixel, middle) = (camera.to_screen(walt.start), name_tag(camera, walt.start, "", ink).middle)
+  pixel = camera_of(tab).to_screen(walt.start)
   tab.point_at(css("#party"), pixel.x, pixel.y)
-  test_tabs.wait(400ms)
+  wait(400ms)
   expect walt.name == "Walt" and tab.is_visible("Who has the wrong badge?")
-  expect tab.color_at(css("#party"), middle.x, middle.y - 8.0) == color_from(ink)
+  expect has_tag(tab, walt)
 
   tab.hover(css("h1"))
-  test_tabs.wait(400ms)
-  expect tab.color_at(css("#party"), middle.x, middle.y - 8.0).a == 0
+  wait(400ms)
+  expect tag_color(tab, walt).a == 0
 }

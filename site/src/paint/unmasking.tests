@@ -1,5 +1,7 @@
 import test_tabs { BrowserTab, TestColor, css, wait }
-import ../helpers { accuse, an_innocent, color_of, dealt, expect_tags_clear, open_shift, pause_at }
+import ../helpers {
+  accuse, an_innocent, camera_of, color_of, dealt, expect_tags_clear, open_shift, pause_at,
+}
 import ../rules/levels { Level, ShiftNumber }
 import ../rules/vector { polar }
 
@@ -8,8 +10,7 @@ test "nobody covers a stop's label as the tape plays" with test_tabs {
   (tab, round) = (open_shift(), dealt(:coffee))
   accuse(tab, round, an_innocent(round))
   wait(3s)
-  box = tab.bounding_box(css("#party"))
-  camera = Camera { width: box.width, height: box.height }
+  camera = camera_of(tab)
   stops = measures.stops(round.tape, round.stray())
   for seconds in 0..=90 by 6 {
     pause_at(tab, seconds)

@@ -145,7 +145,7 @@ test "the crowds' habits are the same whoever the stray is, and wherever they st
 }
 
 // Each of these is a way to guess from the opening picture, by picking whoever scores least.
-fn hunches(guest: Guest, everyone: [Guest]) -> List<F64> {
+fn first_impressions(guest: Guest, everyone: [Guest]) -> List<F64> {
   looks = guest.looks
   [
     F64(Int(looks.coat)),
@@ -174,10 +174,10 @@ test "guessing from clothes or starting places does no better or worse than chan
   var wins = List.filled(12, 0)
   for seed in 0..300 * headcount {
     (invited, stray) = (draw_guests(seed, headcount), draw_stray(seed, headcount))
-    scores = invited.map(guest => hunches(guest, invited))
-    for hunch in 0..wins.size {
-      guess = List.filled_by(headcount, i => i).min_by(i => sign * scores[i][hunch])
-      if guess == stray { wins[hunch] += 1 }
+    scores = invited.map(guest => first_impressions(guest, invited))
+    for way in 0..wins.size {
+      guess = List.filled_by(headcount, i => i).min_by(i => sign * scores[i][way])
+      if guess == stray { wins[way] += 1 }
     }
   }
 
