@@ -63,6 +63,11 @@ pub fn saved_in(tab: BrowserTab) -> Saved {
 
 pub fn dealt(level: Level) -> Round { level.deal(1) else panic("no fair round was found") }
 
+pub fn press_and_wait(tab: BrowserTab, button: Str) {
+  tab.click(button)
+  wait(600ms)
+}
+
 pub fn pause_at(tab: BrowserTab, seconds: Int) {
   if tab.is_visible("Pause") { tab.click("Pause") }
   tab.type("Time", "{seconds}")
@@ -120,6 +125,8 @@ pub fn tail(tab: BrowserTab, name: Str) {
   follow(tab, name)
   tab.click("Tail")
 }
+
+pub fn tails_left(tab: BrowserTab) -> Text { tab.texts(css("#tails-left")).join("") }
 
 pub fn rule_out(tab: BrowserTab, name: Str) {
   follow(tab, name)
