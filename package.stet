@@ -24,4 +24,7 @@ limits site
   // The page begins a shift only by replacing the last, so that each has a serial of its own.
   only site/src/rules/saved may use site/src/rules/shift.Shift.new
 
+  // Nothing changes the save but the player's moves and a link.
+  only site/src/game may use site/src/saving.make_move, site/src/saving.change
+
 ui site/
