@@ -25,6 +25,7 @@ limits site
   only site/src/rules/saved may use site/src/rules/shift.Shift.new
 
   // Nothing changes the save but the player's moves and a link.
-  only site/src/game may use site/src/saving.make_move, site/src/saving.change
+  only site/src/game may use site/src/saving.make_move
+  only site/src/links may use site/src/saving.change
 
 ui site/

@@ -2,6 +2,7 @@
 import widgets/dialog
 import widgets/toasts
 import ./game
+import ./links  // Its task opens the shift in the address, before the tasks of the files below.
 import ./keys
 import ./patience { Patience, UsualPatience }
 import ./rules/round { Round }

@@ -1,14 +1,12 @@
 // The shift that's being played, and its current round. The shift is kept in the browser, and its
 // rounds are dealt again from its number.
-import router
-import widgets/dialog
 import widgets/toasts
 import ./patience { Patience }
 import ./rules/cards
 import ./rules/habits { Aspect, differences_between }
 import ./rules/hunches { Hunch }
-import ./rules/levels { Level, ShiftNumber }
-import ./rules/shift { Shift, Verdict }
+import ./rules/levels { Level }
+import ./rules/shift { Verdict }
 import ./saving { make_move }
 import ./shift_numbers
 
@@ -85,34 +83,4 @@ pub fn move_on() { make_move(it => it.move_on()) }
 pub fn start_new_shift() {
   number = shift_numbers.at_random()
   make_move(it => it.replace_with(number))
-}
-
-// A friend's link has a shift's number in it. That's then taken out of the address, so that a
-// reload doesn't follow it again.
-task follow_link {
-  number = shift_numbers.in_address() else return
-
-  // Another tab may replace the shift while the question is open, and then it's asked afresh.
-  var agreed: Shift? = none
-  while not saving.change(it => it.follow_link(number, agreed)) {
-    agreed = copy @progress
-    if not await may_leave_shift(number) { break }
-  }
-
-  router.replace("/")
-}
-
-fn may_leave_shift(number: ShiftNumber) -> Bool {
-  detail = if @level == :gala and @verdict is not none {
-    "This shift’s stars have been counted toward your best score. You’ll only miss its report."
-  } else {
-    "You’ll lose the shift that you’re in the middle of."
-  }
-
-  await dialog.confirm(
-    "Start shift {number}?",
-    detail: detail,
-    accept: "Start it",
-    decline: "Keep mine",
-  )
 }

@@ -1,7 +1,7 @@
 // What is kept in the browser. The shift changes only through `play`, so its score is never lost.
 import json { Json }
 import ./levels { ShiftNumber }
-import ./shift { Attempt, Shift, rounds_per_shift }
+import ./shift { Attempt, Shift }
 
 pub type Saved { pub readonly shift: Shift, pub readonly best_stars: Int = 0 }
 pub Saved is Json
@@ -67,7 +67,7 @@ pub fn Saved.follow_link(edit self, number: ShiftNumber, agreed: Shift?) -> Bool
 }
 
 fn Saved.count_shift(edit self) {
-  if @shift.accusations() == rounds_per_shift { @best_stars = max(@best_stars, @shift.stars()) }
+  if @shift.has_all_verdicts() { @best_stars = max(@best_stars, @shift.stars()) }
 }
 
 spec fn has_fifth_verdict(shift: Shift) -> Bool {

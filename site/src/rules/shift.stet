@@ -100,9 +100,11 @@ pub fn Shift.replace_with(edit self, number: ShiftNumber) {
 
 pub fn Shift.is_untouched(self) -> Bool { self == Shift(@number, serial: @serial) }
 
-pub fn Shift.accusations(self) -> Int {
+fn Shift.accusations(self) -> Int {
   @earlier.size + (if @current.verdict is none { 0 } else { 1 })
 }
+
+pub fn Shift.has_all_verdicts(self) -> Bool { @accusations() == rounds_per_shift }
 
 // Whether this is the same shift, as it was or further on. The serial isn't enough, since a tab
 // that has an older page leaves it out.
