@@ -5,7 +5,7 @@ limits site
   may connect to self
 
   // What's shown before an accusation can't betray the answer, since that code can't ask for it.
-  only site/src/game, site/src/paint/unmasking, site/src/views/evidence, site/src/views/dot_plot may use site/src/rules/round.Round.stray
+  only site/src/moves, site/src/paint/unmasking, site/src/views/evidence, site/src/views/dot_plot may use site/src/rules/round.Round.stray
   only site/src/views/evidence, site/src/views/dot_plot may use site/src/rules/round.Round.profiles, site/src/rules/round.Round.findings
 
   // Nor can it draw a part of the reveal.
@@ -19,13 +19,13 @@ limits site
   only site/src/rules/notebook, site/src/paint/unmasking may use site/src/rules/measures.stops
 
   // Nor can it ask which hunches are right, which only the verdict records.
-  only site/src/game may use site/src/rules/hunches.answers
+  only site/src/moves may use site/src/rules/hunches.answers
 
   // The page begins a shift only by replacing the last, so that each has a serial of its own.
   only site/src/rules/saved may use site/src/rules/shift.Shift.new
 
   // Nothing changes the save but the player's moves and a link.
-  only site/src/game may use site/src/saving.make_move
+  only site/src/moves may use site/src/saving.make_move
   only site/src/links may use site/src/saving.change
 
 ui site/

@@ -4,6 +4,7 @@ import widgets/toasts
 import ./game
 import ./links  // Its task opens the shift in the address, before the tasks of the files below.
 import ./keys
+import ./moves
 import ./patience { Patience, UsualPatience }
 import ./rules/round { Round }
 import ./views/briefing { Briefing }
@@ -19,7 +20,7 @@ import ./views/verdict { VerdictBar }
 with Patience = UsualPatience {}
 
 // Notes can't be got back, so they're never wiped without a yes.
-claim before game.wipe_notes() { dialog.confirm returned true }
+claim before moves.wipe_notes() { dialog.confirm returned true }
 
 view Page() {
   <div class="hotel dark" on.keydown={keys.press(event)}>

@@ -1,6 +1,7 @@
 // Who the player has their eye on. Guests are known here by their place in the round's list.
 import widgets/dialog
 import ./game
+import ./moves
 import ./playback
 import ./rules/notebook { Entry }
 import ./rules/sides { Side }
@@ -71,7 +72,7 @@ pub action offer_clean_sheet() {
     decline: "Keep them",
     is_destructive: true,
   )
-  if not is_wanted or not game.wipe_notes() { return }
+  if not is_wanted or not moves.wipe_notes() { return }
 
   @suspect = none
   @highlighted = none
@@ -100,10 +101,10 @@ pub fn toggle_highlight(side: Side) {
   @highlighted = if @highlighted == side { none } else { side }
 }
 
-pub fn toggle_ruled_out() { game.toggle_ruled_out(@suspect else return) }
+pub fn toggle_ruled_out() { moves.toggle_ruled_out(@suspect else return) }
 
 pub fn tail() {
   if not @can_tail { return }
-  game.tail(@suspect else return)
+  moves.tail(@suspect else return)
   @paper = :notebook
 }

@@ -1,6 +1,7 @@
 // What the player is told while they watch.
 import icons { Icon }
 import ../game
+import ../moves
 import ../rules/cards { card }
 import ../rules/round { Round }
 import ../rules/shift { rounds_per_shift }
@@ -30,7 +31,7 @@ pub view Briefing(round: Frozen<Round>) {
       <span>"Worth " <Stars count={game.progress.current.stars_at_stake()}/></span>
       if game.progress.can_take_tip() {
         // A double click buys only one.
-        <button on.click={if event.click_count < 2 { game.take_tip() }}>
+        <button on.click={if event.click_count < 2 { moves.take_tip() }}>
           <Icon name={icons.concierge_bell}/>"Buy a tip for a star"
         </button>
       }

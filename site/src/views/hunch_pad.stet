@@ -1,6 +1,7 @@
 // Where the player pencils in hunches. It isn't given the round, so it can't hint at the answer.
 import icons { Icon }
 import ../game
+import ../moves
 import ../rules/habits { Aspect }
 import ../rules/hunches { Habit, Hunch, offered }
 import ../rules/sides { Side }
@@ -38,7 +39,7 @@ pub view HunchPad() {
           <button
             class="small ghost"
             aria-label="Erase your hunch on {hunch.aspect().name}"
-            on.click={game.erase_hunch(hunch.aspect())}
+            on.click={moves.erase_hunch(hunch.aspect())}
           >
             "Erase"
           </button>
@@ -95,7 +96,7 @@ view HunchForm(changed: Hunch?, on.close) {
   }
 
   fn write() {
-    game.write_hunch(Hunch { gold: @gold else return, blue: @blue else return }, changed?.aspect())
+    moves.write_hunch(Hunch { gold: @gold else return, blue: @blue else return }, changed?.aspect())
     on.close()
   }
 

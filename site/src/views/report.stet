@@ -5,6 +5,7 @@ import icons { Icon }
 import extra/data_table
 import widgets/toasts
 import ../game
+import ../moves
 import ../rules/levels { Level }
 import ../rules/shift { Shift, rank, rosettes_per_shift, stars_per_shift }
 import ./stars { Stars }
@@ -74,7 +75,7 @@ pub view Report() {
     </data_table.Table>
     <div class="row">
       <button on.click={copy_challenge()}><Icon name={icons.link}/>"Challenge a friend"</button>
-      <button class="primary" on.click={game.start_new_shift()}>"Start a new shift"</button>
+      <button class="primary" on.click={moves.start_new_shift()}>"Start a new shift"</button>
     </div>
   </main>
 }
@@ -85,7 +86,7 @@ pub view Canceled() {
     <h2>"This party is canceled"</h2>
     <p>"The two crowds were too alike for anyone to tell apart."</p>
     <div class="row">
-      <button class="primary" on.click={game.start_new_shift()}>"Start a new shift"</button>
+      <button class="primary" on.click={moves.start_new_shift()}>"Start a new shift"</button>
     </div>
   </main>
 }

@@ -1,6 +1,7 @@
 // The bar in which the player deals with the guest that they're following.
 import icons { Icon }
 import ../game
+import ../moves
 import ../rules/round { Round }
 import ../watching
 import ./badge { Badge }
@@ -40,7 +41,7 @@ pub view SuspectBar(round: Frozen<Round>) {
       <button
         class="primary"
         disabled={@guest is none or @is_ruled_out}
-        on.click={game.accuse(watching.suspect else return)}
+        on.click={moves.accuse(watching.suspect else return)}
       >
         "Accuse"
       </button>

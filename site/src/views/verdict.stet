@@ -1,5 +1,6 @@
 // The bar that says whether the player was right.
 import ../game
+import ../moves
 import ../rules/shift { Verdict }
 import ../watching
 import ./stars { Stars }
@@ -20,7 +21,7 @@ pub view VerdictBar(verdict: Verdict) {
       </small>
     </p>
     <div class="buttons">
-      <button class="primary" on.click={game.move_on()}>
+      <button class="primary" on.click={moves.move_on()}>
         if game.level == :gala { "Finish the shift" } else { "Next round" }
       </button>
     </div>
