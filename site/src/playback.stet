@@ -16,8 +16,9 @@ pub var trail_progress = 0.0
 
 fn prefers_stillness() -> Bool { Window.matches_media("(prefers-reduced-motion: reduce)") }
 
+// A replay of the round has the same tape, so that plays on.
 task start_each_round {
-  restart on game.shift_number, game.level
+  restart on game.which_round
 
   @seconds = 0.0
   @is_playing = not prefers_stillness()

@@ -3,18 +3,20 @@ import widgets/dialog
 import ./game
 import ./moves
 import ./playback
+import ./rules/habits { Aspect }
 import ./rules/notebook { Entry }
 import ./rules/sides { Side }
 
 // The round's own page is its briefing, and after the accusation its evidence.
 pub type Paper = round | notebook
 
+// What the form under the cards is open for.
+pub type Editing = nothing | new_hunch | hunch_on(Aspect)
+
 pub var suspect: Int? = none
 pub var highlighted: Side? = none
 pub var paper = Paper.round
-
-// How many this tab has taken, so that a view can drop a half-written note at each.
-pub var clean_sheets = 0
+pub var editing = Editing.nothing
 
 pub live ruled_out = Set.of(guests_named(game.progress.current.ruled_out))
 pub live tailed = guests_named(game.progress.current.notebook())
@@ -44,9 +46,9 @@ fn guests_named(names: [Text]) -> List<Int> {
   names.filter_map(name => round.guests.find_where(guest => guest.name == name))
 }
 
-// Each round starts afresh, and so does its reveal, where a wrong pick starts out chosen.
+// Each attempt starts afresh, and so does its reveal, where a wrong pick starts out chosen.
 task start_afresh {
-  restart on game.serial, game.shift_number, game.level, game.verdict
+  restart on game.which_attempt, game.verdict
 
   @suspect = if game.verdict is some(verdict) and not verdict.is_right() {
     guests_named([verdict.accused]).first()
@@ -76,12 +78,14 @@ pub action offer_clean_sheet() {
 
   @suspect = none
   @highlighted = none
-  @clean_sheets += 1
+  @editing = :nothing
   playback.jump_to(0.0)
   Window.scroll("html", 0, 0)
 }
 
 pub fn turn_to(chosen: Paper) { @paper = chosen }
+
+pub fn set_editing(chosen: Editing) { @editing = chosen }
 
 pub fn follow(guest: Int?) { @suspect = guest }
 

@@ -8,31 +8,28 @@ import ../rules/sides { Side }
 import ../watching
 import ./badge { Badge }
 
-type Editing = nothing | new_hunch | hunch_on(Aspect)
-
 pub view HunchPad() {
-  var editing = Editing.nothing
   live written = game.progress.current.hunches
   live spare = game.progress.left_to_spot() - @written.size
 
-  // A half-written hunch is dropped by a clean sheet, or if a tip or another tab changes what may
-  // be written.
+  // The pad appears with its form closed. A half-written hunch is also dropped if a tip or another
+  // tab changes what may be written, which a replay of the round needn't.
   task close_form {
-    restart on game.shift_number, game.level, game.told, @written, watching.clean_sheets
+    restart on game.which_round, game.told, @written
 
-    @editing = :nothing
+    watching.set_editing(:nothing)
   }
 
   <section class="pad" aria-label="Your hunches" tabindex="-1">
     for hunch in @written key hunch.aspect() {
-      if @editing == :hunch_on(hunch.aspect()) {
-        <HunchForm changed={hunch} on.close={@editing = :nothing}/>
+      if watching.editing == :hunch_on(hunch.aspect()) {
+        <HunchForm changed={hunch} on.close={watching.set_editing(:nothing)}/>
       } else {
         <Penciled hunch={hunch}>
           <button
             class="small ghost"
             aria-label="Change your hunch on {hunch.aspect().name}"
-            on.click={@editing = :hunch_on(hunch.aspect())}
+            on.click={watching.set_editing(:hunch_on(hunch.aspect()))}
           >
             "Change"
           </button>
@@ -46,12 +43,12 @@ pub view HunchPad() {
         </Penciled>
       }
     }
-    if @spare > 0 and @editing == :new_hunch {
-      <HunchForm changed={none} on.close={@editing = :nothing}/>
+    if @spare > 0 and watching.editing == :new_hunch {
+      <HunchForm changed={none} on.close={watching.set_editing(:nothing)}/>
     } else if @spare > 0 {
       <div class="offer">
         <small class="muted">"Room for {@spare.with_noun("hunch", "hunches")}"</small>
-        <button on.click={@editing = :new_hunch}>
+        <button on.click={watching.set_editing(:new_hunch)}>
           <Icon name={icons.pencil}/>"Pencil in a hunch"
         </button>
       </div>
