@@ -3,6 +3,7 @@ import widgets/dialog
 import ./game
 import ./moves
 import ./playback
+import ./rules/comparing { beside_stray }
 import ./rules/habits { Aspect }
 import ./rules/notebook { Entry }
 import ./rules/sides { Side }
@@ -35,7 +36,7 @@ pub live suspect_name: Text? = if @suspect is some(i) {
 }
 
 // After the accusation, the guest who is followed is compared with the stray.
-pub live compared: Text? = if @suspect_name == game.verdict?.stray { none } else { @suspect_name }
+pub live compared = beside_stray(@suspect_name, game.verdict?.stray)
 
 pub live can_tail = @suspect_name is some(name)
   and game.verdict is none

@@ -1,5 +1,6 @@
 // The picture after an accusation, when the lights go down and the stray's trail is drawn.
 import browser
+import ../rules/comparing { beside_stray }
 import ../rules/measures { Stop }
 import ../rules/round { Round }
 import ../rules/tape { Pose, last_frame, seconds_per_frame }
@@ -23,7 +24,7 @@ pub fn paint(pen: Pen, camera: Camera, round: Round, accused: Str, shot: Shot, p
   (poses, seconds) = (round.tape.poses_at(shot.seconds), shot.seconds)
   reached = (progress * F64(last_frame)).to_int_clamped(0, last_frame)
   stops = stops_reached(round, round.stray(), reached)
-  chosen = if shot.suspect == round.stray() { none } else { shot.suspect }
+  chosen = beside_stray(shot.suspect, round.stray())
   in_meters(pen, camera, () => {
     for i, pose in poses { paint_guest(pen, round, i, pose, seconds) }
     dim_lights(pen, poses[round.stray()].place, min(1.0, 5.0 * progress))

@@ -1,6 +1,7 @@
 // The reveal's comparison of the stray with both crowds.
 import icons { Icon }
 import ../game
+import ../rules/comparing { beside_stray }
 import ../rules/habits { Aspect, differences_between }
 import ../rules/notebook { Entry }
 import ../rules/round { Round }
@@ -56,8 +57,8 @@ pub view Evidence(round: Frozen<Round>, verdict: Verdict) {
 
 // The guests whose figures and stops are shown.
 fn shown_guests(stray: Int, chosen: Int?) -> List<Int> {
-  guest = chosen else return []
-  if guest == stray { [stray] } else { [stray, guest] }
+  if chosen is none { return [] }
+  if beside_stray(chosen, stray) is some(guest) { [stray, guest] } else { [stray] }
 }
 
 view BesideStray(round: Frozen<Round>, entries: List<Entry>) {
