@@ -1,7 +1,7 @@
 import test_tabs { BrowserTab, TestColor, css, role, wait }
 import ./helpers { dealt, open_game, open_level, open_shift, pause_at, pixel_of, stop_of }
+import ./rules/attempt { Attempt }
 import ./rules/levels { Level, ShiftNumber }
-import ./rules/shift { Attempt }
 import ./saves { found, save_at, save_of }
 
 test "the cherry on the cake is in the middle of the room, at any size" with test_tabs {

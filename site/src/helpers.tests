@@ -4,10 +4,10 @@ import json
 import test_tabs { BrowserTab, TestColor, css, open_blank_tab, wait }
 import ./paint/camera { Camera }
 import ./paint/tags { Tag }
+import ./rules/attempt { Attempt }
 import ./rules/levels { Level, ShiftNumber }
 import ./rules/round { Round }
 import ./rules/saved { Saved }
-import ./rules/shift { Attempt }
 import ./rules/vector { Vector, polar }
 import ./saves { save_at }
 

@@ -1,9 +1,9 @@
 // The player's moves. Each gives the rule in shift.stet what it needs to know of the round.
 import widgets/toasts
 import ./game
+import ./rules/attempt { Verdict }
 import ./rules/habits { Aspect, differences_between }
 import ./rules/hunches { Hunch }
-import ./rules/shift { Verdict }
 import ./saving { make_move }
 import ./shift_numbers
 

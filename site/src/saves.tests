@@ -1,9 +1,10 @@
 // Saves for the page tests to start from, or to store as another tab would.
 import json { Json }
+import ./rules/attempt { Attempt, Verdict }
 import ./rules/hunches { Hunch }
 import ./rules/levels { Level, ShiftNumber }
 import ./rules/saved { Saved }
-import ./rules/shift { Attempt, Shift, Verdict }
+import ./rules/shift { Shift }
 
 pub const missed = judged("Ada", "Zev")
 pub const found = judged("Ada", "Ada")

@@ -5,7 +5,7 @@ import ./helpers {
   dealt, follow, open_beside, open_game, open_level, open_shift, rule_out, ruled_out_names,
   saved_in, saved_text, store, tail, tails_left, take_clean_sheet,
 }
-import ./rules/shift { Attempt }
+import ./rules/attempt { Attempt }
 import ./saves { judged, played, save_at, save_of }
 
 with test_tabs

@@ -1,7 +1,7 @@
 // A round has three tails, whatever is reloaded or opened.
 import test_tabs
 import ./helpers { follow, open_beside, open_level, open_shift, saved_in, tail, tails_left }
-import ./rules/shift { Attempt }
+import ./rules/attempt { Attempt }
 
 with test_tabs
 

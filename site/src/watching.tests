@@ -4,8 +4,8 @@ import ./helpers {
   badge_color, click_place, color_of, dealt, open_beside, open_level, open_shift, pause_at,
   ruled_out_names, saved_text, store, take_clean_sheet,
 }
+import ./rules/attempt { Attempt }
 import ./rules/levels { Level }
-import ./rules/shift { Attempt }
 import ./rules/vector { Vector, polar }
 import ./saves { ambling, judged, missed, save_at, save_of }
 

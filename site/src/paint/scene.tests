@@ -1,9 +1,9 @@
 import math { pi, tau }
 import test_tabs { BrowserTab, TestColor, css, wait }
 import ../helpers { camera_of, dealt, expect_tags_clear, open_level, pause_at }
+import ../rules/attempt { Attempt }
 import ../rules/guests { Guest }
 import ../rules/levels { Level }
-import ../rules/shift { Attempt }
 import ../rules/vector { Vector, polar }
 
 with test_tabs

@@ -1,7 +1,8 @@
 // What is kept in the browser. The shift changes only through `play`, so its score is never lost.
 import json { Json }
+import ./attempt { Attempt }
 import ./levels { ShiftNumber }
-import ./shift { Attempt, Shift }
+import ./shift { Shift }
 
 pub type Saved { pub readonly shift: Shift, pub readonly best_stars: Int = 0 }
 pub Saved is Json

@@ -1,11 +1,11 @@
 // The reveal's comparison of the stray with both crowds.
 import icons { Icon }
 import ../game
+import ../rules/attempt { Verdict }
 import ../rules/comparing { beside_stray }
 import ../rules/habits { Aspect, differences_between }
 import ../rules/notebook { Entry }
 import ../rules/round { Round }
-import ../rules/shift { Verdict }
 import ../rules/sides { Side }
 import ../watching
 import ./badge { Badge }

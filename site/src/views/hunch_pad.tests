@@ -1,6 +1,6 @@
 import test_tabs { BrowserTab, css, wait }
 import ../helpers { fill_hunch, follow, open_level, open_shift, write_hunch }
-import ../rules/shift { Attempt }
+import ../rules/attempt { Attempt }
 
 with test_tabs
 

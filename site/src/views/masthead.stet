@@ -1,7 +1,7 @@
 // The title, and how the shift is going.
 import ../game
+import ../rules/attempt { Attempt }
 import ../rules/levels { Level }
-import ../rules/shift { Attempt }
 import ./help { Help }
 
 table Outcome | mark: Str | words: Str {

@@ -3,7 +3,7 @@ import ../helpers {
   dealt, follow, open_beside, open_level, open_shift, saved_text, stop_of, stops_of, store, tail,
   take_clean_sheet,
 }
-import ../rules/shift { Attempt }
+import ../rules/attempt { Attempt }
 
 with test_tabs
 

@@ -7,7 +7,8 @@ import widgets/toasts
 import ../game
 import ../moves
 import ../rules/levels { Level }
-import ../rules/shift { Shift, rank, rosettes_per_shift, stars_per_shift }
+import ../rules/ranks { rank }
+import ../rules/shift { Shift, rosettes_per_shift, stars_per_shift }
 import ./stars { Stars }
 
 data Line { round: Text, stray: Text, accused: Text, tips: Int, stars: Int, rosettes: Int }

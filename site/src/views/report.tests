@@ -2,7 +2,7 @@ import test_tabs { BrowserTab, css, wait }
 import ../helpers {
   accuse, an_innocent, dealt, follow, open_game, open_level, open_shift, write_hunch,
 }
-import ../rules/shift { Attempt }
+import ../rules/attempt { Attempt }
 import ../saves { found, missed, save_of }
 
 with test_tabs

@@ -1,4 +1,4 @@
-import ../rules/shift { stars_per_round }
+import ../rules/attempt { stars_per_round }
 
 pub view Stars(count: Int) {
   <span class="stars" role="img" aria-label={count.with_noun("star", "stars")}>

@@ -1,7 +1,7 @@
 // The bar that says whether the player was right.
 import ../game
 import ../moves
-import ../rules/shift { Verdict }
+import ../rules/attempt { Verdict }
 import ../watching
 import ./stars { Stars }
 
