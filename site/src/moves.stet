@@ -1,4 +1,4 @@
-// The player's moves. Each gives the rule in shift.stet what it needs to know of the round.
+// The player's moves. Each gives its rule in shift_moves.stet what it needs to know of the round.
 import widgets/toasts
 import ./game
 import ./rules/attempt { Verdict }
