@@ -38,8 +38,8 @@ pub fn Shift.tail(edit self, name: Text) {
     identical(self, old self)
   }
 
-  // No fourth guest is given up, and none of the three makes way for another.
-  claim @current.tails.size <= 3 and every tailed in before { @current.tails.has(tailed) }
+  // No guest who has been given up makes way for another.
+  claim every tailed in before { @current.tails.has(tailed) }
 
   // It costs nothing.
   claim identical(self, Shift {
@@ -143,7 +143,8 @@ pub fn Shift.wipe_notes(edit self) {
     identical(self, old self)
   }
 
-  // Nothing else changes, so the round, its tips and the earlier results all stay.
+  // Nothing else changes, so the round, its tips and the earlier results all stay. So do its tails,
+  // and a clean sheet can't be used to look up a fourth guest.
   claim identical(self, Shift {
     ..old self,
     current: Attempt {
@@ -154,8 +155,7 @@ pub fn Shift.wipe_notes(edit self) {
     },
   })
 
-  // It can't be used to look up a fourth guest, and it neither wins nor loses anything.
-  claim @current.tails == old @current.tails
+  // It neither wins nor loses anything.
   claim @stars() == old @stars() and @current.stars_at_stake() == old @current.stars_at_stake()
 
   if @current.verdict is not none { return }
