@@ -8,8 +8,3 @@ ul { margin: 0.35rem 0 0; padding-inline-start: 1.3rem; }
 li { margin: 0; line-height: 1.6; }
 li::marker { color: var(--side); }
 .unknown { color: var(--muted-foreground); font-style: italic; list-style-type: "?  "; }
-
-/* A short window has space for the cards only if they come first. */
-@media (max-height: 500px) {
-  hgroup, .crowd { order: -1; }
-}

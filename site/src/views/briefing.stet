@@ -13,7 +13,7 @@ import ./look_alikes { LookAlikeWarning }
 import ./stars { Stars }
 
 pub view Briefing(round: Frozen<Round>) {
-  <aside class="sidebar">
+  <aside class="sidebar briefing">
     <hgroup>
       <p class="eyebrow">
         "Round {Int(game.level) + 1} of {rounds_per_shift} · {round.guests.size} guests"

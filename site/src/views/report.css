@@ -7,8 +7,3 @@ h2 { font: italic 500 clamp(2rem, 7vw, 3.2rem) / 1.1 var(--font-heading); outlin
 .report :global(table) { min-width: 0 !important; table-layout: auto; }
 .report :global(:is(th, td)) { min-width: 0; }
 .row { justify-content: center; margin-top: 1rem; }
-
-@media (max-width: 600px) {
-  .report { margin-top: 0.5rem; }
-  .report :global(:is(th, td)) { padding-inline: 0.15rem; font-size: 0.75rem; white-space: normal; }
-}
