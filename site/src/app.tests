@@ -4,6 +4,26 @@ import ./rules/attempt { Attempt }
 import ./rules/levels { Level, ShiftNumber }
 import ./saves { found, save_at, save_of }
 
+test "the round in README.md plays as it's shown there" with test_tabs {
+  tab = open_shift()
+  expect tab.is_visible("Morning coffee") and tab.is_visible("Pause")
+  expect tab.texts(css(".crowd.gold :is(h3, li)")) == [
+    "Mimes",
+    "Stand nose to nose",
+    "Settle in for long chats",
+    "Gather in big circles",
+    "Bustle",
+  ]
+  expect tab.texts(css(".crowd.blue :is(h3, li)"))
+    == ["Retired Spies", "Keep their distance", "Say hello and move on", "Talk in pairs", "Amble"]
+  for name in ["Felix", "Mabel"] { helpers.tail(tab, name) }
+  expect tab.texts(css(".strip h3")) == ["Felix Mimes badge", "Mabel Retired Spies badge"]
+  expect tab.texts(css("tbody tr"))
+    == ["Felix 0.94 m 16.7 s 3.2 74% 2.1 m/s", "Mabel 0.94 m 17.0 s 3.8 65% 2.1 m/s"]
+  tab.click("Accuse")
+  expect tab.texts(css("#verdict strong")) == ["Well spotted. It was Mabel! ★★★"]
+}
+
 test "the cherry on the cake is in the middle of the room, at any size" with test_tabs {
   tab = open_game(frame_rate: 60)
   for (width, height) in [(1280, 800), (390, 800)] {
