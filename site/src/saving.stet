@@ -65,9 +65,9 @@ pub fn change<R: Owned>(make_change: pure fn(edit Saved) -> R) -> R {
   give_way_to_other_tabs()
   result = @slot.change(make_change)
 
-  // After a failure the slot won't write over another tab's text, even if that has no move in it.
-  // Any move has just been given way to, so this insists. If there's no room it fails too, but it
-  // still notes what the browser has.
+  // After a failure, the slot refuses to write if another tab has, even one that only opened the
+  // game. Another tab's move would have been taken above, so it's safe to insist. With no room this
+  // fails too, but it still notes what the browser has.
   if @slot.has_failed { overwrite(@slot.value) }
   result
 }
