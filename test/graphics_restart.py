@@ -26,11 +26,16 @@ def restart_graphics(tab):
     tab.settle()
 
 
+def is_same_color(old, new):
+    """Given the very same drawing calls, Chromium may round a channel either way at a leaf's edge."""
+    return all(abs(before - after) <= 1 for before, after in zip(old, new))
+
+
 def expect_no_trace_of_restart(tab):
     work = "[document.body.innerText, localStorage.ballroom]"
     before, work_before = picture(tab), tab.run(work)
     restart_graphics(tab)
-    changed = sum(old != new for old, new in zip(before, picture(tab)))
+    changed = sum(not is_same_color(old, new) for old, new in zip(before, picture(tab)))
     assert changed == 0, f"{changed} of the room's {len(before)} points have changed"
     assert tab.run(work) == work_before
 
